@@ -1,0 +1,15 @@
+# Notes
+
+## Open questions
+- **May an open path's ends change?** The spec doesn't fix them, so they may. When an end lies on one of the path's own links, a swap may trade that one link for a shorter one, which makes another point the end. Without that, a path that doubles back on itself at its end couldn't be untangled.
+- **May both groups of a pairing hold the same point,** as when one member of a formation stays put? The spec asks for distinct points, so that's refused.
+- **Should a pairing get longer to lose an overlap?** The spec says that every swap shortens, so it doesn't. A reported overlap means that no swap of two touching links helps, and not that every pairing of those points has one.
+
+## Rules that must always hold
+1. A tour or a path visits every point exactly once.
+2. A pairing uses every point exactly once, and each link has one end in each group.
+3. Every swap makes the total length strictly shorter, and the swaps lead from the start to the links that are returned.
+4. In a success, no two links cross, touch or overlap, except that neighbors in a tour or a path share their common point.
+5. When a pairing isn't a success, all that's left is collinear overlaps, and every one is reported.
+6. A closed tour of collinear points is refused. So are repeated points, unequal groups and a start that doesn't use every point once. Nothing else is.
+7. No answer is wrong because of rounding or overflow, however large the coordinates are.
