@@ -1,0 +1,91 @@
+// Exact tests on points and straight segments. Nothing here rounds, and any Int is a coordinate.
+
+import big { Integer }
+import hint
+
+pub data Point { x: Int, y: Int }
+
+// Points are ordered by x and then by y, which puts those on any one line in their order along it.
+Point is Ordered
+
+pub data Segment { from: Point, to: Point }
+
+// How two segments meet.
+// - apart: They have nothing in common, except perhaps a point that's an end of both.
+// - crossing: They have one point in common, which is strictly inside at least one of them.
+// - overlapping: They're on one line, and have a stretch of it in common.
+pub type Contact = apart | crossing | overlapping
+
+// Twice the area of the triangle, which is negative if its corners go clockwise.
+pub spec fn signed_area(a: Point, b: Point, c: Point) -> Int {
+  (b.x - a.x) * (c.y - a.y) - (b.y - a.y) * (c.x - a.x)
+}
+
+// Returns 1 if c is to the left of the line from a to b, -1 if it's to the right, and 0 if on it.
+pub fn side(a: Point, b: Point, c: Point) -> Int {
+  claim result
+    == if signed_area(a, b, c) > 0 { 1 } else if signed_area(a, b, c) < 0 { -1 } else { 0 }
+
+  narrow_side(a, b, c) else wide_side(a, b, c)
+}
+
+// Returns none if the points are so far apart that the products might not fit in an i128.
+inline fn narrow_side(a: Point, b: Point, c: Point) -> Int? {
+  left = i128(try b.x.checked_sub(a.x)) * i128(try c.y.checked_sub(a.y))
+  right = i128(try b.y.checked_sub(a.y)) * i128(try c.x.checked_sub(a.x))
+  Int(left > right) - Int(left < right)
+}
+
+fn wide_side(a: Point, b: Point, c: Point) -> Int {
+  hint.no_inline()
+  left = difference(b.x, a.x).mul(difference(c.y, a.y))
+  right = difference(b.y, a.y).mul(difference(c.x, a.x))
+  left.compare(right)
+}
+
+fn difference(a: Int, b: Int) -> Integer { Integer.from_int(a).sub(Integer.from_int(b)) }
+
+pub fn Segment.reversed(self) -> Segment { Segment { from: @to, to: @from } }
+
+// Neither segment may be a single point.
+pub fn contact(a: Segment, b: Segment) -> Contact {
+  from_side = side(a.from, a.to, b.from)
+  to_side = side(a.from, a.to, b.to)
+  if from_side == 0 and to_side == 0 {
+    return if spans_overlap(a, b) { :overlapping } else { :apart }
+  }
+
+  if from_side == to_side or share_an_end(a, b) { return :apart }
+  if side(b.from, b.to, a.from) == side(b.from, b.to, a.to) { :apart } else { :crossing }
+}
+
+fn share_an_end(a: Segment, b: Segment) -> Bool {
+  a.from == b.from or a.from == b.to or a.to == b.from or a.to == b.to
+}
+
+// The segments have to be on one line.
+fn spans_overlap(a: Segment, b: Segment) -> Bool {
+  a.least() < b.greatest() and b.least() < a.greatest()
+}
+
+fn Segment.least(self) -> Point {
+  if @from < @to { @from } else { @to }
+}
+
+fn Segment.greatest(self) -> Point {
+  if @from < @to { @to } else { @from }
+}
+
+// True if the segments are in contact, and it's strictly shorter to join their two `from` ends and
+// their two `to` ends instead.
+//
+// Going by way of a common point, those new connections are exactly as long as the old ones. So the
+// straight ones are shorter unless both of them pass through that point, and that only happens when
+// the segments run along one line in opposite directions.
+pub fn rejoining_shortens(a: Segment, b: Segment) -> Bool {
+  match contact(a, b) {
+    :apart => false
+    :crossing => true
+    :overlapping => (a.from < a.to) == (b.from < b.to)
+  }
+}

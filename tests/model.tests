@@ -1,0 +1,49 @@
+// A slow, plain account of the spec's geometry, for small coordinates. It calls none of the
+// package's functions.
+
+import big { Nat }
+import ../core/geometry { Contact, Point, Segment }
+
+pub fn at(x: Int, y: Int) -> Point { Point { x, y } }
+
+pub fn grid(width: Size, height: Size) -> List<Point> {
+  List.filled_by(width * height, i => at(i % width, i / width))
+}
+
+fn minus(a: Point, b: Point) -> Point { at(a.x - b.x, a.y - b.y) }
+fn cross(a: Point, b: Point) -> Int { a.x * b.y - a.y * b.x }
+fn dot(a: Point, b: Point) -> Int { a.x * b.x + a.y * b.y }
+
+// Solves a.from + s * u = b.from + t * v, where u and v are the segments' directions.
+pub fn meeting(a: Segment, b: Segment) -> Contact {
+  u = minus(a.to, a.from)
+  v = minus(b.to, b.from)
+  gap = minus(b.from, a.from)
+  whole = cross(u, v).abs()
+  if whole == 0 {
+    if cross(gap, u) != 0 { return :apart }
+    near = dot(gap, u)
+    far = dot(minus(b.to, a.from), u)
+    shared = min(max(near, far), dot(u, u)) - max(min(near, far), 0)
+    return if shared > 0 { :overlapping } else { :apart }
+  }
+
+  s = cross(gap, v) * cross(u, v).sign()
+  t = cross(gap, u) * cross(u, v).sign()
+  on_both = 0 <= s <= whole and 0 <= t <= whole
+  if on_both and (0 < s < whole or 0 < t < whole) { :crossing } else { :apart }
+}
+
+// The total length in units of 2^-40, with each segment rounded down.
+fn length_rounded_down(segments: [Segment]) -> Int {
+  segments.sum(segment => {
+    step = minus(segment.to, segment.from)
+    root = Nat.from_u64(u64(dot(step, step))).shl(80).sqrt()
+    Int(root.to_u64() else panic("the model's coordinates are small"))
+  })
+}
+
+// It allows for the rounding, so it's never true of equal lengths.
+pub fn is_shorter(new: [Segment], than: [Segment]) -> Bool {
+  length_rounded_down(new) + new.size <= length_rounded_down(than)
+}
