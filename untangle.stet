@@ -3,5 +3,17 @@
 pub module
 
 import ./core/geometry
+import ./core/links
+import ./core/refusal
+import ./core/routes
 
 pub type Point = geometry.Point
+pub type Link = links.Link
+pub type Swap = links.Swap
+pub type Route = routes.Route
+pub type Refusal = refusal.Refusal
+
+// Untangles a tour into a simple polygon. `start` lists the points' indexes in visiting order.
+pub fn closed_tour(points: [Point], start: [Int]) -> Route fails Refusal {
+  routes.connect(points, start)
+}

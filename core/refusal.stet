@@ -1,0 +1,21 @@
+import ./geometry { Point }
+
+pub type Refusal = repeated_point(Point) | collinear_tour | invalid_start
+
+Refusal is Shown {
+  fn text(self) -> Text {
+    match self {
+      :repeated_point(point) => "the point ({point.x}, {point.y}) is given more than once"
+      :collinear_tour => "a closed tour needs three points that aren't on one line"
+      :invalid_start => "the start has to hold the index of each point exactly once"
+    }
+  }
+}
+
+pub fn refuse_repeats(points: [Point]) fails Refusal {
+  var seen = Set<Point>()
+  for point in points {
+    if seen.has(point) { fail :repeated_point(point) }
+    seen.add(point)
+  }
+}

@@ -1,0 +1,68 @@
+// Closed tours.
+
+import ./geometry { Point, rejoining_shortens, side }
+import ./links { Link, Swap, segment_of }
+import ./permutation { Permutation }
+import ./refusal { Refusal, refuse_repeats }
+import ./swapping
+
+pub data Route {
+  // The points' indexes, in the order that they're visited.
+  order: List<Size>,
+  // A link from each point in `order` to the next.
+  links: List<Link>,
+  // The order before any swaps.
+  start: List<Size>,
+  swaps: List<Swap>,
+}
+
+pub fn connect(points: [Point], start: [Int]) -> Route fails Refusal {
+  refuse_repeats(points)
+  if are_collinear(points) { fail :collinear_tour }
+  var order = Permutation.of(start, points.size) else fail Refusal.invalid_start
+  first_order = copy order.items
+  untangled = swapping.untangle(points, links_along(first_order), (a, b) => {
+    try_swap(edit order, points, a, b)
+  })
+
+  // Only links that overlap in opposite directions can't be swapped. Follow such an overlap until
+  // one of its strands turns. Unless the whole tour is on that line, this finds a corner that's
+  // inside a link. One of the corner's own links then either leaves the line or runs the same way
+  // as that link, and so can be swapped with it.
+  if not untangled.stuck.is_empty() { panic("a route in contact with itself always has a swap") }
+
+  Route {
+    order: order.items,
+    links: links_along(order.items),
+    start: first_order,
+    swaps: untangled.swaps,
+  }
+}
+
+// The points have to be distinct.
+fn are_collinear(points: [Point]) -> Bool {
+  points.size < 3 or points.all(point => side(points[0], points[1], point) == 0)
+}
+
+fn links_along(order: [Size]) -> List<Link> { List.filled_by(order.size, at => link_at(order, at)) }
+
+fn link_at(order: [Size], at: Size) -> Link {
+  Link { from: order[at], to: order[if at + 1 == order.size { 0 } else { at + 1 }] }
+}
+
+// The position that the route enters the link from, whichever way round the link is given.
+fn position_of(order: Permutation, link: Link) -> Size {
+  from = order.position_of(link.from)
+  if link_at(order.items, from) == link { from } else { order.position_of(link.to) }
+}
+
+fn try_swap(edit order: Permutation, points: [Point], a: Link, b: Link) -> Swap? {
+  i = min(position_of(order, a), position_of(order, b))
+  j = max(position_of(order, a), position_of(order, b))
+  earlier = link_at(order.items, i)
+  later = link_at(order.items, j)
+  if not rejoining_shortens(segment_of(earlier, points), segment_of(later, points)) { return none }
+
+  order.reverse(i + 1, j)
+  Swap { removed: [earlier, later], added: [link_at(order.items, i), link_at(order.items, j)] }
+}

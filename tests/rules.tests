@@ -1,0 +1,73 @@
+// Checks a whole answer against the rules in NOTES.md, by the model alone.
+
+import random
+import ../core/geometry { Segment }
+import ../untangle { Link, Point, Route, Swap }
+import ./model
+
+pub fn indexes(count: Size) -> List<Int> { List.filled_by(count, i => i) }
+
+// Every order of 0..count.
+pub fn all_orders(count: Size) -> List<List<Int>> {
+  if count == 0 { return [[]] }
+  all_orders(count - 1).flat_map(order => List.filled_by(count, at => {
+    var longer = copy order
+    longer.insert(at, count - 1)
+    longer
+  }))
+}
+
+// Distinct points from a grid, in a random order. A small grid puts many of them in line.
+pub fn scatter(seed: Int, count: Size, width: Size, height: Size) -> List<Point> {
+  var rng = random.new(seed), points = model.grid(width, height)
+  rng.shuffle(edit points)
+  copy points.first_items(count)
+}
+
+fn segments(links: [Link], points: [Point]) -> List<Segment> {
+  links.map(link => Segment { from: points[link.from], to: points[link.to] })
+}
+
+fn ends(link: Link) -> (Int, Int) { (min(link.from, link.to), max(link.from, link.to)) }
+
+fn expect_swaps_lead(points: [Point], start: [Link], swaps: [Swap], finish: [Link]) {
+  var present = start.map(ends)
+  for swap in swaps {
+    expect model.is_shorter(segments(swap.added, points), segments(swap.removed, points))
+    expect swap.added.size == swap.removed.size
+    for link in swap.removed {
+      at = present.find(ends(link)) else panic("a swap removed a link that wasn't there")
+      _ = present.swap_remove(at)
+    }
+
+    present.append(swap.added.map(ends))
+  }
+
+  expect present.sorted() == finish.map(ends).sorted()
+}
+
+fn expect_no_contact(points: [Point], links: [Link]) {
+  drawn = segments(links, points)
+  for i, a in drawn {
+    for b in drawn[..i] { expect model.meeting(a, b) == :apart }
+  }
+}
+
+fn path_links(order: [Size]) -> List<Link> {
+  List.filled_by(max(order.size - 1, 0), i => Link { from: order[i], to: order[i + 1] })
+}
+
+fn tour_links(order: [Size]) -> List<Link> { path_links(order + [order[0]]) }
+
+fn expect_each_once(order: [Size], count: Size) {
+  expect order.map(index => Int(index)).sorted() == indexes(count)
+}
+
+pub fn expect_good_tour(points: [Point], tour: Route) {
+  expect_each_once(tour.order, points.size)
+  expect_each_once(tour.start, points.size)
+  expect tour.links == tour_links(tour.order)
+  expect tour.order[0] == tour.start[0]
+  expect_swaps_lead(points, tour_links(tour.start), tour.swaps, tour.links)
+  expect_no_contact(points, tour.links)
+}
