@@ -15,5 +15,10 @@ pub type Refusal = refusal.Refusal
 
 // Untangles a tour into a simple polygon. `start` lists the points' indexes in visiting order.
 pub fn closed_tour(points: [Point], start: [Int]) -> Route fails Refusal {
-  routes.connect(points, start)
+  routes.connect(:closed, points, start)
+}
+
+// Untangles a path, which may end up with other ends. `start` is as for `closed_tour`.
+pub fn open_path(points: [Point], start: [Int]) -> Route fails Refusal {
+  routes.connect(:open, points, start)
 }

@@ -45,7 +45,10 @@ fn wide_side(a: Point, b: Point, c: Point) -> Int {
 
 fn difference(a: Int, b: Int) -> Integer { Integer.from_int(a).sub(Integer.from_int(b)) }
 
-pub fn Segment.reversed(self) -> Segment { Segment { from: @to, to: @from } }
+// True if the point is on the segment, and isn't one of its ends.
+pub fn Segment.has_inside(self, point: Point) -> Bool {
+  @least() < point and point < @greatest() and side(@from, @to, point) == 0
+}
 
 // Neither segment may be a single point.
 pub fn contact(a: Segment, b: Segment) -> Contact {

@@ -1,4 +1,4 @@
-// Closed tours.
+// Closed tours and open paths.
 
 import ./geometry { Point, rejoining_shortens, side }
 import ./links { Link, Swap, segment_of }
@@ -6,34 +6,36 @@ import ./permutation { Permutation }
 import ./refusal { Refusal, refuse_repeats }
 import ./swapping
 
+pub type Shape = closed | open
+
 pub data Route {
   // The points' indexes, in the order that they're visited.
   order: List<Size>,
-  // A link from each point in `order` to the next.
+  // A link from each point in `order` to the next, and in a tour from the last to the first.
   links: List<Link>,
   // The order before any swaps.
   start: List<Size>,
   swaps: List<Swap>,
 }
 
-pub fn connect(points: [Point], start: [Int]) -> Route fails Refusal {
+pub fn connect(shape: Shape, points: [Point], start: [Int]) -> Route fails Refusal {
   refuse_repeats(points)
-  if are_collinear(points) { fail :collinear_tour }
+  if shape == :closed and are_collinear(points) { fail :collinear_tour }
   var order = Permutation.of(start, points.size) else fail Refusal.invalid_start
   first_order = copy order.items
-  untangled = swapping.untangle(points, links_along(first_order), (a, b) => {
-    try_swap(edit order, points, a, b)
+  untangled = swapping.untangle(points, links_along(shape, first_order), (a, b) => {
+    try_swap(edit order, shape, points, a, b)
   })
 
   // Only links that overlap in opposite directions can't be swapped. Follow such an overlap until
-  // one of its strands turns. Unless the whole tour is on that line, this finds a corner that's
-  // inside a link. One of the corner's own links then either leaves the line or runs the same way
-  // as that link, and so can be swapped with it.
+  // one of its strands turns or ends. Unless a whole tour is on that line, this finds a corner or
+  // an end that's inside a link. One of a corner's own links then either leaves the line or runs
+  // the same way as that link, and so can be swapped with it. An end has a swap of its own.
   if not untangled.stuck.is_empty() { panic("a route in contact with itself always has a swap") }
 
   Route {
     order: order.items,
-    links: links_along(order.items),
+    links: links_along(shape, order.items),
     start: first_order,
     swaps: untangled.swaps,
   }
@@ -44,7 +46,14 @@ fn are_collinear(points: [Point]) -> Bool {
   points.size < 3 or points.all(point => side(points[0], points[1], point) == 0)
 }
 
-fn links_along(order: [Size]) -> List<Link> { List.filled_by(order.size, at => link_at(order, at)) }
+fn links_along(shape: Shape, order: [Size]) -> List<Link> {
+  count = match shape {
+    :closed => order.size
+    :open => max(order.size - 1, 0)
+  }
+
+  List.filled_by(count, at => link_at(order, at))
+}
 
 fn link_at(order: [Size], at: Size) -> Link {
   Link { from: order[at], to: order[if at + 1 == order.size { 0 } else { at + 1 }] }
@@ -56,13 +65,31 @@ fn position_of(order: Permutation, link: Link) -> Size {
   if link_at(order.items, from) == link { from } else { order.position_of(link.to) }
 }
 
-fn try_swap(edit order: Permutation, points: [Point], a: Link, b: Link) -> Swap? {
+fn try_swap(edit order: Permutation, shape: Shape, points: [Point], a: Link, b: Link) -> Swap? {
   i = min(position_of(order, a), position_of(order, b))
   j = max(position_of(order, a), position_of(order, b))
   earlier = link_at(order.items, i)
   later = link_at(order.items, j)
-  if not rejoining_shortens(segment_of(earlier, points), segment_of(later, points)) { return none }
+  if rejoining_shortens(segment_of(earlier, points), segment_of(later, points)) {
+    order.reverse(i + 1, j)
+    return Swap {
+      removed: [earlier, later],
+      added: [link_at(order.items, i), link_at(order.items, j)],
+    }
+  }
 
-  order.reverse(i + 1, j)
-  Swap { removed: [earlier, later], added: [link_at(order.items, i), link_at(order.items, j)] }
+  if shape == :closed { return none }
+
+  // If an end of the path is inside a link, cut that link short there. The point that it let go of
+  // becomes the new end.
+  last = order.items.size - 1
+  if i == 0 and segment_of(later, points).has_inside(points[order.items[0]]) {
+    order.reverse(0, j)
+    Swap { removed: [later], added: [link_at(order.items, j)] }
+  } else if j + 1 == last and segment_of(earlier, points).has_inside(points[order.items[last]]) {
+    order.reverse(i + 1, last)
+    Swap { removed: [earlier], added: [link_at(order.items, i)] }
+  } else {
+    none
+  }
 }

@@ -2,7 +2,7 @@
 
 import ./geometry { Point }
 import ./link_index { LinkIndex }
-import ./links { Link, Swap }
+import ./links { Link, Swap, same_ends }
 
 // `stuck` has at least one link from every two that are still in contact.
 pub data Untangled { swaps: List<Swap>, stuck: List<Link> }
@@ -46,6 +46,7 @@ fn settle(
 
     if take made is some(swap) {
       for removed in swap.removed { _ = settled.remove(removed) }
+      if not swap.removed.any(removed => same_ends(removed, link)) { pending.push(link) }
       pending.extend(swap.added)
       swaps.push(swap)
     } else {

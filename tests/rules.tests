@@ -71,3 +71,11 @@ pub fn expect_good_tour(points: [Point], tour: Route) {
   expect_swaps_lead(points, tour_links(tour.start), tour.swaps, tour.links)
   expect_no_contact(points, tour.links)
 }
+
+pub fn expect_good_path(points: [Point], path: Route) {
+  expect_each_once(path.order, points.size)
+  expect_each_once(path.start, points.size)
+  expect path.links == path_links(path.order)
+  expect_swaps_lead(points, path_links(path.start), path.swaps, path.links)
+  expect_no_contact(points, path.links)
+}
