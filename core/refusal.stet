@@ -1,12 +1,17 @@
 import ./geometry { Point }
 
-pub type Refusal = repeated_point(Point) | collinear_tour | invalid_start
+pub type Refusal =
+  | repeated_point(Point)
+  | collinear_tour
+  | unequal_groups(Size, Size)
+  | invalid_start
 
 Refusal is Shown {
   fn text(self) -> Text {
     match self {
       :repeated_point(point) => "the point ({point.x}, {point.y}) is given more than once"
       :collinear_tour => "a closed tour needs three points that aren't on one line"
+      :unequal_groups(first, second) => "a group of {first} can't be paired with one of {second}"
       :invalid_start => "the start has to hold the index of each point exactly once"
     }
   }

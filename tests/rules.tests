@@ -2,7 +2,7 @@
 
 import random
 import ../core/geometry { Segment }
-import ../untangle { Link, Point, Route, Swap }
+import ../untangle { Link, Overlap, PairingOutcome, Point, Route, Swap }
 import ./model
 
 pub fn indexes(count: Size) -> List<Int> { List.filled_by(count, i => i) }
@@ -78,4 +78,50 @@ pub fn expect_good_path(points: [Point], path: Route) {
   expect path.links == path_links(path.order)
   expect_swaps_lead(points, path_links(path.start), path.swaps, path.links)
   expect_no_contact(points, path.links)
+}
+
+// The same links, as indexes in the two groups' joined list.
+fn joined(links: [Link], group_size: Size) -> List<Link> {
+  links.map(link => Link { from: link.from, to: link.to + group_size })
+}
+
+// Finds the overlaps by trying every two links, and expects that no other contact is left.
+fn overlaps_among(first: [Point], second: [Point], links: [Link]) -> List<Overlap> {
+  drawn = segments(joined(links, first.size), first + second)
+  var leaders = indexes(links.size)
+  for i, a in drawn {
+    for j, b in drawn[..i] {
+      if model.meeting(a, b) == :apart { continue }
+      expect model.meeting(a, b) == :overlapping
+      swapped = [Segment { from: a.from, to: b.to }, Segment { from: b.from, to: a.to }]
+      expect not model.is_shorter(swapped, [a, b])
+      kept = min(leaders[i], leaders[j])
+      merged = max(leaders[i], leaders[j])
+      leaders = leaders.map(leader => if leader == merged { kept } else { leader })
+    }
+  }
+
+  indexes(links.size)
+    .map(leader => Overlap { links: links.filter(link => leaders[link.from] == leader) })
+    .filter(overlap => overlap.links.size > 1)
+}
+
+pub fn expect_good_pairing(first: [Point], second: [Point], outcome: PairingOutcome) {
+  (pairing, overlaps) = match outcome {
+    :untangled(found) => (found, List<Overlap>())
+    :overlapping(found, left) => (found, left)
+  }
+
+  count = first.size
+  expect pairing.links.map(link => Int(link.from)) == indexes(count)
+  expect_each_once(pairing.links.map(link => link.to), count)
+  expect_each_once(pairing.start, count)
+  start = List.filled_by(count, from => Link { from, to: pairing.start[from] })
+  swaps = pairing.swaps.map(swap => {
+    Swap { removed: joined(swap.removed, count), added: joined(swap.added, count) }
+  })
+
+  expect_swaps_lead(first + second, joined(start, count), swaps, joined(pairing.links, count))
+  expect overlaps == overlaps_among(first, second, pairing.links)
+  expect (outcome is :untangled(_)) == overlaps.is_empty()
 }

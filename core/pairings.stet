@@ -1,0 +1,99 @@
+// Pairings between two groups of points.
+//
+// While it's being untangled, a pairing's points are in one list, with the second group after the
+// first. The caller sees indexes into each group.
+
+import ./geometry { Point, Segment, rejoining_shortens }
+import ./link_index { LinkIndex }
+import ./links { Link, Swap }
+import ./permutation { Permutation }
+import ./refusal { Refusal, refuse_repeats }
+import ./swapping
+
+// In every link here, `from` is an index in the first group and `to` is one in the second.
+pub data Pairing {
+  // The link of each point in the first group, in that group's order.
+  links: List<Link>,
+  // The partner that each point in the first group had before any swaps.
+  start: List<Size>,
+  swaps: List<Swap>,
+}
+
+// Two or more links that together cover one stretch of a line, each overlapping some of the others.
+// They're in the first group's order.
+pub data Overlap { links: List<Link> }
+
+// Only `untangled` is a success. Otherwise nothing crosses, but these overlaps are left.
+pub type PairingOutcome = untangled(Pairing) | overlapping(Pairing, List<Overlap>)
+
+pub fn connect(first: [Point], second: [Point], start: [Int]) -> PairingOutcome fails Refusal {
+  if first.size != second.size { fail :unequal_groups(first.size, second.size) }
+  points = first + second
+  refuse_repeats(points)
+  var partners = Permutation.of(start, second.size) else fail Refusal.invalid_start
+  first_partners = copy partners.items
+  untangled = swapping.untangle(points, joined_links(first_partners), (a, b) => {
+    try_swap(edit partners, points, a.from, b.from)
+  })
+
+  pairing = Pairing {
+    links: List.filled_by(first.size, from => Link { from, to: partners.items[from] }),
+    start: first_partners,
+    swaps: untangled.swaps.map(swap => Swap {
+      removed: by_group(swap.removed, first.size),
+      added: by_group(swap.added, first.size),
+    }),
+  }
+
+  if untangled.stuck.is_empty() { return :untangled(pairing) }
+  :overlapping(pairing, find_overlaps(points, partners.items, untangled.stuck))
+}
+
+fn joined_link(partners: [Size], from: Size) -> Link {
+  Link { from, to: partners.size + partners[from] }
+}
+
+fn joined_links(partners: [Size]) -> List<Link> {
+  List.filled_by(partners.size, from => joined_link(partners, from))
+}
+
+fn by_group(joined: [Link], group_size: Size) -> List<Link> {
+  joined.map(link => Link { from: link.from, to: link.to - group_size })
+}
+
+// Lets the points i and j of the first group exchange partners, if that's shorter.
+fn try_swap(edit partners: Permutation, points: [Point], i: Size, j: Size) -> Swap? {
+  a = joined_link(partners.items, i)
+  b = joined_link(partners.items, j)
+  a_forward = Segment { from: points[a.from], to: points[a.to] }
+  b_backward = Segment { from: points[b.to], to: points[b.from] }
+  if not rejoining_shortens(a_forward, b_backward) { return none }
+
+  partners.swap(i, j)
+  Swap { removed: [a, b], added: [joined_link(partners.items, i), joined_link(partners.items, j)] }
+}
+
+// Gathers all the links that a chain of contacts joins to each stuck one. Listing the contacts
+// themselves could take the square of the number of links.
+fn find_overlaps(points: [Point], partners: [Size], stuck: [Link]) -> List<Overlap> {
+  var unreported = LinkIndex.new(points), overlaps = List<Overlap>()
+  for link in joined_links(partners) { unreported.add(link) }
+  for link in stuck {
+    if not unreported.remove(link) { continue }
+    var gathered: List<Link> = [link], at = 0
+    while at < gathered.size {
+      if unreported.find_contact(gathered[at], _ => true) is some(other) {
+        _ = unreported.remove(other)
+        gathered.push(other)
+      } else {
+        at += 1
+      }
+    }
+
+    gathered.sort_by_int(each => each.from)
+    overlaps.push(Overlap { links: by_group(gathered, partners.size) })
+  }
+
+  overlaps.sort_by_int(overlap => overlap.links[0].from)
+  overlaps
+}

@@ -1,0 +1,62 @@
+import ../untangle { Link, Overlap, Pairing, Point, Swap, pair_up }
+import ./model { at }
+import ./rules { all_orders, expect_good_pairing, indexes, scatter }
+
+fn link(from: Size, to: Size) -> Link { Link { from, to } }
+
+test "crossed pairs exchange partners" {
+  outcome = pair_up([at(0, 0), at(0, 2)], [at(5, 2), at(5, 0)], [0, 1])
+  expect outcome == :untangled(Pairing {
+    links: [link(0, 1), link(1, 0)],
+    start: [0, 1],
+    swaps: [Swap { removed: [link(1, 1), link(0, 0)], added: [link(1, 0), link(0, 1)] }],
+  })
+}
+
+test "a link may not pass through another point" {
+  outcome = pair_up([at(0, 0), at(2, 0)], [at(4, 0), at(2, 3)], [0, 1])
+  :untangled(pairing) = outcome else panic("an overlap was left")
+  expect pairing.links == [link(0, 1), link(1, 0)]
+}
+
+test "links that overlap head on are parted" {
+  outcome = pair_up([at(0, 0), at(3, 0)], [at(2, 0), at(1, 0)], [0, 1])
+  :untangled(pairing) = outcome else panic("an overlap was left")
+  expect pairing.links == [link(0, 1), link(1, 0)]
+}
+
+test "links that overlap in one direction are reported, and not swapped" {
+  first = [at(0, 0), at(0, 5), at(1, 0)]
+  second = [at(2, 0), at(3, 5), at(3, 0)]
+  :overlapping(pairing, overlaps) = pair_up(first, second, [0, 1, 2]) else panic("no overlap")
+  expect pairing.swaps.is_empty()
+  expect overlaps == [Overlap { links: [link(0, 0), link(2, 2)] }]
+}
+
+test "two empty groups need no links" {
+  expect pair_up([], [], []) == :untangled(Pairing { links: [], start: [], swaps: [] })
+}
+
+test "a pairing is refused for unequal groups, a repeated point or a bad start" {
+  two = [at(0, 0), at(1, 0)]
+  expect pair_up(two, [at(5, 5)], [0]) fails :unequal_groups(2, 1)
+  expect pair_up(two, [at(5, 5), at(1, 0)], [0, 1]) fails :repeated_point(Point { x: 1, y: 0 })
+  expect pair_up(two, [at(5, 5), at(6, 5)], [0, 0]) fails :invalid_start
+  expect pair_up(two, [at(5, 5), at(6, 5)], [2, 3]) fails :invalid_start
+}
+
+test "every pairing along a line is untangled or reported" {
+  for order in all_orders(6) {
+    points = order.map(x => at(x, -2 * x))
+    expect_good_pairing(points[..3], points[3..], pair_up(points[..3], points[3..], indexes(3)))
+  }
+}
+
+test "a random pairing on a crowded grid is untangled or reported" (seed: Int, pairs: u8) {
+  for (width, height) in [(6, 6), (18, 2), (36, 1), (30, 30)] {
+    count = Int(pairs % 19)
+    points = scatter(seed, 2 * count, width, height)
+    (first, second) = (points[..count], points[count..])
+    expect_good_pairing(first, second, pair_up(first, second, indexes(count)))
+  }
+}
