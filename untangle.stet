@@ -3,6 +3,7 @@
 pub module
 
 import ./core/geometry
+import ./core/hilbert
 import ./core/links
 import ./core/pairings
 import ./core/refusal
@@ -17,14 +18,16 @@ pub type Overlap = pairings.Overlap
 pub type PairingOutcome = pairings.PairingOutcome
 pub type Refusal = refusal.Refusal
 
-// Untangles a tour into a simple polygon. `start` lists the points' indexes in visiting order.
-pub fn closed_tour(points: [Point], start: [Int]) -> Route fails Refusal {
-  routes.connect(:closed, points, start)
+// Connects the points into a simple polygon. To untangle a tour of your own, pass the points'
+// indexes in visiting order as `start`.
+pub fn closed_tour(points: [Point], start: [Int]? = none) -> Route fails Refusal {
+  routes.connect(:closed, points, start else hilbert.curve_order(points))
 }
 
-// Untangles a path, which may end up with other ends. `start` is as for `closed_tour`.
-pub fn open_path(points: [Point], start: [Int]) -> Route fails Refusal {
-  routes.connect(:open, points, start)
+// Connects the points into a path that doesn't touch itself. `start` is as for `closed_tour`, and
+// the path may end up with other ends.
+pub fn open_path(points: [Point], start: [Int]? = none) -> Route fails Refusal {
+  routes.connect(:open, points, start else hilbert.curve_order(points))
 }
 
 // Untangles a pairing. `start[i]` is the index in `second` of the partner of `first[i]`.

@@ -38,3 +38,10 @@ test "a random path on a crowded grid is untangled" (seed: Int, count: u8) {
     expect_good_path(points, open_path(points, indexes(points.size)))
   }
 }
+
+test "a path is built when there's no start" (seed: Int, count: u8) {
+  for (width, height) in [(5, 5), (12, 2), (25, 1), (30, 30)] {
+    points = scatter(seed, count % 36, width, height)
+    expect_good_path(points, open_path(points))
+  }
+}

@@ -56,3 +56,14 @@ test "a random tour on a crowded grid is untangled" (seed: Int, extra: u8) {
     expect_good_tour(points, closed_tour(points, indexes(points.size)))
   }
 }
+
+test "a tour is built when there's no start" (seed: Int, extra: u8) {
+  for (width, height) in [(5, 5), (12, 2), (30, 30)] {
+    points = scatter(seed, 13 + extra % 24, width, height)
+    expect_good_tour(points, closed_tour(points))
+  }
+}
+
+test "collinear points are refused when there's no start" {
+  expect closed_tour(model.grid(each(0..5), 1)) fails :collinear_tour
+}
