@@ -1,27 +1,93 @@
 // A set of links that can be searched for those in contact with another.
+//
+// It's a binary tree, whose shape is fixed by the points. Each leaf has a few points that are near
+// each other, and holds links that begin at them. Each node has the bounds of the links below it.
 
-import ./geometry { Point, contact }
-import ./links { Link, same_ends, segment_of }
+import ./bounds { Bounds, union }
+import ./geometry { Point, Segment, contact }
+import ./hilbert
+import ./links { Link, segment_of }
 
-pub type LinkIndex { points: [Point], links: List<Link> }
+const points_per_leaf = 8
+const root = 1
 
-pub fn LinkIndex.new(points: [Point]) -> LinkIndex { LinkIndex { points, links: [] } }
+// Node n's children are 2n and 2n + 1, and leaf i is node `leaves.size + i`.
+pub type LinkIndex {
+  points: [Point],
+  // Each point's place along the Hilbert curve.
+  ranks: List<Size>,
+  leaves: List<List<Link>>,
+  nodes: List<Bounds?>,
+}
 
-pub fn LinkIndex.add(edit self, link: Link) { @links.push(link) }
+pub fn LinkIndex.new(points: [Point]) -> LinkIndex {
+  var ranks = List<Size>.filled(points.size, 0), leaf_count = 1
+  for rank, point in hilbert.curve_order(points) { ranks[point] = rank }
+  while leaf_count * points_per_leaf < points.size { leaf_count *= 2 }
+  LinkIndex {
+    points,
+    ranks,
+    leaves: List.filled(leaf_count, List<Link>()),
+    nodes: List<Bounds?>.filled(2 * leaf_count, none),
+  }
+}
+
+pub fn LinkIndex.add(edit self, link: Link) {
+  (leaf, stored) = @place_for(link)
+  @leaves[leaf].push(stored)
+  @refit(leaf)
+}
 
 // Returns false if the link wasn't there. Its direction doesn't matter.
 pub fn LinkIndex.remove(edit self, link: Link) -> Bool {
-  at = @links.find_where(other => same_ends(link, other)) else return false
-  _ = @links.swap_remove(at)
+  (leaf, stored) = @place_for(link)
+  at = @leaves[leaf].find(stored) else return false
+  _ = @leaves[leaf].swap_remove(at)
+  @refit(leaf)
   true
 }
 
 // Offers `accept` the links that are in contact with this one, and returns the first that it takes.
+// They may be in either direction.
 pub fn LinkIndex.find_contact(self, link: Link, accept: fn(Link) -> Bool) -> Link? {
   segment = segment_of(link, @points)
-  for other in @links {
-    if contact(segment, segment_of(other, @points)) != :apart and accept(other) { return other }
-  }
+  var node = root
+  loop {
+    if @nodes[node] is some(bounds) and bounds.may_meet(segment) {
+      if node < @leaves.size {
+        node *= 2
+        continue
+      }
 
-  none
+      for other in @leaves[node - @leaves.size] {
+        if contact(segment, segment_of(other, @points)) != :apart and accept(other) { return other }
+      }
+    }
+
+    // Go up past the right children, and then across.
+    while node % 2 == 1 {
+      if node == root { return none }
+      node /= 2
+    }
+
+    node += 1
+  }
+}
+
+// A link is stored so that it begins at the end with the lower rank.
+fn LinkIndex.place_for(self, link: Link) -> (Size, Link) {
+  stored = if @ranks[link.from] < @ranks[link.to] { link } else { link.reversed() }
+  (@ranks[stored.from] / points_per_leaf, stored)
+}
+
+// Brings the bounds of a leaf, and of the nodes above it, up to date.
+fn LinkIndex.refit(edit self, leaf: Size) {
+  var node = @leaves.size + leaf, bounds: Bounds? = none
+  for link in @leaves[leaf] { bounds = union(bounds, Bounds.of(segment_of(link, @points))) }
+  while @nodes[node] != bounds {
+    @nodes[node] = bounds
+    if node == root { return }
+    node /= 2
+    bounds = union(@nodes[2 * node], @nodes[2 * node + 1])
+  }
 }

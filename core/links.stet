@@ -3,6 +3,8 @@ import ./geometry { Point, Segment }
 // A straight link between two points, which are given by their indexes.
 pub data Link { from: Size, to: Size }
 
+pub fn Link.reversed(self) -> Link { Link { from: @to, to: @from } }
+
 // One step that made the arrangement strictly shorter.
 pub data Swap { removed: List<Link>, added: List<Link> }
 
@@ -11,4 +13,4 @@ pub fn segment_of(link: Link, points: [Point]) -> Segment {
 }
 
 // True if the links join the same two points, in either direction.
-pub fn same_ends(a: Link, b: Link) -> Bool { a == b or (a.from == b.to and a.to == b.from) }
+pub fn same_ends(a: Link, b: Link) -> Bool { a == b or a == b.reversed() }

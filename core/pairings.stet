@@ -33,7 +33,7 @@ pub fn connect(first: [Point], second: [Point], start: [Int]) -> PairingOutcome 
   var partners = Permutation.of(start, second.size) else fail Refusal.invalid_start
   first_partners = copy partners.items
   untangled = swapping.untangle(points, joined_links(first_partners), (a, b) => {
-    try_swap(edit partners, points, a.from, b.from)
+    try_swap(edit partners, points, first_end(a), first_end(b))
   })
 
   pairing = Pairing {
@@ -56,6 +56,9 @@ fn joined_link(partners: [Size], from: Size) -> Link {
 fn joined_links(partners: [Size]) -> List<Link> {
   List.filled_by(partners.size, from => joined_link(partners, from))
 }
+
+// The end that's in the first group, whichever way round the link is given.
+fn first_end(joined: Link) -> Size { min(joined.from, joined.to) }
 
 fn by_group(joined: [Link], group_size: Size) -> List<Link> {
   joined.map(link => Link { from: link.from, to: link.to - group_size })
@@ -84,7 +87,7 @@ fn find_overlaps(points: [Point], partners: [Size], stuck: [Link]) -> List<Overl
     while at < gathered.size {
       if unreported.find_contact(gathered[at], _ => true) is some(other) {
         _ = unreported.remove(other)
-        gathered.push(other)
+        gathered.push(joined_link(partners, first_end(other)))
       } else {
         at += 1
       }
