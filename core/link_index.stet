@@ -6,7 +6,7 @@
 import ./bounds { Bounds, union }
 import ./geometry { Point, Segment, contact }
 import ./hilbert
-import ./links { Link, segment_of }
+import ./links { Link, same_ends, segment_of }
 
 const points_per_leaf = 8
 const root = 1
@@ -20,16 +20,19 @@ pub type LinkIndex {
   nodes: List<Bounds?>,
 }
 
-pub fn LinkIndex.new(points: [Point]) -> LinkIndex {
+pub fn LinkIndex.new(points: [Point], links: [Link]) -> LinkIndex {
   var ranks = List<Size>.filled(points.size, 0), leaf_count = 1
   for rank, point in hilbert.curve_order(points) { ranks[point] = rank }
   while leaf_count * points_per_leaf < points.size { leaf_count *= 2 }
-  LinkIndex {
+  var index = LinkIndex {
     points,
     ranks,
     leaves: List.filled(leaf_count, List<Link>()),
     nodes: List<Bounds?>.filled(2 * leaf_count, none),
   }
+
+  for link in links { index.add(link) }
+  index
 }
 
 pub fn LinkIndex.add(edit self, link: Link) {
@@ -47,30 +50,46 @@ pub fn LinkIndex.remove(edit self, link: Link) -> Bool {
   true
 }
 
-// Offers `accept` the links that are in contact with this one, and returns the first that it takes.
-// They may be in either direction.
-pub fn LinkIndex.find_contact(self, link: Link, accept: fn(Link) -> Bool) -> Link? {
+pub fn LinkIndex.has(self, link: Link) -> Bool {
+  (leaf, stored) = @place_for(link)
+  @leaves[leaf].has(stored)
+}
+
+// Offers `accept` the other links that are in contact with this one, and returns the first that it
+// takes. They may be in either direction. The bits of `shuffle` choose which child comes first at
+// each level of the tree, and so the order of the offers.
+pub fn LinkIndex.find_contact(self, link: Link, shuffle: u64, accept: fn(Link) -> Bool) -> Link? {
   segment = segment_of(link, @points)
-  var node = root
+
+  // `step` numbers the nodes as if the children were exchanged wherever `flips` has a 1.
+  flips = Int(shuffle % u64(@leaves.size))
+  var step = root, height = @leaves.size.trailing_zeros()
   loop {
+    node = step ^ (flips >> height)
     if @nodes[node] is some(bounds) and bounds.may_meet(segment) {
-      if node < @leaves.size {
-        node *= 2
+      if height > 0 {
+        step *= 2
+        height -= 1
         continue
       }
 
       for other in @leaves[node - @leaves.size] {
-        if contact(segment, segment_of(other, @points)) != :apart and accept(other) { return other }
+        if same_ends(link, other) or contact(segment, segment_of(other, @points)) == :apart {
+          continue
+        }
+
+        if accept(other) { return other }
       }
     }
 
-    // Go up past the right children, and then across.
-    while node % 2 == 1 {
-      if node == root { return none }
-      node /= 2
+    // Go up past the second children, and then across.
+    while step % 2 == 1 {
+      if step == root { return none }
+      step /= 2
+      height += 1
     }
 
-    node += 1
+    step += 1
   }
 }
 

@@ -1,30 +1,31 @@
 import random
 import ../tests/model
 import ../tests/rules { scatter }
-import ./links { same_ends }
 
 fn ends(link: Link) -> (Size, Size) { (min(link.from, link.to), max(link.from, link.to)) }
 
 test "the index finds the same contacts as a search of every link" (seed: Int) {
   points = scatter(seed, 70, 12, 12)
-  var rng = random.new(seed), index = LinkIndex.new(points), present = List<Link>()
+  var rng = random.new(seed), index = LinkIndex.new(points, []), present = List<Link>()
   for _ in 0..120 {
     from = rng.below(points.size)
     link = Link { from, to: (from + 1 + rng.below(points.size - 1)) % points.size }
     var offered = List<Link>()
-    found = index.find_contact(link, other => {
+    found = index.find_contact(link, rng.next(), other => {
       offered.push(other)
       false
     })
 
     expected = present.filter(other => {
-      model.meeting(segment_of(link, points), segment_of(other, points)) != :apart
+      ends(other) != ends(link)
+        and model.meeting(segment_of(link, points), segment_of(other, points)) != :apart
     })
 
     expect found is none
     expect offered.map(ends).sorted() == expected.map(ends).sorted()
 
-    if not present.any(other => same_ends(link, other)) {
+    expect index.has(link) == present.map(ends).has(ends(link))
+    if not index.has(link) {
       expect not index.remove(link)
       index.add(link)
       present.push(link)

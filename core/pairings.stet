@@ -79,13 +79,12 @@ fn try_swap(edit partners: Permutation, points: [Point], i: Size, j: Size) -> Sw
 // Gathers all the links that a chain of contacts joins to each stuck one. Listing the contacts
 // themselves could take the square of the number of links.
 fn find_overlaps(points: [Point], partners: [Size], stuck: [Link]) -> List<Overlap> {
-  var unreported = LinkIndex.new(points), overlaps = List<Overlap>()
-  for link in joined_links(partners) { unreported.add(link) }
+  var unreported = LinkIndex.new(points, joined_links(partners)), overlaps = List<Overlap>()
   for link in stuck {
     if not unreported.remove(link) { continue }
-    var gathered: List<Link> = [link], at = 0
+    var gathered: List<Link> = [joined_link(partners, first_end(link))], at = 0
     while at < gathered.size {
-      if unreported.find_contact(gathered[at], _ => true) is some(other) {
+      if unreported.find_contact(gathered[at], 0, _ => true) is some(other) {
         _ = unreported.remove(other)
         gathered.push(joined_link(partners, first_end(other)))
       } else {

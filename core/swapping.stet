@@ -1,8 +1,9 @@
 // The search for links to swap, which is the same for every kind of arrangement.
 
+import random
 import ./geometry { Point }
 import ./link_index { LinkIndex }
-import ./links { Link, Swap, same_ends }
+import ./links { Link, Swap }
 
 // `stuck` has at least one link from every two that are still in contact.
 pub data Untangled { swaps: List<Swap>, stuck: List<Link> }
@@ -13,47 +14,41 @@ pub data Untangled { swaps: List<Swap>, stuck: List<Link> }
 // the arrangement by replacing one or both, it does that and returns the swap. There are only so
 // many arrangements, and a shorter one is never an earlier one, so this ends.
 pub fn untangle(points: [Point], links: [Link], try_swap: fn(Link, Link) -> Swap?) -> Untangled {
-  var settled = LinkIndex.new(points), pending = links.reversed(), swaps = List<Swap>()
+  // Always taking the first contact tends to pick a link's nearest neighbor, and then takes as many
+  // swaps as a bubble sort. The seed is fixed, so the same input gives the same answer.
+  var rng = random.new(0)
+  var index = LinkIndex.new(points, links), swaps = List<Swap>()
+
+  // Of any two links that are in contact, at least one is a suspect when a round begins.
+  var suspects = copy links
   loop {
     swaps_before = swaps.size
-    stuck = settle(edit settled, pending, edit swaps, try_swap)
+    var changed = List<Link>(), stuck = List<Link>()
+    for link in suspects {
+      if not index.has(link) { continue }
+      var has_contact = false, made: Swap? = none
+      _ = index.find_contact(link, rng.next(), other => {
+        has_contact = true
+        made = try_swap(link, other)
+        made is not none
+      })
+
+      if take made is some(swap) {
+        for old_link in swap.removed { _ = index.remove(old_link) }
+        for new_link in swap.added { index.add(new_link) }
+        changed.extend(swap.added)
+
+        // The swap may have replaced only the other link.
+        if index.has(link) { changed.push(link) }
+        swaps.push(swap)
+      } else if has_contact {
+        stuck.push(link)
+      }
+    }
+
     if swaps.size == swaps_before { return Untangled { swaps, stuck } }
 
     // A swap turns part of a route around, which can free links that were stuck far away from it.
-    pending = []
-    for link in stuck {
-      if settled.remove(link) { pending.push(link) }
-    }
+    suspects = changed + stuck
   }
-}
-
-// Tries each pending link against the settled ones, and either swaps it or adds it to them. Returns
-// those that were added in spite of a contact, though a later swap may have replaced them.
-fn settle(
-  edit settled: LinkIndex,
-  take pending: List<Link>,
-  edit swaps: List<Swap>,
-  try_swap: fn(Link, Link) -> Swap?,
-) -> List<Link> {
-  var stuck = List<Link>()
-  while pending.pop() is some(link) {
-    var has_contact = false, made: Swap? = none
-    _ = settled.find_contact(link, other => {
-      has_contact = true
-      made = try_swap(link, other)
-      made is not none
-    })
-
-    if take made is some(swap) {
-      for removed in swap.removed { _ = settled.remove(removed) }
-      if not swap.removed.any(removed => same_ends(removed, link)) { pending.push(link) }
-      pending.extend(swap.added)
-      swaps.push(swap)
-    } else {
-      settled.add(link)
-      if has_contact { stuck.push(link) }
-    }
-  }
-
-  stuck
 }

@@ -9,7 +9,7 @@ test "crossed pairs exchange partners" {
   expect outcome == :untangled(Pairing {
     links: [link(0, 1), link(1, 0)],
     start: [0, 1],
-    swaps: [Swap { removed: [link(1, 1), link(0, 0)], added: [link(1, 0), link(0, 1)] }],
+    swaps: [Swap { removed: [link(0, 0), link(1, 1)], added: [link(0, 1), link(1, 0)] }],
   })
 }
 
@@ -59,4 +59,13 @@ test "a random pairing on a crowded grid is untangled or reported" (seed: Int, p
     (first, second) = (points[..count], points[count..])
     expect_good_pairing(first, second, pair_up(first, second, indexes(count)))
   }
+}
+
+test "two rows that are paired at random take far fewer swaps than they have crossings" {
+  count = 200  // There are about 10,000 crossings.
+  first = scatter(1, count, count, 1)
+  second = scatter(2, count, count, 1).map(point => at(point.x, 50))
+  :untangled(pairing) = pair_up(first, second, indexes(count)) else panic("an overlap was left")
+  expect pairing.links.all(each => first[each.from].x == second[each.to].x)
+  expect pairing.swaps.size < 2_000
 }
