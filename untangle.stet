@@ -30,7 +30,9 @@ pub fn open_path(points: [Point], start: [Int]? = none) -> Route fails Refusal {
   routes.connect(:open, points, start else hilbert.curve_order(points))
 }
 
-// Untangles a pairing. `start[i]` is the index in `second` of the partner of `first[i]`.
-pub fn pair_up(first: [Point], second: [Point], start: [Int]) -> PairingOutcome fails Refusal {
+// Pairs each point in `first` with one in `second`. To untangle a pairing of your own, pass a
+// `start` in which `start[i]` is the index in `second` of the partner of `first[i]`.
+pub fn pair_up(first: [Point], second: [Point], start: [Int]? = none) -> PairingOutcome
+    fails Refusal {
   pairings.connect(first, second, start)
 }

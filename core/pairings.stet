@@ -4,6 +4,7 @@
 // first. The caller sees indexes into each group.
 
 import ./geometry { Point, Segment, rejoining_shortens }
+import ./halving
 import ./link_index { LinkIndex }
 import ./links { Link, Swap }
 import ./permutation { Permutation }
@@ -26,11 +27,12 @@ pub data Overlap { links: List<Link> }
 // Only `untangled` is a success. Otherwise nothing crosses, but these overlaps are left.
 pub type PairingOutcome = untangled(Pairing) | overlapping(Pairing, List<Overlap>)
 
-pub fn connect(first: [Point], second: [Point], start: [Int]) -> PairingOutcome fails Refusal {
+pub fn connect(first: [Point], second: [Point], start: [Int]?) -> PairingOutcome fails Refusal {
   if first.size != second.size { fail :unequal_groups(first.size, second.size) }
   points = first + second
   refuse_repeats(points)
-  var partners = Permutation.of(start, second.size) else fail Refusal.invalid_start
+  proposed = copy start else halving.partners(first, second)
+  var partners = Permutation.of(proposed, second.size) else fail Refusal.invalid_start
   first_partners = copy partners.items
   untangled = swapping.untangle(points, joined_links(first_partners), (a, b) => {
     try_swap(edit partners, points, first_end(a), first_end(b))

@@ -69,3 +69,21 @@ test "two rows that are paired at random take far fewer swaps than they have cro
   expect pairing.links.all(each => first[each.from].x == second[each.to].x)
   expect pairing.swaps.size < 2_000
 }
+
+test "a pairing is built when there's no start" (seed: Int, pairs: u8) {
+  for (width, height) in [(6, 6), (18, 2), (36, 1), (30, 30)] {
+    count = Int(pairs % 19)
+    points = scatter(seed, 2 * count, width, height)
+    (first, second) = (points[..count], points[count..])
+    expect_good_pairing(first, second, pair_up(first, second))
+  }
+}
+
+test "a formation that shifts aside keeps its shape" {
+  first = scatter(1, 25, 5, 5)
+  second = scatter(2, 25, 5, 5).map(point => at(point.x + 20, point.y + 7))
+  :untangled(pairing) = pair_up(first, second) else panic("an overlap was left")
+  for each in pairing.links {
+    expect second[each.to] == at(first[each.from].x + 20, first[each.from].y + 7)
+  }
+}
