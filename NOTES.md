@@ -3,7 +3,7 @@
 ## Open questions
 - **May an open path's ends change?** The spec doesn't fix them, so they may. When an end lies on one of the path's own links, a swap may trade that one link for a shorter one, which makes another point the end. Without that, a path that doubles back on itself at its end couldn't be untangled.
 - **May both groups of a pairing hold the same point,** as when one member of a formation stays put? The spec asks for distinct points, so that's refused.
-- **Should a pairing get longer to lose an overlap?** The spec says that every swap shortens, so it doesn't. A reported overlap means that no swap of two touching links helps, and not that every pairing of those points has one.
+- **Should a pairing get longer to lose an overlap?** The spec says that every swap shortens, so the caller's own start never does. When the package builds the start, it looks for one without overlaps, even if that's longer. That search is complete for up to 10 pairs. Beyond that, a reported overlap doesn't mean that every pairing of those points has one.
 
 ## Rules that must always hold
 1. A tour or a path visits every point exactly once.

@@ -3,6 +3,7 @@
 // While it's being untangled, a pairing's points are in one list, with the second group after the
 // first. The caller sees indexes into each group.
 
+import ./detours
 import ./geometry { Point, Segment, rejoining_shortens }
 import ./halving
 import ./link_index { LinkIndex }
@@ -31,19 +32,31 @@ pub fn connect(first: [Point], second: [Point], start: [Int]?) -> PairingOutcome
   if first.size != second.size { fail :unequal_groups(first.size, second.size) }
   points = first + second
   refuse_repeats(points)
-  proposed = copy start else halving.partners(first, second)
-  var partners = Permutation.of(proposed, second.size) else fail Refusal.invalid_start
+  if start is some(given) { return untangle_from(points, given) }
+
+  outcome = untangle_from(points, halving.partners(first, second))
+  :overlapping(pairing, _) = outcome else return outcome
+
+  // The start was ours to choose, so look for a better one.
+  stuck_at = joined_links(pairing.links.map(link => link.to))
+  better = detours.avoid_overlaps(points, stuck_at) else return outcome
+  untangle_from(points, better)
+}
+
+fn untangle_from(points: [Point], start: [Int]) -> PairingOutcome fails Refusal {
+  group_size = points.size / 2
+  var partners = Permutation.of(start, group_size) else fail Refusal.invalid_start
   first_partners = copy partners.items
   untangled = swapping.untangle(points, joined_links(first_partners), (a, b) => {
     try_swap(edit partners, points, first_end(a), first_end(b))
   })
 
   pairing = Pairing {
-    links: List.filled_by(first.size, from => Link { from, to: partners.items[from] }),
+    links: List.filled_by(group_size, from => Link { from, to: partners.items[from] }),
     start: first_partners,
     swaps: untangled.swaps.map(swap => Swap {
-      removed: by_group(swap.removed, first.size),
-      added: by_group(swap.added, first.size),
+      removed: by_group(swap.removed, group_size),
+      added: by_group(swap.added, group_size),
     }),
   }
 

@@ -1,6 +1,6 @@
 import ../untangle { Link, Overlap, Pairing, Point, Swap, pair_up }
 import ./model { at }
-import ./rules { all_orders, expect_good_pairing, indexes, scatter }
+import ./rules { all_orders, can_be_paired_clearly, expect_good_pairing, indexes, scatter }
 
 fn link(from: Size, to: Size) -> Link { Link { from, to } }
 
@@ -85,5 +85,15 @@ test "a formation that shifts aside keeps its shape" {
   :untangled(pairing) = pair_up(first, second) else panic("an overlap was left")
   for each in pairing.links {
     expect second[each.to] == at(first[each.from].x + 20, first[each.from].y + 7)
+  }
+}
+
+test "a small pairing that's built has an overlap only if every pairing of its points has one" {
+  for seed in 0..200 {
+    points = scatter(seed, 10, 5, 2 + seed % 2)
+    (first, second) = (points[..5], points[5..])
+    outcome = pair_up(first, second)
+    expect_good_pairing(first, second, outcome)
+    expect (outcome is :untangled(_)) == can_be_paired_clearly(first, second)
   }
 }

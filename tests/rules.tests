@@ -125,3 +125,11 @@ pub fn expect_good_pairing(first: [Point], second: [Point], outcome: PairingOutc
   expect overlaps == overlaps_among(first, second, pairing.links)
   expect (outcome is :untangled(_)) == overlaps.is_empty()
 }
+
+// Tries every pairing.
+pub fn can_be_paired_clearly(first: [Point], second: [Point]) -> Bool {
+  all_orders(first.size).any(partners => {
+    drawn = List.filled_by(first.size, i => Segment { from: first[i], to: second[partners[i]] })
+    indexes(drawn.size).all(i => drawn[..i].all(other => model.meeting(drawn[i], other) == :apart))
+  })
+}
