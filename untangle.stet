@@ -2,12 +2,12 @@
 
 pub module
 
-import ./core/geometry
-import ./core/hilbert
+import ./core/geometry { are_all_in_line, has_repeat }
 import ./core/links
-import ./core/pairings
+import ./core/pairings { pairs_each_once }
+import ./core/permutation { is_bad_start }
 import ./core/refusal
-import ./core/routes
+import ./core/routes { visits_each_once }
 
 pub type Point = geometry.Point
 pub type Link = links.Link
@@ -21,18 +21,34 @@ pub type Refusal = refusal.Refusal
 // Connects the points into a simple polygon. To untangle a tour of your own, pass the points'
 // indexes in visiting order as `start`.
 pub fn closed_tour(points: [Point], start: [Int]? = none) -> Route fails Refusal {
-  routes.connect(:closed, points, start else hilbert.curve_order(points))
+  claim if succeeds {
+    visits_each_once(result, points.size) and result.links.size == points.size
+  }
+
+  claim fails == (has_repeat(points) or are_all_in_line(points) or is_bad_start(start, points.size))
+
+  routes.connect(:closed, points, start)
 }
 
 // Connects the points into a path that doesn't touch itself. `start` is as for `closed_tour`, and
 // the path may end up with other ends.
 pub fn open_path(points: [Point], start: [Int]? = none) -> Route fails Refusal {
-  routes.connect(:open, points, start else hilbert.curve_order(points))
+  claim if succeeds {
+    visits_each_once(result, points.size) and result.links.size == max(points.size - 1, 0)
+  }
+
+  claim fails == (has_repeat(points) or is_bad_start(start, points.size))
+
+  routes.connect(:open, points, start)
 }
 
 // Pairs each point in `first` with one in `second`. To untangle a pairing of your own, pass a
 // `start` in which `start[i]` is the index in `second` of the partner of `first[i]`.
 pub fn pair_up(first: [Point], second: [Point], start: [Int]? = none) -> PairingOutcome
     fails Refusal {
+  claim if succeeds { pairs_each_once(result, first.size) }
+  claim fails
+    == (first.size != second.size or has_repeat(first + second) or is_bad_start(start, first.size))
+
   pairings.connect(first, second, start)
 }

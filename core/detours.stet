@@ -44,8 +44,12 @@ fn pair_clearly(rest: LinkIndex, points: [Point], patch: [Link]) -> List<Link>? 
 
 // Picks a link from each list, so that no two have the same end or are in contact.
 fn choose(points: [Point], choices: [List<Link>]) -> List<Link>? {
+  claim terminates
+
   fewest = choices.find_min_by(options => options.size) else return List<Link>()
   others = choices[..fewest] + choices[fewest + 1..]
+
+  // allow(deep-input): each call has one list fewer, and there are `patch_size` at first.
   for link in choices[fewest] {
     left = others.map(options => options.filter(option => are_compatible(points, link, option)))
     if choose(points, left) is some(chosen) { return chosen + [link] }

@@ -21,6 +21,16 @@ pub spec fn signed_area(a: Point, b: Point, c: Point) -> Int {
   (b.x - a.x) * (c.y - a.y) - (b.y - a.y) * (c.x - a.x)
 }
 
+pub spec fn has_repeat(points: [Point]) -> Bool { not points.all_distinct(point => point) }
+
+pub spec fn are_all_in_line(points: [Point]) -> Bool {
+  every a in points {
+    every b in points {
+      every c in points { signed_area(a, b, c) == 0 }
+    }
+  }
+}
+
 // Returns 1 if c is to the left of the line from a to b, -1 if it's to the right, and 0 if on it.
 pub fn side(a: Point, b: Point, c: Point) -> Int {
   claim result

@@ -29,12 +29,16 @@ fn spots(points: [Point], origin: Point) -> List<Spot> {
 
 // Reorders both groups so that partners are at the same position.
 fn line_up(edit first: [Spot], edit second: [Spot]) {
+  claim terminates
+
   if first.size < 2 { return }
 
   (run, rise) = cut_direction(first, second)
   half = first.size / 2
   sorted.select_nth(edit first, half, (a, b) => place(a, run, rise) < place(b, run, rise))
   sorted.select_nth(edit second, half, (a, b) => place(a, run, rise) < place(b, run, rise))
+
+  // allow(deep-input): each call has half as many points.
   line_up(edit first[..half], edit second[..half])
   line_up(edit first[half..], edit second[half..])
 }

@@ -4,11 +4,11 @@
 // first. The caller sees indexes into each group.
 
 import ./detours
-import ./geometry { Point, Segment, rejoining_shortens }
+import ./geometry { Point, Segment, has_repeat, rejoining_shortens }
 import ./halving
 import ./link_index { LinkIndex }
 import ./links { Link, Swap }
-import ./permutation { Permutation }
+import ./permutation { Permutation, is_bad_start, uses_each_once }
 import ./refusal { Refusal, refuse_repeats }
 import ./swapping
 
@@ -28,26 +28,46 @@ pub data Overlap { links: List<Link> }
 // Only `untangled` is a success. Otherwise nothing crosses, but these overlaps are left.
 pub type PairingOutcome = untangled(Pairing) | overlapping(Pairing, List<Overlap>)
 
+// True if link i begins at point i of the first group, and each point of the second ends one link.
+pub spec fn pairs_each_once(outcome: PairingOutcome, group_size: Int) -> Bool {
+  links = match outcome {
+    :untangled(pairing) | :overlapping(pairing, _) => pairing.links
+  }
+
+  uses_each_once(links.map(link => Int(link.to)), group_size)
+    and every i, link in links { link.from == i }
+}
+
 pub fn connect(first: [Point], second: [Point], start: [Int]?) -> PairingOutcome fails Refusal {
+  claim if succeeds { pairs_each_once(result, first.size) }
+  claim fails
+    == (first.size != second.size or has_repeat(first + second) or is_bad_start(start, first.size))
+
   if first.size != second.size { fail :unequal_groups(first.size, second.size) }
   points = first + second
   refuse_repeats(points)
-  if start is some(given) { return untangle_from(points, given) }
+  if start is some(given) {
+    partners = Permutation.of(given, first.size) else fail Refusal.invalid_start
+    return untangle_from(points, partners)
+  }
 
-  outcome = untangle_from(points, halving.partners(first, second))
+  outcome = untangle_from(points, Permutation.built(halving.partners(first, second), first.size))
   :overlapping(pairing, _) = outcome else return outcome
 
   // The start was ours to choose, so look for a better one.
   stuck_at = joined_links(pairing.links.map(link => link.to))
   better = detours.avoid_overlaps(points, stuck_at) else return outcome
-  untangle_from(points, better)
+  untangle_from(points, Permutation.built(better, first.size))
 }
 
-fn untangle_from(points: [Point], start: [Int]) -> PairingOutcome fails Refusal {
-  group_size = points.size / 2
-  var partners = Permutation.of(start, group_size) else fail Refusal.invalid_start
+fn untangle_from(points: [Point], take partners: Permutation) -> PairingOutcome {
+  claim pairs_each_once(result, old partners.items.size)
+
+  group_size = partners.items.size
   first_partners = copy partners.items
   untangled = swapping.untangle(points, joined_links(first_partners), (a, b) => {
+    invariant partners.items.size == group_size
+
     try_swap(edit partners, points, first_end(a), first_end(b))
   })
 
@@ -81,6 +101,8 @@ fn by_group(joined: [Link], group_size: Size) -> List<Link> {
 
 // Lets the points i and j of the first group exchange partners, if that's shorter.
 fn try_swap(edit partners: Permutation, points: [Point], i: Size, j: Size) -> Swap? {
+  claim partners.items.size == old partners.items.size
+
   a = joined_link(partners.items, i)
   b = joined_link(partners.items, j)
   a_forward = Segment { from: points[a.from], to: points[a.to] }

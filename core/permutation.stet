@@ -14,12 +14,29 @@ pub spec fn uses_each_once(list: [Int], count: Int) -> Bool {
     and every item in 0..count { list.has(item) }
 }
 
+pub spec fn is_bad_start(start: [Int]?, count: Int) -> Bool {
+  start is some(given) and not uses_each_once(given, count)
+}
+
 pub fn Permutation.of(list: [Int], count: Size) -> Permutation? {
+  claim (result is not none) == uses_each_once(list, count)
+  claim if result is some(made) {
+    made.items.size == count and every i, item in list { made.items[i] == item }
+  }
+
   if list.size != count { return none }
 
   unseen = count
   var items = List<Size>(), positions = List.filled(count, unseen)
   for at, item in list {
+    invariant items.size == at and positions.size == count
+    invariant every i in 0..at {
+      items[i] == list[i] and items[i] < count and positions[items[i]] == i
+    }
+
+    invariant every other, i in positions { i == unseen or (i < at and items[i] == other) }
+    invariant positions.count(i => i == unseen) == count - at
+
     if not (0 <= item < count) or positions[item] != unseen { return none }
     positions[item] = at
     items.push(item)
@@ -28,10 +45,19 @@ pub fn Permutation.of(list: [Int], count: Size) -> Permutation? {
   Permutation { items, positions }
 }
 
+// For an order that the package worked out itself.
+pub fn Permutation.built(list: [Int], count: Size) -> Permutation {
+  claim result.items.size == count
+
+  Permutation.of(list, count) else panic("a start that's built uses each point once")
+}
+
 pub fn Permutation.position_of(self, item: Size) -> Size { @positions[item] }
 
 // Exchanges the items at two positions.
 pub fn Permutation.swap(edit self, i: Size, j: Size) {
+  claim @items.size == old @items.size
+
   @items.swap(i, j)
   @positions[@items[i]] = i
   @positions[@items[j]] = j
@@ -39,6 +65,8 @@ pub fn Permutation.swap(edit self, i: Size, j: Size) {
 
 // Reverses the items at the positions in first..=last.
 pub fn Permutation.reverse(edit self, first: Size, last: Size) {
+  claim @items.size == old @items.size
+
   var low = first, high = last
   while low < high {
     @swap(low, high)

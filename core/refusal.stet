@@ -1,4 +1,4 @@
-import ./geometry { Point }
+import ./geometry { Point, has_repeat }
 
 pub type Refusal =
   | repeated_point(Point)
@@ -18,8 +18,13 @@ Refusal is Shown {
 }
 
 pub fn refuse_repeats(points: [Point]) fails Refusal {
+  claim fails == has_repeat(points)
+
   var seen = Set<Point>()
-  for point in points {
+  for at, point in points {
+    invariant every other: Point { seen.has(other) == points[..at].has(other) }
+    invariant not has_repeat(points[..at])
+
     if seen.has(point) { fail :repeated_point(point) }
     seen.add(point)
   }

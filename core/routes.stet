@@ -1,8 +1,9 @@
 // Closed tours and open paths.
 
-import ./geometry { Point, rejoining_shortens, side }
+import ./geometry { Point, are_all_in_line, has_repeat, rejoining_shortens, side }
+import ./hilbert
 import ./links { Link, Swap, segment_of }
-import ./permutation { Permutation }
+import ./permutation { Permutation, is_bad_start, uses_each_once }
 import ./refusal { Refusal, refuse_repeats }
 import ./swapping
 
@@ -18,12 +19,38 @@ pub data Route {
   swaps: List<Swap>,
 }
 
-pub fn connect(shape: Shape, points: [Point], start: [Int]) -> Route fails Refusal {
+// True if the order has each point once, and each link goes from a point in it to the next.
+pub spec fn visits_each_once(route: Route, count: Int) -> Bool {
+  uses_each_once(route.order.map(point => Int(point)), count)
+    and route.links.size <= count
+    and every i, link in route.links {
+      link.from == route.order[i] and link.to == route.order[if i == count - 1 { 0 } else { i + 1 }]
+    }
+}
+
+pub fn connect(shape: Shape, points: [Point], start: [Int]?) -> Route fails Refusal {
+  claim if succeeds { visits_each_once(result, points.size) }
+  claim if succeeds {
+    result.links.size == if shape == :closed { points.size } else { max(points.size - 1, 0) }
+  }
+
+  claim fails
+    == (has_repeat(points)
+      or (shape == :closed and are_all_in_line(points))
+      or is_bad_start(start, points.size))
+
   refuse_repeats(points)
   if shape == :closed and are_collinear(points) { fail :collinear_tour }
-  var order = Permutation.of(start, points.size) else fail Refusal.invalid_start
+  var order = if start is some(given) {
+    Permutation.of(given, points.size) else fail Refusal.invalid_start
+  } else {
+    Permutation.built(hilbert.curve_order(points), points.size)
+  }
+
   first_order = copy order.items
   untangled = swapping.untangle(points, links_along(shape, first_order), (a, b) => {
+    invariant order.items.size == points.size
+
     try_swap(edit order, shape, points, a, b)
   })
 
@@ -41,8 +68,10 @@ pub fn connect(shape: Shape, points: [Point], start: [Int]) -> Route fails Refus
   }
 }
 
-// The points have to be distinct.
 fn are_collinear(points: [Point]) -> Bool {
+  proved require not has_repeat(points)
+  claim result == are_all_in_line(points)
+
   points.size < 3 or points.all(point => side(points[0], points[1], point) == 0)
 }
 
@@ -66,6 +95,8 @@ fn position_of(order: Permutation, link: Link) -> Size {
 }
 
 fn try_swap(edit order: Permutation, shape: Shape, points: [Point], a: Link, b: Link) -> Swap? {
+  claim order.items.size == old order.items.size
+
   i = min(position_of(order, a), position_of(order, b))
   j = max(position_of(order, a), position_of(order, b))
   earlier = link_at(order.items, i)
