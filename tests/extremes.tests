@@ -1,0 +1,46 @@
+// Scaling and moving the points changes neither contacts nor which lengths are shorter. So an
+// answer for huge coordinates has to be good for the small points that they were made from.
+
+import ../untangle { Point, closed_tour, open_path, pair_up }
+import ./model { at }
+import ./rules { expect_good_pairing, expect_good_path, expect_good_tour, indexes, scatter }
+
+// Each spreads a 6 by 6 grid from a corner: over all of Int, and tightly at each of its ends.
+fn placements() -> List<(Int, Int)> {
+  [(Int.min_value(), 3_689_348_814_741_910_323), (Int.min_value(), 1), (Int.max_value() - 5, 1)]
+}
+
+fn placed(points: [Point], corner: Int, spacing: Int) -> List<Point> {
+  points.map(point => {
+    at(Int(i128(point.x) * spacing + corner), Int(i128(point.y) * spacing + corner))
+  })
+}
+
+test "every kind of arrangement works at the limits of Int" (seed: Int, has_start: Bool) {
+  small = scatter(seed, 20, 6, 6)
+  order = indexes(20)
+  route_start: [Int]? = if has_start { order[..] } else { none }
+  pairing_start: [Int]? = if has_start { order[..10] } else { none }
+  for (corner, spacing) in placements() {
+    huge = placed(small, corner, spacing)
+    expect_good_tour(small, closed_tour(huge, route_start))
+    expect_good_path(small, open_path(huge, route_start))
+    expect_good_pairing(small[..10], small[10..], pair_up(huge[..10], huge[10..], pairing_start))
+  }
+}
+
+test "a tour is refused on the longest diagonal, but not one unit off it" {
+  low = at(Int.min_value(), Int.min_value())
+  high = at(Int.max_value(), Int.max_value())
+  expect closed_tour([low, high, at(7, 7)]) fails :collinear_tour
+  expect closed_tour([low, high, at(7, 8)]).links.size == 3
+}
+
+test "hundreds of points on a crowded grid follow the rules" {
+  points = scatter(7, 300, 20, 20)
+  (first, second) = (points[..150], points[150..])
+  expect_good_tour(points, closed_tour(points, indexes(300)))
+  expect_good_path(points, open_path(points))
+  expect_good_pairing(first, second, pair_up(first, second, indexes(150)))
+  expect_good_pairing(first, second, pair_up(first, second))
+}
