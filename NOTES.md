@@ -13,3 +13,11 @@
 5. When a pairing isn't a success, all that's left is collinear overlaps, and every one is reported.
 6. A closed tour of collinear points is refused. So are repeated points, unequal groups and a start that doesn't use every point once. Nothing else is.
 7. No answer is wrong because of rounding or overflow, however large the coordinates are.
+
+## Other rules
+- The same input always gives the same answer.
+- A start that's already untangled comes back unchanged, with no swaps.
+- A tour begins at the same point as its start.
+- A path of no points or one point, and a pairing of two empty groups, succeed with no links.
+- If several refusals apply, the first of these is given: unequal groups, a repeated point, a collinear tour, an invalid start.
+- When a built pairing gets stuck and a better start is found, `start` is that better one, and the swaps of the first attempt aren't listed.
