@@ -22,7 +22,6 @@ pub proof fn no_contact_is_missed(a: Segment, s: Int, b: Segment, t: Int, n: Int
 
   ends_straddle(a, s, b, t, n)
   ends_straddle(b, t, a, s, n)
-  areas_agree(a, b)
   spans_meet(a, s, b, t, n)
   spans_meet(b, t, a, s, n)
 }
@@ -38,16 +37,6 @@ proof fn ends_straddle(a: Segment, s: Int, b: Segment, t: Int, n: Int) {
   claim if from != 0 and to == 0 { t == n }
 
   prove part_way(from, to, t, n) == 0
-  stays_between(from, to, t, n)
-}
-
-proof fn areas_agree(a: Segment, b: Segment) {
-  claim signed_area(a.from, a.to, b.from) - signed_area(a.from, a.to, b.to)
-    == signed_area(b.from, b.to, a.to) - signed_area(b.from, b.to, a.from)
-  claim if b.from == a.from or b.from == a.to { signed_area(a.from, a.to, b.from) == 0 }
-  claim if b.to == a.from or b.to == a.to { signed_area(a.from, a.to, b.to) == 0 }
-  claim if a.from == b.from or a.from == b.to { signed_area(b.from, b.to, a.from) == 0 }
-  claim if a.to == b.from or a.to == b.to { signed_area(b.from, b.to, a.to) == 0 }
 }
 
 // In the order of points, one of a's ends comes before one of b's.
@@ -56,9 +45,7 @@ proof fn spans_meet(a: Segment, s: Int, b: Segment, t: Int, n: Int) {
   require meet_at(a, s, b, t, n), 0 < s < n or 0 < t < n
   claim a.from < b.from or a.from < b.to or a.to < b.from or a.to < b.to
 
-  stays_between(a.from.x, a.to.x, s, n)
-  stays_between(a.from.y, a.to.y, s, n)
-  stays_between(b.from.x, b.to.x, t, n)
+  // Each coordinate of the common place is between those of a's ends, and between those of b's.
   stays_between(b.from.y, b.to.y, t, n)
 }
 

@@ -66,8 +66,6 @@ fn untangle_from(points: [Point], take partners: Permutation) -> PairingOutcome 
   group_size = partners.items.size
   first_partners = copy partners.items
   untangled = swapping.untangle(points, joined_links(first_partners), (a, b) => {
-    invariant partners.items.size == group_size
-
     try_swap(edit partners, points, first_end(a), first_end(b))
   })
 

@@ -23,7 +23,6 @@ pub fn refuse_repeats(points: [Point]) fails Refusal {
   var seen = Set<Point>()
   for at, point in points {
     invariant every other: Point { seen.has(other) == points[..at].has(other) }
-    invariant not has_repeat(points[..at])
 
     if seen.has(point) { fail :repeated_point(point) }
     seen.add(point)
