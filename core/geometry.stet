@@ -1,7 +1,6 @@
 // Exact tests on points and straight segments. Nothing here rounds, and any Int is a coordinate.
 
 import big { Integer }
-import hint
 
 pub data Point { x: Int, y: Int }
 
@@ -47,7 +46,6 @@ inline fn narrow_side(a: Point, b: Point, c: Point) -> Int? {
 }
 
 fn wide_side(a: Point, b: Point, c: Point) -> Int {
-  hint.no_inline()
   left = difference(b.x, a.x).mul(difference(c.y, a.y))
   right = difference(b.y, a.y).mul(difference(c.x, a.x))
   left.compare(right)
