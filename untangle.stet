@@ -6,7 +6,7 @@ import ./core/geometry { are_all_in_line, has_repeat }
 import ./core/links
 import ./core/pairings { pairs_each_once }
 import ./core/permutation { is_bad_start }
-import ./core/refusal
+import ./core/refusal { names_a_repeat }
 import ./core/routes { visits_each_once }
 
 pub type Point = geometry.Point
@@ -26,6 +26,13 @@ pub fn closed_tour(points: [Point], start: [Int]? = none) -> Route fails Refusal
   }
 
   claim fails == (has_repeat(points) or are_all_in_line(points) or is_bad_start(start, points.size))
+  claim if fails reason {
+    if has_repeat(points) {
+      names_a_repeat(reason, points)
+    } else {
+      reason == if are_all_in_line(points) { :collinear_tour } else { :invalid_start }
+    }
+  }
 
   routes.connect(:closed, points, start)
 }
@@ -38,6 +45,9 @@ pub fn open_path(points: [Point], start: [Int]? = none) -> Route fails Refusal {
   }
 
   claim fails == (has_repeat(points) or is_bad_start(start, points.size))
+  claim if fails reason {
+    if has_repeat(points) { names_a_repeat(reason, points) } else { reason == :invalid_start }
+  }
 
   routes.connect(:open, points, start)
 }
@@ -49,6 +59,15 @@ pub fn pair_up(first: [Point], second: [Point], start: [Int]? = none) -> Pairing
   claim if succeeds { pairs_each_once(result, first.size) }
   claim fails
     == (first.size != second.size or has_repeat(first + second) or is_bad_start(start, first.size))
+  claim if fails reason {
+    if first.size != second.size {
+      reason == :unequal_groups(first.size, second.size)
+    } else if has_repeat(first + second) {
+      names_a_repeat(reason, first + second)
+    } else {
+      reason == :invalid_start
+    }
+  }
 
   pairings.connect(first, second, start)
 }

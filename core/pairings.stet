@@ -9,7 +9,7 @@ import ./halving
 import ./link_index { LinkIndex }
 import ./links { Link, Swap }
 import ./permutation { Permutation, is_bad_start, uses_each_once }
-import ./refusal { Refusal, refuse_repeats }
+import ./refusal { Refusal, names_a_repeat, refuse_repeats }
 import ./swapping
 
 // In every link here, `from` is an index in the first group and `to` is one in the second.
@@ -42,6 +42,15 @@ pub fn connect(first: [Point], second: [Point], start: [Int]?) -> PairingOutcome
   claim if succeeds { pairs_each_once(result, first.size) }
   claim fails
     == (first.size != second.size or has_repeat(first + second) or is_bad_start(start, first.size))
+  claim if fails reason {
+    if first.size != second.size {
+      reason == :unequal_groups(first.size, second.size)
+    } else if has_repeat(first + second) {
+      names_a_repeat(reason, first + second)
+    } else {
+      reason == :invalid_start
+    }
+  }
 
   if first.size != second.size { fail :unequal_groups(first.size, second.size) }
   points = first + second

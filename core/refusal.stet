@@ -17,8 +17,13 @@ Refusal is Shown {
   }
 }
 
+pub spec fn names_a_repeat(reason: Refusal, points: [Point]) -> Bool {
+  reason is :repeated_point(point) and points.count_of(point) > 1
+}
+
 pub fn refuse_repeats(points: [Point]) fails Refusal {
   claim fails == has_repeat(points)
+  claim if fails reason { names_a_repeat(reason, points) }
 
   var seen = Set<Point>()
   for at, point in points {

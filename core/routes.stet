@@ -4,7 +4,7 @@ import ./geometry { Point, are_all_in_line, has_repeat, rejoining_shortens, side
 import ./hilbert
 import ./links { Link, Swap, segment_of }
 import ./permutation { Permutation, is_bad_start, uses_each_once }
-import ./refusal { Refusal, refuse_repeats }
+import ./refusal { Refusal, names_a_repeat, refuse_repeats }
 import ./swapping
 
 pub type Shape = closed | open
@@ -38,6 +38,18 @@ pub fn connect(shape: Shape, points: [Point], start: [Int]?) -> Route fails Refu
     == (has_repeat(points)
       or (shape == :closed and are_all_in_line(points))
       or is_bad_start(start, points.size))
+  claim if fails reason {
+    if has_repeat(points) {
+      names_a_repeat(reason, points)
+    } else {
+      reason
+        == if shape == :closed and are_all_in_line(points) {
+          :collinear_tour
+        } else {
+          :invalid_start
+        }
+    }
+  }
 
   refuse_repeats(points)
   if shape == :closed and are_collinear(points) { fail :collinear_tour }
