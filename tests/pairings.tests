@@ -97,3 +97,25 @@ test "a small pairing that's built has an overlap only if every pairing of its p
     expect (outcome is :untangled(_)) == can_be_paired_clearly(first, second)
   }
 }
+
+fn expect_overlap_only_if_forced(first: [Point], second: [Point]) {
+  outcome = pair_up(first, second)
+  expect_good_pairing(first, second, outcome)
+  if outcome is :overlapping(_, _) { expect not can_be_paired_clearly(first, second) }
+}
+
+test "the search for a start without overlaps is complete for up to 10 pairs" (seed: Int) {
+  for count in 2..=10 {
+    points = scatter(seed, 2 * count, 5, 4)
+    expect_overlap_only_if_forced(points[..count], points[count..])
+  }
+}
+
+// A search of nine links at a time leaves an overlap in each of these.
+test "a start without overlaps is found when that takes all 10 pairs at once" {
+  (seed, width, height) = each((16, 5, 4), (39, 5, 4), (95, 5, 4), (99, 5, 4), (32, 7, 3))
+  points = scatter(seed, 20, width, height)
+  outcome = pair_up(points[..10], points[10..])
+  expect_good_pairing(points[..10], points[10..], outcome)
+  expect outcome is :untangled(_)
+}

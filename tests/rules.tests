@@ -126,10 +126,12 @@ pub fn expect_good_pairing(first: [Point], second: [Point], outcome: PairingOutc
   expect (outcome is :untangled(_)) == overlaps.is_empty()
 }
 
-// Tries every pairing.
-pub fn can_be_paired_clearly(first: [Point], second: [Point]) -> Bool {
-  all_orders(first.size).any(partners => {
-    drawn = List.filled_by(first.size, i => Segment { from: first[i], to: second[partners[i]] })
-    indexes(drawn.size).all(i => drawn[..i].all(other => model.meeting(drawn[i], other) == :apart))
+// Tries every pairing, and gives up on one as soon as two of its links meet.
+pub fn can_be_paired_clearly(first: [Point], second: [Point], drawn: [Segment] = []) -> Bool {
+  from = first.first() else return true
+  second.any(to => {
+    next = Segment { from, to }
+    drawn.all(other => model.meeting(next, other) == :apart)
+      and can_be_paired_clearly(first[1..], second.filter(other => other != to), drawn + [next])
   })
 }
