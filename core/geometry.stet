@@ -1,6 +1,7 @@
 // Exact tests on points and straight segments. Nothing here rounds, and any Int is a coordinate.
 
 import big { Integer }
+import ./touching { are_on_one_line, touch }
 
 pub data Point { x: Int, y: Int }
 
@@ -60,6 +61,22 @@ pub fn Segment.has_inside(self, point: Point) -> Bool {
 
 // Neither segment may be a single point.
 pub fn contact(a: Segment, b: Segment) -> Contact {
+  claim if a.from != a.to and b.from != b.to {
+    result
+      == if not touch(a, b) {
+        :apart
+      } else if are_on_one_line(a, b) {
+        :overlapping
+      } else {
+        :crossing
+      }
+  }
+
+  proof if a.from != a.to and b.from != b.to {
+    touching.touching_shows(a, b)
+    touching.what_shows_touches(a, b)
+  }
+
   from_side = side(a.from, a.to, b.from)
   to_side = side(a.from, a.to, b.to)
   if from_side == 0 and to_side == 0 {

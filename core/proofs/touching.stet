@@ -1,0 +1,180 @@
+// Why the signs of four areas, or the order of the ends along one line, tell if segments touch.
+
+part of touching
+
+// A contact that's there passes the test.
+pub proof fn touching_shows(a: Segment, b: Segment) {
+  require a.from != a.to, b.from != b.to
+  claim if touch(a, b) {
+    if are_on_one_line(a, b) { spans_overlap(a, b) } else { straddle(a, b) }
+  }
+
+  prove every place: Place {
+    if touch_at(a, b, place) {
+      if are_on_one_line(a, b) { spans_overlap(a, b) } else { straddle(a, b) }
+    }
+  } by {
+    ends_straddle(a, place.s, b, place.t, place.n)
+    ends_straddle(b, place.t, a, place.s, place.n)
+    spans_meet(a, place.s, b, place.t, place.n)
+    spans_meet(b, place.t, a, place.s, place.n)
+    one_line_is_mutual(a, b)
+    one_line_is_mutual(b, a)
+  }
+}
+
+// A contact that passes the test is there.
+pub proof fn what_shows_touches(a: Segment, b: Segment) {
+  require a.from != a.to, b.from != b.to
+  claim if are_on_one_line(a, b) and spans_overlap(a, b) { touch(a, b) }
+  claim if straddle(a, b) { touch(a, b) }
+
+  if are_on_one_line(a, b) and spans_overlap(a, b) { overlapping_spans_touch(a, b) }
+  if straddle(a, b) { straddling_touch(a, b) }
+}
+
+// Each has its ends on different sides of the other's line, with the line itself as a third side.
+spec fn straddle(a: Segment, b: Segment) -> Bool {
+  signed_area(a.from, a.to, b.from).sign() != signed_area(a.from, a.to, b.to).sign()
+    and signed_area(b.from, b.to, a.from).sign() != signed_area(b.from, b.to, a.to).sign()
+    and a.from != b.from
+    and a.from != b.to
+    and a.to != b.from
+    and a.to != b.to
+}
+
+spec fn spans_overlap(a: Segment, b: Segment) -> Bool {
+  (a.from < b.from or a.from < b.to or a.to < b.from or a.to < b.to)
+    and (b.from < a.from or b.from < a.to or b.to < a.from or b.to < a.to)
+}
+
+proof fn witness(a: Segment, b: Segment, place: Place) {
+  require touch_at(a, b, place)
+  claim touch(a, b)
+}
+
+proof fn one_line_is_mutual(a: Segment, b: Segment) {
+  require a.from != a.to
+  claim if are_on_one_line(a, b) { are_on_one_line(b, a) }
+
+  spec from = signed_area(a.from, a.to, b.from)
+  spec to = signed_area(a.from, a.to, b.to)
+  prove signed_area(b.from, b.to, a.from) * (a.to.x - a.from.x)
+    == (b.from.x - a.from.x) * to - (b.to.x - a.from.x) * from
+  prove signed_area(b.from, b.to, a.from) * (a.to.y - a.from.y)
+    == (b.from.y - a.from.y) * to - (b.to.y - a.from.y) * from
+  prove signed_area(b.from, b.to, a.to) == signed_area(b.from, b.to, a.from) + from - to
+}
+
+// The areas that one segment's ends make with the other tell how far along it the lines cross.
+proof fn straddling_touch(a: Segment, b: Segment) {
+  require straddle(a, b)
+  claim touch(a, b)
+
+  spec from = signed_area(a.from, a.to, b.from)
+  spec to = signed_area(a.from, a.to, b.to)
+  spec across = signed_area(b.from, b.to, a.from)
+  prove signed_area(b.from, b.to, a.to) == across + from - to
+  if from > to {
+    prove meet_at(a, -across, b, from, from - to)
+    ends_meet(a, -across, b, from, from - to)
+    witness(a, b, Place { s: -across, t: from, n: from - to })
+  } else {
+    prove meet_at(a, across, b, -from, to - from)
+    ends_meet(a, across, b, -from, to - from)
+    witness(a, b, Place { s: across, t: -from, n: to - from })
+  }
+}
+
+proof fn ends_meet(a: Segment, s: Int, b: Segment, t: Int, n: Int) {
+  require meet_at(a, s, b, t, n)
+  claim 0 < s < n
+    or 0 < t < n
+    or a.from == b.from
+    or a.from == b.to
+    or a.to == b.from
+    or a.to == b.to
+}
+
+// Going by x, or by y if the line is upright.
+proof fn overlapping_spans_touch(a: Segment, b: Segment) {
+  require a.from != a.to, b.from != b.to, are_on_one_line(a, b), spans_overlap(a, b)
+  claim touch(a, b)
+
+  if a.from.x == a.to.x {
+    prove b.from.x == a.from.x and b.to.x == a.from.x
+    spec place = middle_of_overlap(a.from.y, a.to.y, b.from.y, b.to.y)
+    witness(a, b, place)
+  } else {
+    prove if b.from.x == b.to.x { b.from.y == b.to.y }
+    prove if b.from.x == a.from.x { b.from.y == a.from.y }
+    prove if b.from.x == a.to.x { b.from.y == a.to.y }
+    prove if b.to.x == a.from.x { b.to.y == a.from.y }
+    prove if b.to.x == a.to.x { b.to.y == a.to.y }
+    spec place = middle_of_overlap(a.from.x, a.to.x, b.from.x, b.to.x)
+    same_x_is_same_place(a, place.s, b, place.t, place.n)
+    witness(a, b, place)
+  }
+}
+
+proof fn same_x_is_same_place(a: Segment, s: Int, b: Segment, t: Int, n: Int) {
+  require a.from.x != a.to.x, are_on_one_line(a, b)
+  require part_way(a.from.x, a.to.x, s, n) == part_way(b.from.x, b.to.x, t, n)
+  claim part_way(a.from.y, a.to.y, s, n) == part_way(b.from.y, b.to.y, t, n)
+
+  spec run = part_way(b.from.x, b.to.x, t, n) - part_way(a.from.x, a.to.x, s, n)
+  spec rise = part_way(b.from.y, b.to.y, t, n) - part_way(a.from.y, a.to.y, s, n)
+  prove (a.to.x - a.from.x) * rise - (a.to.y - a.from.y) * run
+    == part_way(signed_area(a.from, a.to, b.from), signed_area(a.from, a.to, b.to), t, n)
+  prove (a.to.x - a.from.x) * rise == 0
+}
+
+spec fn middle_of_overlap(a_from: Int, a_to: Int, b_from: Int, b_to: Int) -> Place {
+  opaque
+
+  require max(min(a_from, a_to), min(b_from, b_to)) < min(max(a_from, a_to), max(b_from, b_to))
+  claim 0 < result.s < result.n, 0 < result.t < result.n
+  claim part_way(a_from, a_to, result.s, result.n) == part_way(b_from, b_to, result.t, result.n)
+
+  twice = max(min(a_from, a_to), min(b_from, b_to)) + min(max(a_from, a_to), max(b_from, b_to))
+  a_size = (a_to - a_from).abs()
+  b_size = (b_to - b_from).abs()
+  Place {
+    s: (twice - 2 * a_from).abs() * b_size,
+    t: (twice - 2 * b_from).abs() * a_size,
+    n: 2 * a_size * b_size,
+  }
+}
+
+// b's ends aren't on one side of a's line, and if just one is on that line, they meet there.
+proof fn ends_straddle(a: Segment, s: Int, b: Segment, t: Int, n: Int) {
+  require meet_at(a, s, b, t, n)
+
+  spec from = signed_area(a.from, a.to, b.from)
+  spec to = signed_area(a.from, a.to, b.to)
+  claim not (from > 0 and to > 0) and not (from < 0 and to < 0)
+  claim if from == 0 and to != 0 { t == 0 }
+  claim if from != 0 and to == 0 { t == n }
+
+  prove part_way(from, to, t, n) == 0
+}
+
+// In the order of points, one of a's ends comes before one of b's.
+proof fn spans_meet(a: Segment, s: Int, b: Segment, t: Int, n: Int) {
+  require a.from != a.to, b.from != b.to
+  require meet_at(a, s, b, t, n), 0 < s < n or 0 < t < n
+  claim a.from < b.from or a.from < b.to or a.to < b.from or a.to < b.to
+
+  // Each coordinate of the common place is between those of a's ends, and between those of b's.
+  stays_between(b.from.y, b.to.y, t, n)
+}
+
+proof fn stays_between(from: Int, to: Int, s: Int, n: Int) {
+  require n > 0, 0 <= s <= n
+
+  spec place = part_way(from, to, s, n)
+  claim if from == to or s == 0 { place == n * from }
+  claim if s == n { place == n * to }
+  claim if from < to and 0 < s < n { n * from < place < n * to }
+  claim if from > to and 0 < s < n { n * from > place > n * to }
+}
