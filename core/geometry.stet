@@ -1,6 +1,7 @@
 // Exact tests on points and straight segments. Nothing here rounds, and any Int is a coordinate.
 
 import big { Integer }
+import ./lengths { are_opposed, distance }
 import ./touching { are_on_one_line, touch }
 
 pub data Point { x: Int, y: Int }
@@ -56,6 +57,14 @@ fn difference(a: Int, b: Int) -> Integer { Integer.from_int(a).sub(Integer.from_
 
 // True if the point is on the segment, and isn't one of its ends.
 pub fn Segment.has_inside(self, point: Point) -> Bool {
+  claim if result { distance(@from, point) + 1 <= distance(@from, @to) } by {
+    lengths.stopping_early_is_shorter(@from, @to, point)
+  }
+
+  claim if result { distance(@to, point) + 1 <= distance(@to, @from) } by {
+    lengths.stopping_early_is_shorter(@to, @from, point)
+  }
+
   @least() < point and point < @greatest() and side(@from, @to, point) == 0
 }
 
@@ -111,6 +120,17 @@ fn Segment.greatest(self) -> Point {
 // straight ones are shorter unless both of them pass through that point, and that only happens when
 // the segments run along one line in opposite directions.
 pub fn rejoining_shortens(a: Segment, b: Segment) -> Bool {
+  spec are_segments = a.from != a.to and b.from != b.to
+  claim if are_segments { result == (touch(a, b) and not are_opposed(a, b)) }
+  claim if are_segments and result {
+    distance(a.from, b.from) + distance(a.to, b.to) + 2
+      <= distance(a.from, a.to) + distance(b.from, b.to)
+  }
+
+  proof if are_segments and touch(a, b) and not are_opposed(a, b) {
+    lengths.rejoining_is_shorter(a, b)
+  }
+
   match contact(a, b) {
     :apart => false
     :crossing => true

@@ -5,14 +5,10 @@ part of touching
 // A contact that's there passes the test.
 pub proof fn touching_shows(a: Segment, b: Segment) {
   require a.from != a.to, b.from != b.to
-  claim if touch(a, b) {
-    if are_on_one_line(a, b) { spans_overlap(a, b) } else { straddle(a, b) }
-  }
+  claim if touch(a, b) { passes_the_test(a, b) }
 
   prove every place: Place {
-    if touch_at(a, b, place) {
-      if are_on_one_line(a, b) { spans_overlap(a, b) } else { straddle(a, b) }
-    }
+    if touch_at(a, b, place) { passes_the_test(a, b) }
   } by {
     ends_straddle(a, place.s, b, place.t, place.n)
     ends_straddle(b, place.t, a, place.s, place.n)
@@ -26,11 +22,22 @@ pub proof fn touching_shows(a: Segment, b: Segment) {
 // A contact that passes the test is there.
 pub proof fn what_shows_touches(a: Segment, b: Segment) {
   require a.from != a.to, b.from != b.to
-  claim if are_on_one_line(a, b) and spans_overlap(a, b) { touch(a, b) }
-  claim if straddle(a, b) { touch(a, b) }
+  claim if passes_the_test(a, b) { touch(a, b) }
 
-  if are_on_one_line(a, b) and spans_overlap(a, b) { overlapping_spans_touch(a, b) }
-  if straddle(a, b) { straddling_touch(a, b) }
+  if passes_the_test(a, b) { witness(a, b, common_place(a, b)) }
+}
+
+pub spec fn common_place(a: Segment, b: Segment) -> Place {
+  opaque
+
+  require a.from != a.to, b.from != b.to, passes_the_test(a, b)
+  claim touch_at(a, b, result), result.n <= 1 << 130
+
+  if are_on_one_line(a, b) { place_along(a, b) } else { place_across(a, b) }
+}
+
+pub spec fn passes_the_test(a: Segment, b: Segment) -> Bool {
+  if are_on_one_line(a, b) { spans_overlap(a, b) } else { straddle(a, b) }
 }
 
 // Each has its ends on different sides of the other's line, with the line itself as a third side.
@@ -67,23 +74,26 @@ proof fn one_line_is_mutual(a: Segment, b: Segment) {
 }
 
 // The areas that one segment's ends make with the other tell how far along it the lines cross.
-proof fn straddling_touch(a: Segment, b: Segment) {
-  require straddle(a, b)
-  claim touch(a, b)
+spec fn place_across(a: Segment, b: Segment) -> Place {
+  opaque
 
-  spec from = signed_area(a.from, a.to, b.from)
-  spec to = signed_area(a.from, a.to, b.to)
-  spec across = signed_area(b.from, b.to, a.from)
+  require straddle(a, b)
+  claim touch_at(a, b, result), result.n <= 1 << 130
+
+  from = signed_area(a.from, a.to, b.from)
+  to = signed_area(a.from, a.to, b.to)
+  across = signed_area(b.from, b.to, a.from)
   prove signed_area(b.from, b.to, a.to) == across + from - to
-  if from > to {
-    prove meet_at(a, -across, b, from, from - to)
-    ends_meet(a, -across, b, from, from - to)
-    witness(a, b, Place { s: -across, t: from, n: from - to })
+  prove -(1 << 129) <= from <= 1 << 129 and -(1 << 129) <= to <= 1 << 129
+  place = if from > to {
+    Place { s: -across, t: from, n: from - to }
   } else {
-    prove meet_at(a, across, b, -from, to - from)
-    ends_meet(a, across, b, -from, to - from)
-    witness(a, b, Place { s: across, t: -from, n: to - from })
+    Place { s: across, t: -from, n: to - from }
   }
+
+  prove meet_at(a, place.s, b, place.t, place.n) by { cases from > to }
+  ends_meet(a, place.s, b, place.t, place.n)
+  place
 }
 
 proof fn ends_meet(a: Segment, s: Int, b: Segment, t: Int, n: Int) {
@@ -97,24 +107,21 @@ proof fn ends_meet(a: Segment, s: Int, b: Segment, t: Int, n: Int) {
 }
 
 // Going by x, or by y if the line is upright.
-proof fn overlapping_spans_touch(a: Segment, b: Segment) {
+spec fn place_along(a: Segment, b: Segment) -> Place {
+  opaque
+
   require a.from != a.to, b.from != b.to, are_on_one_line(a, b), spans_overlap(a, b)
-  claim touch(a, b)
+  claim touch_at(a, b, result), result.n <= 1 << 130
 
   if a.from.x == a.to.x {
     prove b.from.x == a.from.x and b.to.x == a.from.x
-    spec place = middle_of_overlap(a.from.y, a.to.y, b.from.y, b.to.y)
-    witness(a, b, place)
-  } else {
-    prove if b.from.x == b.to.x { b.from.y == b.to.y }
-    prove if b.from.x == a.from.x { b.from.y == a.from.y }
-    prove if b.from.x == a.to.x { b.from.y == a.to.y }
-    prove if b.to.x == a.from.x { b.to.y == a.from.y }
-    prove if b.to.x == a.to.x { b.to.y == a.to.y }
-    spec place = middle_of_overlap(a.from.x, a.to.x, b.from.x, b.to.x)
-    same_x_is_same_place(a, place.s, b, place.t, place.n)
-    witness(a, b, place)
+    return middle_of_overlap(a.from.y, a.to.y, b.from.y, b.to.y)
   }
+
+  prove if b.from.x == b.to.x { b.from.y == b.to.y }
+  place = middle_of_overlap(a.from.x, a.to.x, b.from.x, b.to.x)
+  same_x_is_same_place(a, place.s, b, place.t, place.n)
+  place
 }
 
 proof fn same_x_is_same_place(a: Segment, s: Int, b: Segment, t: Int, n: Int) {
@@ -134,6 +141,10 @@ spec fn middle_of_overlap(a_from: Int, a_to: Int, b_from: Int, b_to: Int) -> Pla
 
   require max(min(a_from, a_to), min(b_from, b_to)) < min(max(a_from, a_to), max(b_from, b_to))
   claim 0 < result.s < result.n, 0 < result.t < result.n
+  claim if (a_to - a_from).abs() <= 1 << 64 and (b_to - b_from).abs() <= 1 << 64 {
+    result.n <= 1 << 130
+  }
+
   claim part_way(a_from, a_to, result.s, result.n) == part_way(b_from, b_to, result.t, result.n)
 
   twice = max(min(a_from, a_to), min(b_from, b_to)) + min(max(a_from, a_to), max(b_from, b_to))
