@@ -1,6 +1,9 @@
 // A cheap way to rule out many segments at once.
 
-import ./geometry { Point, Segment, side }
+part proofs/bounds
+
+import ./geometry { Point, Segment, side, signed_area }
+import ./touching { Place, part_way, touch, touch_at }
 
 data Rectangle { low: Point, high: Point }
 
@@ -10,7 +13,26 @@ pub type Bounds { from: Rectangle, to: Rectangle }
 
 Bounds is Equal
 
+// True if the segment is one of those that the bounds stand for.
+pub spec fn covers(bounds: Bounds?, segment: Segment) -> Bool {
+  bounds is some(own) and own.from.has(segment.from) and own.to.has(segment.to)
+}
+
+pub spec fn encloses(outer: Bounds?, inner: Bounds?) -> Bool {
+  opaque
+
+  every segment: Segment {
+    if covers(inner, segment) { covers(outer, segment) }
+  }
+}
+
+spec fn Rectangle.has(self, point: Point) -> Bool {
+  @low.x <= point.x <= @high.x and @low.y <= point.y <= @high.y
+}
+
 pub fn Bounds.of(segment: Segment) -> Bounds {
+  claim covers(result, segment)
+
   Bounds {
     from: Rectangle { low: segment.from, high: segment.from },
     to: Rectangle { low: segment.to, high: segment.to },
@@ -19,6 +41,8 @@ pub fn Bounds.of(segment: Segment) -> Bounds {
 
 // Returns bounds for the segments of both. None stands for no segments.
 pub fn union(a: Bounds?, b: Bounds?) -> Bounds? {
+  claim encloses(result, a), encloses(result, b)
+
   first = a else return b
   second = b else return a
   Bounds { from: first.from.joined(second.from), to: first.to.joined(second.to) }
@@ -26,6 +50,12 @@ pub fn union(a: Bounds?, b: Bounds?) -> Bounds? {
 
 // Returns false only if none of the segments has a point in common with this one.
 pub fn Bounds.may_meet(self, segment: Segment) -> Bool {
+  claim every other: Segment {
+    if covers(self, other) and touch(segment, other) { result }
+  } by {
+    touching_is_near(segment, other)
+  }
+
   own = Bounds.of(segment)
   if not @whole().meets(own.whole()) { return false }
 
@@ -51,6 +81,15 @@ fn Rectangle.meets(self, other: Rectangle) -> Bool {
 
 // Returns 1 if it's all to the left of the segment's line, -1 if it's all to the right, or else 0.
 fn Rectangle.side_of(self, segment: Segment) -> Int {
+  claim -1 <= result <= 1
+  claim every point: Point {
+    if @has(point) and result == 1 { signed_area(segment.from, segment.to, point) > 0 }
+  }
+
+  claim every point: Point {
+    if @has(point) and result == -1 { signed_area(segment.from, segment.to, point) < 0 }
+  }
+
   (left_x, right_x) = if segment.from.y < segment.to.y {
     (@low.x, @high.x)
   } else {
@@ -61,6 +100,17 @@ fn Rectangle.side_of(self, segment: Segment) -> Int {
     (@high.y, @low.y)
   } else {
     (@low.y, @high.y)
+  }
+
+  prove every point: Point {
+    if @has(point) {
+      signed_area(segment.from, segment.to, Point { x: right_x, y: right_y })
+        <= signed_area(segment.from, segment.to, point)
+        <= signed_area(segment.from, segment.to, Point { x: left_x, y: left_y })
+    }
+  } by {
+    further_left(segment, Point { x: right_x, y: right_y }, point)
+    further_left(segment, point, Point { x: left_x, y: left_y })
   }
 
   if side(segment.from, segment.to, Point { x: right_x, y: right_y }) > 0 { return 1 }

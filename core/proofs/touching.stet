@@ -158,7 +158,7 @@ spec fn middle_of_overlap(a_from: Int, a_to: Int, b_from: Int, b_to: Int) -> Pla
 }
 
 // b's ends aren't on one side of a's line, and if just one is on that line, they meet there.
-proof fn ends_straddle(a: Segment, s: Int, b: Segment, t: Int, n: Int) {
+pub proof fn ends_straddle(a: Segment, s: Int, b: Segment, t: Int, n: Int) {
   require meet_at(a, s, b, t, n)
 
   spec from = signed_area(a.from, a.to, b.from)
@@ -180,7 +180,7 @@ proof fn spans_meet(a: Segment, s: Int, b: Segment, t: Int, n: Int) {
   stays_between(b.from.y, b.to.y, t, n)
 }
 
-proof fn stays_between(from: Int, to: Int, s: Int, n: Int) {
+pub proof fn stays_between(from: Int, to: Int, s: Int, n: Int) {
   require n > 0, 0 <= s <= n
 
   spec place = part_way(from, to, s, n)
