@@ -3,7 +3,7 @@
 //
 // As in pairings.stet, the second group's points come after the first's.
 
-import ./geometry { Point, contact }
+import ./geometry { Point, contact, has_repeat }
 import ./hilbert
 import ./link_index { LinkIndex }
 import ./links { Link, segment_of }
@@ -13,6 +13,8 @@ const patch_size = 10
 
 // Returns new partners with fewer contacts, or none if it finds none. `start[i]` is point i's link.
 pub fn avoid_overlaps(points: [Point], start: [Link]) -> List<Int>? {
+  proved require not has_repeat(points)
+
   var index = LinkIndex.new(points, start), current = copy start, has_changed = false
   nearby = hilbert.curve_order(points[..start.size])
   for at, point in nearby {

@@ -3,54 +3,100 @@
 // It's a binary tree, whose shape is fixed by the points. Each leaf has a few points that are near
 // each other, and holds links that begin at them. Each node has the bounds of the links below it.
 
-import ./bounds { Bounds, union }
-import ./geometry { Point, Segment, contact }
+part proofs/link_index
+
+import ./bounds { Bounds, covers, encloses, union }
+import ./geometry { Point, Segment, contact, has_repeat }
 import ./hilbert
-import ./links { Link, same_ends, segment_of }
+import ./links { Link, are_same, drawn, in_contact, is_among, is_valid, same_ends, segment_of }
+import ./permutation { Permutation }
+import ./touching { touch }
 
 const points_per_leaf = 8
 const root = 1
 
 // Node n's children are 2n and 2n + 1, and leaf i is node `leaves.size + i`.
 pub type LinkIndex {
-  points: [Point],
-  // Each point's place along the Hilbert curve.
-  ranks: List<Size>,
+  pub readonly points: [Point],
+  // The points in the order of the Hilbert curve. A point's position there is its rank.
+  curve: Permutation,
   leaves: List<List<Link>>,
   nodes: List<Bounds?>,
 }
+  claim not has_repeat(@points), @curve.items.size == @points.size
+  claim @leaves.size > 0, @points.size <= @leaves.size * points_per_leaf
+  claim @nodes.size == 2 * @leaves.size
+  // Each link is in one place, which is the one that `place_for` gives.
+  claim every leaf, held in @leaves {
+    held.all_distinct(link => link)
+      and every link in held { is_valid(@points, link) and belongs_in(@curve, leaf, link) }
+  }
+  // No bounds are out of date.
+  claim every leaf, held in @leaves { covers_all(@nodes[@leaves.size + leaf], @points, held) }
+  claim every node in root + 1..@nodes.size { encloses(@nodes[node / 2], @nodes[node]) }
+
+// True if the link is in the set, in either direction.
+pub spec fn LinkIndex.holds(self, link: Link) -> Bool {
+  opaque
+
+  claim if result { is_valid(@points, link) }
+
+  is_valid(@points, link) and (@stores(link) or @stores(link.reversed()))
+}
 
 pub fn LinkIndex.new(points: [Point], links: [Link]) -> LinkIndex {
-  var ranks = List<Size>.filled(points.size, 0), leaf_count = 1
-  for rank, point in hilbert.curve_order(points) { ranks[point] = rank }
+  proved require not has_repeat(points)
+  claim result.points == points
+  claim every link: Link { result.holds(link) == is_among(links, link) }
+
+  var leaf_count = 1
   while leaf_count * points_per_leaf < points.size { leaf_count *= 2 }
   var index = LinkIndex {
     points,
-    ranks,
+    curve: Permutation.built(hilbert.curve_order(points), points.size),
     leaves: List.filled(leaf_count, List<Link>()),
     nodes: List<Bounds?>.filled(2 * leaf_count, none),
   }
 
-  for link in links { index.add(link) }
+  for at, link in links {
+    invariant index.points == points
+    invariant every other: Link { index.holds(other) == is_among(links[..at], other) }
+
+    index.add(link)
+  }
+
   index
 }
 
 pub fn LinkIndex.add(edit self, link: Link) {
+  require link.from != link.to
+  claim @points == old @points
+  claim every other: Link {
+    @holds(other) == ((old self).holds(other) or are_same(other, link))
+  }
+
   (leaf, stored) = @place_for(link)
-  @leaves[leaf].push(stored)
-  @refit(leaf)
+  @leaves[leaf].push_unique(stored)
+  refit(edit @nodes, @leaves.size + leaf, bounds_of(@points, @leaves[leaf]))
 }
 
 // Returns false if the link wasn't there. Its direction doesn't matter.
 pub fn LinkIndex.remove(edit self, link: Link) -> Bool {
+  claim @points == old @points, result == (old self).holds(link)
+  claim every other: Link {
+    @holds(other) == ((old self).holds(other) and not are_same(other, link))
+  }
+
   (leaf, stored) = @place_for(link)
   at = @leaves[leaf].find(stored) else return false
   _ = @leaves[leaf].swap_remove(at)
-  @refit(leaf)
+  refit(edit @nodes, @leaves.size + leaf, bounds_of(@points, @leaves[leaf]))
   true
 }
 
 pub fn LinkIndex.has(self, link: Link) -> Bool {
+  claim result == @holds(link)
+
   (leaf, stored) = @place_for(link)
   @leaves[leaf].has(stored)
 }
@@ -59,54 +105,134 @@ pub fn LinkIndex.has(self, link: Link) -> Bool {
 // takes. They may be in either direction. The bits of `shuffle` choose which child comes first at
 // each level of the tree, and so the order of the offers.
 pub fn LinkIndex.find_contact(self, link: Link, shuffle: u64, accept: fn(Link) -> Bool) -> Link? {
-  segment = segment_of(link, @points)
+  require link.from != link.to
+  claim if result is some(other) {
+    @holds(other) and in_contact(@points, link, other) and accept(other)
+  }
 
-  // `step` numbers the nodes as if the children were exchanged wherever `flips` has a 1.
+  claim if result is none {
+    every other: Link {
+      if @holds(other) and in_contact(@points, link, other) {
+        not accept(other) or not accept(other.reversed())
+      }
+    }
+  } by {
+    links.contact_has_no_direction(@points, link, other)
+    all_are_below_root(self, other)
+    all_are_below_root(self, other.reversed())
+  }
+
   flips = Int(shuffle % u64(@leaves.size))
-  var step = root, height = @leaves.size.trailing_zeros()
-  loop {
-    node = step ^ (flips >> height)
-    if @nodes[node] is some(bounds) and bounds.may_meet(segment) {
-      if height > 0 {
-        step *= 2
-        height -= 1
+  @search(root, link, segment_of(link, @points), flips, @leaves.size / 2, accept)
+}
+
+// Searches below one node, whose second child comes first if `flips` has `level_bit`.
+fn LinkIndex.search(
+  self,
+  node: Size,
+  link: Link,
+  segment: Segment,
+  flips: Int,
+  level_bit: Int,
+  accept: fn(Link) -> Bool,
+) -> Link? {
+  proved require root <= node < @nodes.size,
+    is_valid(@points, link),
+    segment == drawn(@points, link)
+  decreases @nodes.size - node
+  claim terminates
+  claim if result is some(other) {
+    @holds(other) and in_contact(@points, link, other) and accept(other)
+  }
+
+  claim if result is none {
+    every other: Link {
+      if @is_below(node, other) and in_contact(@points, link, other) { not accept(other) }
+    }
+  }
+
+  prove every other: Link {
+    if @is_below(node, other) {
+      is_valid(@points, other) and covers(@nodes[node], drawn(@points, other))
+    }
+  } by {
+    bounds_cover_all_below(self, node, other)
+  }
+
+  if not (@nodes[node] is some(bounds) and bounds.may_meet(segment)) { return none }
+  if node >= @leaves.size {
+    for other in @leaves[node - @leaves.size] {
+      if same_ends(link, other) or contact(segment, segment_of(other, @points)) == :apart {
         continue
       }
 
-      for other in @leaves[node - @leaves.size] {
-        if same_ends(link, other) or contact(segment, segment_of(other, @points)) == :apart {
-          continue
-        }
-
-        if accept(other) { return other }
-      }
+      if accept(other) { return other }
     }
 
-    // Go up past the second children, and then across.
-    while step % 2 == 1 {
-      if step == root { return none }
-      step /= 2
-      height += 1
-    }
-
-    step += 1
+    return none
   }
+
+  (first, second) = if flips & level_bit == 0 {
+    (2 * node, 2 * node + 1)
+  } else {
+    (2 * node + 1, 2 * node)
+  }
+
+  // allow(deep-input): each call is one level down a balanced tree.
+  @search(first, link, segment, flips, level_bit / 2, accept)
+    else @search(second, link, segment, flips, level_bit / 2, accept)
 }
 
 // A link is stored so that it begins at the end with the lower rank.
 fn LinkIndex.place_for(self, link: Link) -> (Size, Link) {
-  stored = if @ranks[link.from] < @ranks[link.to] { link } else { link.reversed() }
-  (@ranks[stored.from] / points_per_leaf, stored)
+  stored = if @curve.position_of(link.from) < @curve.position_of(link.to) {
+    link
+  } else {
+    link.reversed()
+  }
+
+  (@curve.position_of(stored.from) / points_per_leaf, stored)
 }
 
-// Brings the bounds of a leaf, and of the nodes above it, up to date.
-fn LinkIndex.refit(edit self, leaf: Size) {
-  var node = @leaves.size + leaf, bounds: Bounds? = none
-  for link in @leaves[leaf] { bounds = union(bounds, Bounds.of(segment_of(link, @points))) }
-  while @nodes[node] != bounds {
-    @nodes[node] = bounds
+fn bounds_of(points: [Point], held: [Link]) -> Bounds? {
+  proved require every link in held { is_valid(points, link) }
+  claim covers_all(result, points, held)
+
+  var bounds: Bounds? = none
+  for at, link in held {
+    invariant covers_all(bounds, points, held[..at])
+
+    bounds = union(bounds, Bounds.of(segment_of(link, points)))
+  }
+
+  bounds
+}
+
+// Sets the bounds of a leaf's node, and brings those above it up to date.
+fn refit(edit nodes: [Bounds?], leaf_node: Size, leaf_bounds: Bounds?) {
+  proved require nodes.size % 2 == 0, root <= leaf_node < nodes.size <= 2 * leaf_node
+  proved require every each in root + 1..nodes.size { encloses(nodes[each / 2], nodes[each]) }
+  claim every each in root + 1..nodes.size { encloses(nodes[each / 2], nodes[each]) }
+  claim every each in nodes.size / 2..nodes.size {
+    nodes[each] == if each == leaf_node { leaf_bounds } else { (old nodes)[each] }
+  }
+
+  var node = leaf_node, bounds = leaf_bounds
+  while nodes[node] != bounds {
+    invariant root <= node,
+      (node == leaf_node and bounds == leaf_bounds)
+        or (node < nodes.size / 2 and nodes[leaf_node] == leaf_bounds)
+    invariant every each in nodes.size / 2..nodes.size {
+      each == leaf_node or nodes[each] == (old nodes)[each]
+    }
+
+    invariant every each in root + 1..nodes.size {
+      encloses(if each / 2 == node { bounds } else { nodes[each / 2] }, nodes[each])
+    }
+
+    nodes[node] = bounds
     if node == root { return }
     node /= 2
-    bounds = union(@nodes[2 * node], @nodes[2 * node + 1])
+    bounds = union(nodes[2 * node], nodes[2 * node + 1])
   }
 }

@@ -1,4 +1,5 @@
 import ./geometry { Point, Segment }
+import ./touching { touch }
 
 // A straight link between two points, which are given by their indexes.
 pub data Link { from: Size, to: Size }
@@ -13,4 +14,53 @@ pub fn segment_of(link: Link, points: [Point]) -> Segment {
 }
 
 // True if the links join the same two points, in either direction.
-pub fn same_ends(a: Link, b: Link) -> Bool { a == b or a == b.reversed() }
+pub fn same_ends(a: Link, b: Link) -> Bool {
+  claim result == are_same(a, b)
+
+  a == b or a == b.reversed()
+}
+
+pub spec fn are_same(a: Link, b: Link) -> Bool {
+  (a.from == b.from and a.to == b.to) or (a.from == b.to and a.to == b.from)
+}
+
+pub spec fn is_among(links: [Link], link: Link) -> Bool {
+  any each in links { are_same(each, link) }
+}
+
+pub spec fn is_valid(points: [Point], link: Link) -> Bool {
+  link.from < points.size and link.to < points.size and link.from != link.to
+}
+
+pub spec fn drawn(points: [Point], link: Link) -> Segment {
+  require is_valid(points, link)
+
+  Segment { from: points[link.from], to: points[link.to] }
+}
+
+// True of two different links that touch.
+pub spec fn in_contact(points: [Point], a: Link, b: Link) -> Bool {
+  opaque
+
+  claim if result {
+    is_valid(points, a) and is_valid(points, b) and not are_same(a, b)
+  }
+
+  is_valid(points, a)
+    and is_valid(points, b)
+    and not are_same(a, b)
+    and touch(drawn(points, a), drawn(points, b))
+}
+
+pub proof fn contact_has_no_direction(points: [Point], a: Link, b: Link) {
+  claim in_contact(points, a, b) == in_contact(points, b, a)
+  claim in_contact(points, a, b) == in_contact(points, a.reversed(), b)
+  claim in_contact(points, a, b) == in_contact(points, a, b.reversed())
+
+  if is_valid(points, a) and is_valid(points, b) {
+    touching.either_way(drawn(points, a), drawn(points, b))
+    touching.either_way(drawn(points, b), drawn(points, a))
+    touching.either_way(drawn(points, a.reversed()), drawn(points, b))
+    touching.either_way(drawn(points, a), drawn(points, b.reversed()))
+  }
+}

@@ -70,6 +70,7 @@ pub fn connect(first: [Point], second: [Point], start: [Int]?) -> PairingOutcome
 }
 
 fn untangle_from(points: [Point], take partners: Permutation) -> PairingOutcome {
+  proved require not has_repeat(points)
   claim pairs_each_once(result, old partners.items.size)
 
   group_size = partners.items.size
@@ -123,6 +124,8 @@ fn try_swap(edit partners: Permutation, points: [Point], i: Size, j: Size) -> Sw
 // Gathers all the links that a chain of contacts joins to each stuck one. Listing the contacts
 // themselves could take the square of the number of links.
 fn find_overlaps(points: [Point], partners: [Size], stuck: [Link]) -> List<Overlap> {
+  proved require not has_repeat(points)
+
   var unreported = LinkIndex.new(points, joined_links(partners)), overlaps = List<Overlap>()
   for link in stuck {
     if not unreported.remove(link) { continue }

@@ -52,7 +52,18 @@ pub fn Permutation.built(list: [Int], count: Size) -> Permutation {
   Permutation.of(list, count) else panic("a start that's built uses each point once")
 }
 
-pub fn Permutation.position_of(self, item: Size) -> Size { @positions[item] }
+pub spec fn Permutation.rank(self, item: Int) -> Int {
+  require 0 <= item < @items.size
+  claim 0 <= result < @items.size, @items[result] == item
+
+  @positions[item]
+}
+
+pub fn Permutation.position_of(self, item: Size) -> Size {
+  claim item < @items.size, result == @rank(item)
+
+  @positions[item]
+}
 
 // Exchanges the items at two positions.
 pub fn Permutation.swap(edit self, i: Size, j: Size) {

@@ -1,7 +1,7 @@
 // The search for links to swap, which is the same for every kind of arrangement.
 
 import random
-import ./geometry { Point }
+import ./geometry { Point, has_repeat }
 import ./link_index { LinkIndex }
 import ./links { Link, Swap }
 
@@ -14,6 +14,8 @@ pub data Untangled { swaps: List<Swap>, stuck: List<Link> }
 // the arrangement by replacing one or both, it does that and returns the swap. There are only so
 // many arrangements, and a shorter one is never an earlier one, so this ends.
 pub fn untangle(points: [Point], links: [Link], try_swap: fn(Link, Link) -> Swap?) -> Untangled {
+  proved require not has_repeat(points)
+
   // Always taking the first contact tends to pick a link's nearest neighbor, and then takes as many
   // swaps as a bubble sort. The seed is fixed, so the same input gives the same answer.
   var rng = random.new(0)

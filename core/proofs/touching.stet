@@ -40,6 +40,20 @@ pub spec fn passes_the_test(a: Segment, b: Segment) -> Bool {
   if are_on_one_line(a, b) { spans_overlap(a, b) } else { straddle(a, b) }
 }
 
+pub proof fn either_way(a: Segment, b: Segment) {
+  spec a_back = Segment { from: a.to, to: a.from }
+  spec b_back = Segment { from: b.to, to: b.from }
+  claim if touch(a, b) { touch(b, a) and touch(a_back, b) and touch(a, b_back) }
+
+  prove every place: Place {
+    if touch_at(a, b, place) { touch(b, a) and touch(a_back, b) and touch(a, b_back) }
+  } by {
+    witness(b, a, Place { s: place.t, t: place.s, n: place.n })
+    witness(a_back, b, Place { s: place.n - place.s, t: place.t, n: place.n })
+    witness(a, b_back, Place { s: place.s, t: place.n - place.t, n: place.n })
+  }
+}
+
 // Each has its ends on different sides of the other's line, with the line itself as a third side.
 spec fn straddle(a: Segment, b: Segment) -> Bool {
   signed_area(a.from, a.to, b.from).sign() != signed_area(a.from, a.to, b.to).sign()
