@@ -3,7 +3,7 @@
 pub module
 
 import ./core/geometry { are_all_in_line, has_repeat }
-import ./core/links
+import ./core/links { are_untangled }
 import ./core/pairings { pairs_each_once }
 import ./core/permutation { is_bad_start }
 import ./core/refusal { names_a_repeat }
@@ -25,6 +25,7 @@ pub fn closed_tour(points: [Point], start: [Int]? = none) -> Route fails Refusal
     visits_each_once(result, points.size) and result.links.size == points.size
   }
 
+  claim if succeeds { are_untangled(points, points, result.links) }
   claim fails == (has_repeat(points) or are_all_in_line(points) or is_bad_start(start, points.size))
   claim if fails reason {
     if has_repeat(points) {
@@ -44,6 +45,7 @@ pub fn open_path(points: [Point], start: [Int]? = none) -> Route fails Refusal {
     visits_each_once(result, points.size) and result.links.size == max(points.size - 1, 0)
   }
 
+  claim if succeeds { are_untangled(points, points, result.links) }
   claim fails == (has_repeat(points) or is_bad_start(start, points.size))
   claim if fails reason {
     if has_repeat(points) { names_a_repeat(reason, points) } else { reason == :invalid_start }
@@ -57,6 +59,10 @@ pub fn open_path(points: [Point], start: [Int]? = none) -> Route fails Refusal {
 pub fn pair_up(first: [Point], second: [Point], start: [Int]? = none) -> PairingOutcome
     fails Refusal {
   claim if succeeds { pairs_each_once(result, first.size) }
+  claim if succeeds and result is :untangled(pairing) {
+    are_untangled(first, second, pairing.links)
+  }
+
   claim fails
     == (first.size != second.size or has_repeat(first + second) or is_bad_start(start, first.size))
   claim if fails reason {

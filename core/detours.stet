@@ -5,7 +5,7 @@
 
 import ./geometry { Point, contact, has_repeat }
 import ./hilbert
-import ./link_index { LinkIndex }
+import ./link_index { AnyLink, LinkIndex }
 import ./links { Link, segment_of }
 
 // How many links are paired again at a time. The search is exponential in this.
@@ -33,7 +33,9 @@ pub fn avoid_overlaps(points: [Point], start: [Link]) -> List<Int>? {
   if has_changed { current.map(link => link.to - start.size) } else { none }
 }
 
-fn is_clear(index: LinkIndex, link: Link) -> Bool { index.find_contact(link, 0, _ => true) is none }
+fn is_clear(index: LinkIndex, link: Link) -> Bool {
+  index.find_contact(link, 0, AnyLink {}) is :no_contact
+}
 
 // Pairs the ends of the patch's links so that they're clear of each other and of those in `rest`.
 fn pair_clearly(rest: LinkIndex, points: [Point], patch: [Link]) -> List<Link>? {

@@ -55,8 +55,14 @@ fn wide_side(a: Point, b: Point, c: Point) -> Int {
 
 fn difference(a: Int, b: Int) -> Integer { Integer.from_int(a).sub(Integer.from_int(b)) }
 
+pub spec fn is_inside(segment: Segment, point: Point) -> Bool {
+  (segment.from < point < segment.to or segment.to < point < segment.from)
+    and signed_area(segment.from, segment.to, point) == 0
+}
+
 // True if the point is on the segment, and isn't one of its ends.
 pub fn Segment.has_inside(self, point: Point) -> Bool {
+  claim result == is_inside(self, point)
   claim if result { distance(@from, point) + 1 <= distance(@from, @to) } by {
     lengths.stopping_early_is_shorter(@from, @to, point)
   }

@@ -8,7 +8,9 @@ part proofs/link_index
 import ./bounds { Bounds, covers, encloses, union }
 import ./geometry { Point, Segment, contact, has_repeat }
 import ./hilbert
-import ./links { Link, are_same, drawn, in_contact, is_among, is_valid, same_ends, segment_of }
+import ./links {
+  Link, Swap, are_same, drawn, in_contact, is_among, is_valid, same_ends, segment_of,
+}
 import ./permutation { Permutation }
 import ./touching { touch }
 
@@ -94,6 +96,35 @@ pub fn LinkIndex.remove(edit self, link: Link) -> Bool {
   true
 }
 
+pub fn LinkIndex.apply(edit self, swap: Swap) {
+  claim @points == old @points
+  claim every link: Link {
+    @holds(link)
+      == (is_among(swap.added, link)
+        or ((old self).holds(link) and not is_among(swap.removed, link)))
+  }
+
+  for at, link in swap.removed {
+    invariant @points == old @points
+    invariant every other: Link {
+      @holds(other) == ((old self).holds(other) and not is_among(swap.removed[..at], other))
+    }
+
+    _ = @remove(link)
+  }
+
+  for at, link in swap.added {
+    invariant @points == old @points
+    invariant every other: Link {
+      @holds(other)
+        == (is_among(swap.added[..at], other)
+          or ((old self).holds(other) and not is_among(swap.removed, other)))
+    }
+
+    @add(link)
+  }
+}
+
 pub fn LinkIndex.has(self, link: Link) -> Bool {
   claim result == @holds(link)
 
@@ -101,20 +132,37 @@ pub fn LinkIndex.has(self, link: Link) -> Bool {
   @leaves[leaf].has(stored)
 }
 
-// Offers `accept` the other links that are in contact with this one, and returns the first that it
-// takes. They may be in either direction. The bits of `shuffle` choose which child comes first at
-// each level of the tree, and so the order of the offers.
-pub fn LinkIndex.find_contact(self, link: Link, shuffle: u64, accept: fn(Link) -> Bool) -> Link? {
+// Chooses among the links that a search finds. Unlike a closure, it can say what its answer means.
+pub trait Filter {
+  spec may_accept(self, link: Link) -> Bool
+  spec may_refuse(self, link: Link) -> Bool
+  accepts(self, link: Link) -> Bool
+    claim if result { @may_accept(link) } else { @may_refuse(link) }
+}
+
+pub data AnyLink {}
+
+pub AnyLink is Filter {
+  spec fn may_accept(self, _link: Link) -> Bool { true }
+  spec fn may_refuse(self, _link: Link) -> Bool { false }
+  fn accepts(self, _link: Link) -> Bool { true }
+}
+
+pub type Found = accepted(Link) | all_refused | no_contact
+
+// Offers the filter the other links that are in contact with this one, and returns the first that
+// it accepts. They may be in either direction. The bits of `shuffle` choose which child comes first
+// at each level of the tree, and so the order of the offers.
+pub fn LinkIndex.find_contact(self, link: Link, shuffle: u64, filter: any Filter) -> Found {
   require link.from != link.to
-  claim if result is some(other) {
-    @holds(other) and in_contact(@points, link, other) and accept(other)
+  claim if result is :accepted(other) { @has_contact(link, other) and filter.may_accept(other) }
+  claim if result is :all_refused {
+    any other: Link { @has_contact(link, other) }
   }
 
-  claim if result is none {
-    every other: Link {
-      if @holds(other) and in_contact(@points, link, other) {
-        not accept(other) or not accept(other.reversed())
-      }
+  claim every other: Link {
+    if @has_contact(link, other) and result is not :accepted(_) {
+      result is :all_refused and (filter.may_refuse(other) or filter.may_refuse(other.reversed()))
     }
   } by {
     links.contact_has_no_direction(@points, link, other)
@@ -123,7 +171,12 @@ pub fn LinkIndex.find_contact(self, link: Link, shuffle: u64, accept: fn(Link) -
   }
 
   flips = Int(shuffle % u64(@leaves.size))
-  @search(root, link, segment_of(link, @points), flips, @leaves.size / 2, accept)
+  @search(root, link, segment_of(link, @points), flips, @leaves.size / 2, filter)
+}
+
+// True if `other` is in the set, and in contact with the link.
+pub spec fn LinkIndex.has_contact(self, link: Link, other: Link) -> Bool {
+  @holds(other) and in_contact(@points, link, other)
 }
 
 // Searches below one node, whose second child comes first if `flips` has `level_bit`.
@@ -134,20 +187,20 @@ fn LinkIndex.search(
   segment: Segment,
   flips: Int,
   level_bit: Int,
-  accept: fn(Link) -> Bool,
-) -> Link? {
-  proved require root <= node < @nodes.size,
-    is_valid(@points, link),
-    segment == drawn(@points, link)
+  filter: any Filter,
+) -> Found {
+  proved require root <= node < @nodes.size
+  proved require is_valid(@points, link), segment == drawn(@points, link)
   decreases @nodes.size - node
   claim terminates
-  claim if result is some(other) {
-    @holds(other) and in_contact(@points, link, other) and accept(other)
+  claim if result is :accepted(other) { @has_contact(link, other) and filter.may_accept(other) }
+  claim if result is :all_refused {
+    any other: Link { @has_contact(link, other) }
   }
 
-  claim if result is none {
-    every other: Link {
-      if @is_below(node, other) and in_contact(@points, link, other) { not accept(other) }
+  claim every other: Link {
+    if @is_below(node, other) and in_contact(@points, link, other) and result is not :accepted(_) {
+      result is :all_refused and filter.may_refuse(other)
     }
   }
 
@@ -159,28 +212,40 @@ fn LinkIndex.search(
     bounds_cover_all_below(self, node, other)
   }
 
-  if not (@nodes[node] is some(bounds) and bounds.may_meet(segment)) { return none }
+  if not (@nodes[node] is some(bounds) and bounds.may_meet(segment)) { return :no_contact }
+  var found = Found.no_contact
   if node >= @leaves.size {
-    for other in @leaves[node - @leaves.size] {
+    spec held = @leaves[node - @leaves.size]
+    for at, other in @leaves[node - @leaves.size] {
+      invariant found is not :accepted(_)
+      invariant if found is :all_refused {
+        any each: Link { @has_contact(link, each) }
+      }
+
+      invariant every each in held[..at] {
+        if in_contact(@points, link, each) { found is :all_refused and filter.may_refuse(each) }
+      }
+
       if same_ends(link, other) or contact(segment, segment_of(other, @points)) == :apart {
         continue
       }
 
-      if accept(other) { return other }
+      prove @has_contact(link, other)
+      if filter.accepts(other) { return :accepted(other) }
+      found = :all_refused
     }
 
-    return none
+    return found
   }
 
-  (first, second) = if flips & level_bit == 0 {
-    (2 * node, 2 * node + 1)
-  } else {
-    (2 * node + 1, 2 * node)
-  }
+  first = 2 * node + Int(flips & level_bit != 0)
+  second = 4 * node + 1 - first
 
   // allow(deep-input): each call is one level down a balanced tree.
-  @search(first, link, segment, flips, level_bit / 2, accept)
-    else @search(second, link, segment, flips, level_bit / 2, accept)
+  found = @search(first, link, segment, flips, level_bit / 2, filter)
+  if found is :accepted(_) { return found }
+  later = @search(second, link, segment, flips, level_bit / 2, filter)
+  if later is :no_contact { found } else { later }
 }
 
 // A link is stored so that it begins at the end with the lower rank.

@@ -4,24 +4,37 @@ import ../tests/rules { scatter }
 
 fn ends(link: Link) -> (Size, Size) { (min(link.from, link.to), max(link.from, link.to)) }
 
+port Offers {
+  note(link: Link)
+}
+
+data RefusesAll {}
+
+RefusesAll is Filter {
+  spec fn may_accept(self, _link: Link) -> Bool { false }
+  spec fn may_refuse(self, _link: Link) -> Bool { true }
+
+  fn accepts(self, link: Link) -> Bool {
+    Offers.note(link)
+    false
+  }
+}
+
 test "the index finds the same contacts as a search of every link" (seed: Int) {
   points = scatter(seed, 70, 12, 12)
   var rng = random.new(seed), index = LinkIndex.new(points, []), present = List<Link>()
   for _ in 0..120 {
     from = rng.below(points.size)
     link = Link { from, to: (from + 1 + rng.below(points.size - 1)) % points.size }
-    var offered = List<Link>()
-    found = index.find_contact(link, rng.next(), other => {
-      offered.push(other)
-      false
-    })
-
+    offered_before = Offers.note.calls.size
+    found = index.find_contact(link, rng.next(), RefusesAll {})
+    offered = Offers.note.calls[offered_before..].map(call => call.args.link)
     expected = present.filter(other => {
       ends(other) != ends(link)
         and model.meeting(segment_of(link, points), segment_of(other, points)) != :apart
     })
 
-    expect found is none
+    expect found == if expected.is_empty() { :no_contact } else { :all_refused }
     expect offered.map(ends).sorted() == expected.map(ends).sorted()
 
     expect index.has(link) == present.map(ends).has(ends(link))

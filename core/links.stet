@@ -52,6 +52,16 @@ pub spec fn in_contact(points: [Point], a: Link, b: Link) -> Bool {
     and touch(drawn(points, a), drawn(points, b))
 }
 
+pub proof fn contact_is_the_same(points: [Point], a: Link, b: Link, x: Link, y: Link) {
+  claim if (are_same(x, a) and are_same(y, b)) or (are_same(x, b) and are_same(y, a)) {
+    in_contact(points, a, b) == in_contact(points, x, y)
+  }
+
+  contact_has_no_direction(points, a, b)
+  contact_has_no_direction(points, a.reversed(), b)
+  contact_has_no_direction(points, x, y)
+}
+
 pub proof fn contact_has_no_direction(points: [Point], a: Link, b: Link) {
   claim in_contact(points, a, b) == in_contact(points, b, a)
   claim in_contact(points, a, b) == in_contact(points, a.reversed(), b)
@@ -63,4 +73,18 @@ pub proof fn contact_has_no_direction(points: [Point], a: Link, b: Link) {
     touching.either_way(drawn(points, a.reversed()), drawn(points, b))
     touching.either_way(drawn(points, a), drawn(points, b.reversed()))
   }
+}
+
+// True if no two of the links touch. Each goes from one of `starts` to one of `ends`.
+pub spec fn are_untangled(starts: [Point], ends: [Point], links: [Link]) -> Bool {
+  (every link in links { link.from < starts.size and link.to < ends.size })
+    and every i, a in links {
+      every j, b in links {
+        i == j
+          or not touch(
+            Segment { from: starts[a.from], to: ends[a.to] },
+            Segment { from: starts[b.from], to: ends[b.to] },
+          )
+      }
+    }
 }

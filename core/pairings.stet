@@ -6,11 +6,15 @@
 import ./detours
 import ./geometry { Point, Segment, has_repeat, rejoining_shortens }
 import ./halving
-import ./link_index { LinkIndex }
-import ./links { Link, Swap }
+import ./lengths { are_opposed }
+import ./link_index { AnyLink, LinkIndex }
+import ./links {
+  Link, Swap, are_same, are_untangled, drawn, in_contact, is_among, is_valid, segment_of,
+}
 import ./permutation { Permutation, is_bad_start, uses_each_once }
 import ./refusal { Refusal, names_a_repeat, refuse_repeats }
-import ./swapping
+import ./swapping { Kind, clash, has, stay_stuck }
+import ./touching { are_on_one_line, touch }
 
 // In every link here, `from` is an index in the first group and `to` is one in the second.
 pub data Pairing {
@@ -40,6 +44,10 @@ pub spec fn pairs_each_once(outcome: PairingOutcome, group_size: Int) -> Bool {
 
 pub fn connect(first: [Point], second: [Point], start: [Int]?) -> PairingOutcome fails Refusal {
   claim if succeeds { pairs_each_once(result, first.size) }
+  claim if succeeds and result is :untangled(pairing) {
+    are_untangled(first, second, pairing.links)
+  }
+
   claim fails
     == (first.size != second.size or has_repeat(first + second) or is_bad_start(start, first.size))
   claim if fails reason {
@@ -70,15 +78,18 @@ pub fn connect(first: [Point], second: [Point], start: [Int]?) -> PairingOutcome
 }
 
 fn untangle_from(points: [Point], take partners: Permutation) -> PairingOutcome {
-  proved require not has_repeat(points)
-  claim pairs_each_once(result, old partners.items.size)
+  spec size = old partners.items.size
+  proved require not has_repeat(points), points.size == 2 * size
+  claim pairs_each_once(result, size)
+  claim if result is :untangled(pairing) {
+    are_untangled(points[..size], points[size..], pairing.links)
+  }
 
   group_size = partners.items.size
   first_partners = copy partners.items
-  untangled = swapping.untangle(points, joined_links(first_partners), (a, b) => {
-    try_swap(edit partners, points, first_end(a), first_end(b))
-  })
-
+  start = joined_links(first_partners)
+  proof lists_the_links(partners, start)
+  untangled = swapping.untangle(Pairs {}, points, edit partners, start)
   pairing = Pairing {
     links: List.filled_by(group_size, from => Link { from, to: partners.items[from] }),
     start: first_partners,
@@ -88,7 +99,16 @@ fn untangle_from(points: [Point], take partners: Permutation) -> PairingOutcome 
     }),
   }
 
-  if untangled.stuck.is_empty() { return :untangled(pairing) }
+  if untangled.stuck.is_empty() {
+    prove every i in 0..group_size {
+      every j in 0..group_size {
+        not in_contact(points, joined_link(partners.items, i), joined_link(partners.items, j))
+      }
+    }
+
+    return :untangled(pairing)
+  }
+
   :overlapping(pairing, find_overlaps(points, partners.items, untangled.stuck))
 }
 
@@ -107,18 +127,52 @@ fn by_group(joined: [Link], group_size: Size) -> List<Link> {
   joined.map(link => Link { from: link.from, to: link.to - group_size })
 }
 
-// Lets the points i and j of the first group exchange partners, if that's shorter.
-fn try_swap(edit partners: Permutation, points: [Point], i: Size, j: Size) -> Swap? {
-  claim partners.items.size == old partners.items.size
+// A pairing's swap lets two points of the first group exchange partners.
+data Pairs {}
 
-  a = joined_link(partners.items, i)
-  b = joined_link(partners.items, j)
-  a_forward = Segment { from: points[a.from], to: points[a.to] }
-  b_backward = Segment { from: points[b.to], to: points[b.from] }
-  if not rejoining_shortens(a_forward, b_backward) { return none }
+Pairs is Kind {
+  spec fn fits(self, points: [Point], size: Int) -> Bool { points.size == 2 * size }
 
-  partners.swap(i, j)
-  Swap { removed: [a, b], added: [joined_link(partners.items, i), joined_link(partners.items, j)] }
+  spec fn runs(self, order: Permutation, link: Link) -> Bool {
+    link.from < order.items.size and link.to == order.items.size + order.items[link.from]
+  }
+
+  spec fn are_stuck(self, points: [Point], _order: Permutation, a: Link, b: Link) -> Bool {
+    is_valid(points, a)
+      and is_valid(points, b)
+      and are_opposed(drawn(points, a), drawn(points, b.reversed()))
+  }
+
+  fn can_swap(self, points: [Point], order: Permutation, a: Link, b: Link) -> Bool {
+    forward = joined_link(order.items, first_end(a))
+    backward = joined_link(order.items, first_end(b)).reversed()
+    proof if clash(self, points, order, a, b) {
+      links.contact_is_the_same(points, a, b, forward, backward)
+      prove points[forward.from] != points[forward.to]
+        and points[backward.from] != points[backward.to]
+      prove touch(drawn(points, forward), drawn(points, backward))
+      touching.one_line_is_mutual(drawn(points, forward), drawn(points, backward.reversed()))
+    }
+
+    rejoining_shortens(segment_of(forward, points), segment_of(backward, points))
+  }
+
+  fn swap(self, _points: [Point], edit order: Permutation, a: Link, b: Link) -> Swap {
+    (i, j) = (first_end(a), first_end(b))
+    removed: List<Link> = [joined_link(order.items, i), joined_link(order.items, j)]
+    order.swap(i, j)
+    Swap { removed, added: [joined_link(order.items, i), joined_link(order.items, j)] }
+  }
+}
+
+proof fn lists_the_links(partners: Permutation, joined: [Link]) {
+  require joined.size == partners.items.size
+  require every from, link in joined { link.from == from and Pairs {}.runs(partners, link) }
+  claim every link: Link { is_among(joined, link) == has(Pairs {}, partners, link) }
+
+  prove every link: Link {
+    if Pairs {}.runs(partners, link) { joined[link.from] == link }
+  }
 }
 
 // Gathers all the links that a chain of contacts joins to each stuck one. Listing the contacts
@@ -131,7 +185,7 @@ fn find_overlaps(points: [Point], partners: [Size], stuck: [Link]) -> List<Overl
     if not unreported.remove(link) { continue }
     var gathered: List<Link> = [joined_link(partners, first_end(link))], at = 0
     while at < gathered.size {
-      if unreported.find_contact(gathered[at], 0, _ => true) is some(other) {
+      if unreported.find_contact(gathered[at], 0, AnyLink {}) is :accepted(other) {
         _ = unreported.remove(other)
         gathered.push(joined_link(partners, first_end(other)))
       } else {

@@ -68,6 +68,9 @@ pub fn Permutation.position_of(self, item: Size) -> Size {
 // Exchanges the items at two positions.
 pub fn Permutation.swap(edit self, i: Size, j: Size) {
   claim @items.size == old @items.size
+  claim every at in 0..@items.size {
+    @items[at] == (old @items)[if at == i { j } else if at == j { i } else { at }]
+  }
 
   @items.swap(i, j)
   @positions[@items[i]] = i
@@ -76,12 +79,25 @@ pub fn Permutation.swap(edit self, i: Size, j: Size) {
 
 // Reverses the items at the positions in first..=last.
 pub fn Permutation.reverse(edit self, first: Size, last: Size) {
+  proved require first <= last < @items.size
   claim @items.size == old @items.size
+  claim every at in 0..@items.size { @items[at] == (old @items)[mirrored(at, first, last)] }
+  claim every item in 0..@items.size { @rank(item) == mirrored((old self).rank(item), first, last) }
 
   var low = first, high = last
   while low < high {
+    invariant @items.size == old @items.size, first <= low, low + high == first + last
+    invariant every at in 0..@items.size {
+      @items[at] == (old @items)[if low <= at <= high { at } else { mirrored(at, first, last) }]
+    }
+
     @swap(low, high)
     low += 1
     high -= 1
   }
+}
+
+// Where a position goes when first..=last is reversed.
+pub spec fn mirrored(at: Int, first: Int, last: Int) -> Int {
+  if first <= at <= last { first + last - at } else { at }
 }

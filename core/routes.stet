@@ -1,11 +1,17 @@
 // Closed tours and open paths.
 
-import ./geometry { Point, are_all_in_line, has_repeat, rejoining_shortens, side }
+import ./geometry {
+  Point, are_all_in_line, has_repeat, is_inside, rejoining_shortens, side, signed_area,
+}
 import ./hilbert
-import ./links { Link, Swap, segment_of }
-import ./permutation { Permutation, is_bad_start, uses_each_once }
+import ./lengths { are_opposed, distance }
+import ./links {
+  Link, Swap, are_same, are_untangled, drawn, in_contact, is_among, is_valid, segment_of,
+}
+import ./permutation { Permutation, is_bad_start, mirrored, uses_each_once }
 import ./refusal { Refusal, names_a_repeat, refuse_repeats }
-import ./swapping
+import ./swapping { Kind, clash, has, stay_stuck }
+import ./touching { touch }
 
 pub type Shape = closed | open
 
@@ -30,6 +36,7 @@ pub spec fn visits_each_once(route: Route, count: Int) -> Bool {
 
 pub fn connect(shape: Shape, points: [Point], start: [Int]?) -> Route fails Refusal {
   claim if succeeds { visits_each_once(result, points.size) }
+  claim if succeeds { are_untangled(points, points, result.links) }
   claim if succeeds {
     result.links.size == if shape == :closed { points.size } else { max(points.size - 1, 0) }
   }
@@ -60,11 +67,7 @@ pub fn connect(shape: Shape, points: [Point], start: [Int]?) -> Route fails Refu
   }
 
   first_order = copy order.items
-  untangled = swapping.untangle(points, links_along(shape, first_order), (a, b) => {
-    invariant order.items.size == points.size
-
-    try_swap(edit order, shape, points, a, b)
-  })
+  untangled = swapping.untangle(shape, points, edit order, links_along(shape, order))
 
   // Only links that overlap in opposite directions can't be swapped. Follow such an overlap until
   // one of its strands turns or ends. Unless a whole tour is on that line, this finds a corner or
@@ -72,12 +75,12 @@ pub fn connect(shape: Shape, points: [Point], start: [Int]?) -> Route fails Refu
   // the same way as that link, and so can be swapped with it. An end has a swap of its own.
   if not untangled.stuck.is_empty() { panic("a route in contact with itself always has a swap") }
 
-  Route {
-    order: order.items,
-    links: links_along(shape, order.items),
-    start: first_order,
-    swaps: untangled.swaps,
+  final_links = links_along(shape, order)
+  prove every a in final_links {
+    every b in final_links { not in_contact(points, a, b) }
   }
+
+  Route { order: order.items, links: final_links, start: first_order, swaps: untangled.swaps }
 }
 
 fn are_collinear(points: [Point]) -> Bool {
@@ -87,13 +90,24 @@ fn are_collinear(points: [Point]) -> Bool {
   points.size < 3 or points.all(point => side(points[0], points[1], point) == 0)
 }
 
-fn links_along(shape: Shape, order: [Size]) -> List<Link> {
+fn links_along(shape: Shape, order: Permutation) -> List<Link> {
+  claim result.size
+    == if shape == :closed { order.items.size } else { max(order.items.size - 1, 0) }
+  claim every at, link in result { link == link_at(order.items, at) }
+  claim every link in result { shape.runs(order, link) }
+  claim every link: Link { is_among(result, link) == has(shape, order, link) }
+
   count = match shape {
-    :closed => order.size
-    :open => max(order.size - 1, 0)
+    :closed => order.items.size
+    :open => max(order.items.size - 1, 0)
   }
 
-  List.filled_by(count, at => link_at(order, at))
+  along = List.filled_by(count, at => link_at(order.items, at))
+  prove every link: Link {
+    if shape.runs(order, link) { along[order.rank(link.from)] == link }
+  }
+
+  along
 }
 
 fn link_at(order: [Size], at: Size) -> Link {
@@ -106,33 +120,101 @@ fn position_of(order: Permutation, link: Link) -> Size {
   if link_at(order.items, from) == link { from } else { order.position_of(link.to) }
 }
 
-fn try_swap(edit order: Permutation, shape: Shape, points: [Point], a: Link, b: Link) -> Swap? {
-  claim order.items.size == old order.items.size
+// A route's swap reverses the points at the positions in first..=last.
+data Stretch { first: Size, last: Size }
+
+Shape is Kind {
+  spec fn fits(self, points: [Point], size: Int) -> Bool {
+    size == points.size and (self == :open or size >= 3)
+  }
+
+  spec fn runs(self, order: Permutation, link: Link) -> Bool {
+    link.from < order.items.size
+      and link.to < order.items.size
+      and (order.rank(link.to) == order.rank(link.from) + 1
+        or (self == :closed
+          and order.rank(link.from) == order.items.size - 1
+          and order.rank(link.to) == 0))
+  }
+
+  spec fn are_stuck(self, points: [Point], order: Permutation, a: Link, b: Link) -> Bool {
+    is_valid(points, a)
+      and is_valid(points, b)
+      and order.items.size == points.size
+      and are_opposed(drawn(points, a), drawn(points, b))
+      and (self == :closed
+        or not ((order.rank(a.from) == 0 and is_inside(drawn(points, b), points[a.from]))
+          or (order.rank(a.to) == points.size - 1 and is_inside(drawn(points, b), points[a.to]))))
+  }
+
+  fn can_swap(self, points: [Point], order: Permutation, a: Link, b: Link) -> Bool {
+    find_stretch(self, points, order, a, b) is not none
+  }
+
+  fn swap(self, points: [Point], edit order: Permutation, a: Link, b: Link) -> Swap {
+    stretch = find_stretch(self, points, order, a, b) else panic("these links can be swapped")
+    removed = links_around(self, order, stretch)
+    order.reverse(stretch.first, stretch.last)
+    Swap { removed, added: links_around(self, order, stretch) }
+  }
+}
+
+// Returns the stretch whose reversal replaces one or both links, if that's shorter.
+fn find_stretch(shape: Shape, points: [Point], order: Permutation, a: Link, b: Link) -> Stretch? {
+  claim if clash(shape, points, order, a, b) {
+    (result is none) == stay_stuck(shape, points, order, a, b)
+  }
+
+  claim if clash(shape, points, order, a, b) and result is some(stretch) {
+    is_proper(shape, order.items.size, stretch)
+  }
 
   i = min(position_of(order, a), position_of(order, b))
   j = max(position_of(order, a), position_of(order, b))
-  earlier = link_at(order.items, i)
-  later = link_at(order.items, j)
-  if rejoining_shortens(segment_of(earlier, points), segment_of(later, points)) {
-    order.reverse(i + 1, j)
-    return Swap {
-      removed: [earlier, later],
-      added: [link_at(order.items, i), link_at(order.items, j)],
-    }
+  earlier = segment_of(link_at(order.items, i), points)
+  later = segment_of(link_at(order.items, j), points)
+  proof if clash(shape, points, order, a, b) {
+    spec x = link_at(order.items, i)
+    spec y = link_at(order.items, j)
+    prove shape.runs(order, x) and shape.runs(order, y)
+    prove (are_same(x, a) and are_same(y, b)) or (are_same(x, b) and are_same(y, a))
+    links.contact_is_the_same(points, a, b, x, y)
+    prove i < j
+    prove earlier == drawn(points, x) and later == drawn(points, y)
+    prove earlier.from != earlier.to and later.from != later.to
+    prove touch(earlier, later)
+    touching.one_line_is_mutual(earlier, later)
+    lengths.distance_is_mutual(earlier.from, earlier.to)
+    lengths.distance_is_mutual(later.from, later.to)
   }
 
+  if rejoining_shortens(earlier, later) { return Stretch { first: i + 1, last: j } }
   if shape == :closed { return none }
 
   // If an end of the path is inside a link, cut that link short there. The point that it let go of
   // becomes the new end.
   last = order.items.size - 1
-  if i == 0 and segment_of(later, points).has_inside(points[order.items[0]]) {
-    order.reverse(0, j)
-    Swap { removed: [later], added: [link_at(order.items, j)] }
-  } else if j + 1 == last and segment_of(earlier, points).has_inside(points[order.items[last]]) {
-    order.reverse(i + 1, last)
-    Swap { removed: [earlier], added: [link_at(order.items, i)] }
+  if i == 0 and later.has_inside(earlier.from) {
+    Stretch { first: 0, last: j }
+  } else if j + 1 == last and earlier.has_inside(later.to) {
+    Stretch { first: i + 1, last }
   } else {
     none
   }
+}
+
+// True if reversing the stretch changes which points are linked.
+spec fn is_proper(shape: Shape, size: Int, stretch: Stretch) -> Bool {
+  stretch.first < stretch.last < size and match shape {
+    :closed => stretch.first > 0 and stretch.last - stretch.first < size - 2
+    :open => stretch.last - stretch.first < size - 1
+  }
+}
+
+// The links that join the stretch to the rest of the route.
+fn links_around(shape: Shape, order: Permutation, stretch: Stretch) -> List<Link> {
+  has_next = shape == :closed or stretch.last < order.items.size - 1
+  if stretch.first == 0 { return [link_at(order.items, stretch.last)] }
+  leading_in = link_at(order.items, stretch.first - 1)
+  if has_next { [leading_in, link_at(order.items, stretch.last)] } else { [leading_in] }
 }

@@ -2,55 +2,241 @@
 
 import random
 import ./geometry { Point, has_repeat }
-import ./link_index { LinkIndex }
-import ./links { Link, Swap }
+import ./link_index { Filter, Found, LinkIndex }
+import ./links { Link, Swap, are_same, in_contact, is_among, is_valid }
+import ./permutation { Permutation }
+
+// A kind of arrangement, which says what links an order stands for, and what a swap is.
+pub trait Kind {
+  // True if an order of this size is an arrangement of the points.
+  spec fits(self, points: [Point], size: Int) -> Bool
+
+  // True if the arrangement has this link, in this direction.
+  spec runs(self, order: Permutation, link: Link) -> Bool
+
+  // Two links in contact, given the way that they run, can be swapped unless this holds both ways.
+  spec are_stuck(self, points: [Point], order: Permutation, a: Link, b: Link) -> Bool
+
+  // True if replacing one or both links shortens the arrangement. Each may be in either direction.
+  can_swap(self, points: [Point], order: Permutation, a: Link, b: Link) -> Bool
+    claim if clash(self, points, order, a, b) { result != stay_stuck(self, points, order, a, b) }
+
+  swap(self, points: [Point], edit order: Permutation, a: Link, b: Link) -> Swap
+    proved require clash(self, points, order, a, b), not stay_stuck(self, points, order, a, b)
+    claim order.items.size == old order.items.size
+    claim every link in result.added { is_valid(points, link) }
+    claim every link: Link {
+      has(self, order, link)
+        == (is_among(result.added, link)
+          or (has(self, old order, link) and not is_among(result.removed, link)))
+    }
+}
+
+pub spec fn has<K: Kind>(kind: K, order: Permutation, link: Link) -> Bool {
+  kind.runs(order, link) or kind.runs(order, link.reversed())
+}
+
+// True of two of the arrangement's links that are in contact.
+pub spec fn clash<K: Kind>(kind: K, points: [Point], order: Permutation, a: Link, b: Link) -> Bool {
+  not has_repeat(points)
+    and kind.fits(points, order.items.size)
+    and has(kind, order, a)
+    and has(kind, order, b)
+    and in_contact(points, a, b)
+}
+
+// `are_stuck`, for links that may be given in either direction and either order.
+pub spec fn stay_stuck<K: Kind>(
+  kind: K,
+  points: [Point],
+  order: Permutation,
+  a: Link,
+  b: Link,
+) -> Bool {
+  every x: Link {
+    every y: Link {
+      if are_same(x, a) and are_same(y, b) and kind.runs(order, x) and kind.runs(order, y) {
+        kind.are_stuck(points, order, x, y) and kind.are_stuck(points, order, y, x)
+      }
+    }
+  }
+}
 
 // `stuck` has at least one link from every two that are still in contact.
 pub data Untangled { swaps: List<Swap>, stuck: List<Link> }
 
-// Swaps links until no two that are in contact can be swapped.
+// Swaps links until no two that are in contact can be swapped. `start` has the order's links.
 //
-// `try_swap` is given two links that are in contact, each in either direction. If it can shorten
-// the arrangement by replacing one or both, it does that and returns the swap. There are only so
-// many arrangements, and a shorter one is never an earlier one, so this ends.
-pub fn untangle(points: [Point], links: [Link], try_swap: fn(Link, Link) -> Swap?) -> Untangled {
-  proved require not has_repeat(points)
+// There are only so many arrangements, and a shorter one is never an earlier one, so this ends.
+pub fn untangle<K: Kind>(
+  kind: K,
+  points: [Point],
+  edit order: Permutation,
+  start: [Link],
+) -> Untangled {
+  proved require not has_repeat(points), kind.fits(points, order.items.size)
+  proved require every link: Link { is_among(start, link) == has(kind, order, link) }
+  claim order.items.size == old order.items.size
+  claim every link in result.stuck { is_stuck(kind, points, order, link) }
+  claim every a: Link {
+    every b: Link {
+      if has(kind, order, a) and has(kind, order, b) and in_contact(points, a, b) {
+        is_among(result.stuck, a) or is_among(result.stuck, b)
+      }
+    }
+  }
 
   // Always taking the first contact tends to pick a link's nearest neighbor, and then takes as many
   // swaps as a bubble sort. The seed is fixed, so the same input gives the same answer.
   var rng = random.new(0)
-  var index = LinkIndex.new(points, links), swaps = List<Swap>()
-
-  // Of any two links that are in contact, at least one is a suspect when a round begins.
-  var suspects = copy links
+  var index = LinkIndex.new(points, start), swaps = List<Swap>()
+  var suspects = copy start
   loop {
+    invariant order.items.size == old order.items.size, mirrors(index, kind, points, order)
+
+    // Of any two links that are in contact, at least one is a suspect when a round begins.
+    invariant accounts_for(index, suspects)
+
     swaps_before = swaps.size
     var changed = List<Link>(), stuck = List<Link>()
-    for link in suspects {
-      if not index.has(link) { continue }
-      var has_contact = false, made: Swap? = none
-      _ = index.find_contact(link, rng.next(), other => {
-        has_contact = true
-        made = try_swap(link, other)
-        made is not none
-      })
-
-      if take made is some(swap) {
-        for old_link in swap.removed { _ = index.remove(old_link) }
-        for new_link in swap.added { index.add(new_link) }
-        changed.extend(swap.added)
-
-        // The swap may have replaced only the other link.
-        if index.has(link) { changed.push(link) }
-        swaps.push(swap)
-      } else if has_contact {
-        stuck.push(link)
+    for at, link in suspects {
+      invariant order.items.size == old order.items.size, mirrors(index, kind, points, order)
+      invariant accounts_for(index, changed + stuck + suspects[at..])
+      invariant swaps.size >= swaps_before
+      invariant if swaps.size == swaps_before {
+        changed.is_empty() and every each in stuck { is_stuck(kind, points, order, each) }
       }
+
+      spec was = index
+      spec pending = changed + stuck + suspects[at..]
+      if index.has(link) {
+        match find_swap(kind, order, index, link, rng.next()) {
+          :no_contact => {}
+          :all_refused => stuck.push(link)
+          :accepted(other) => {
+            swap = kind.swap(points, edit order, link, other)
+            index.apply(swap)
+            changed.extend(swap.added)
+
+            // The swap may have replaced only the other link.
+            if index.has(link) { changed.push(link) }
+            swaps.push(swap)
+          }
+        }
+      }
+
+      proof still_accounted_for(was, pending, index, changed + stuck + suspects[at + 1..], link)
     }
 
     if swaps.size == swaps_before { return Untangled { swaps, stuck } }
 
     // A swap turns part of a route around, which can free links that were stuck far away from it.
     suspects = changed + stuck
+  }
+}
+
+type SwapsWith<K: Kind> { kind: read K, points: [Point], order: read Permutation, link: Link }
+
+SwapsWith<K: Kind> is Filter {
+  spec fn may_accept(self, other: Link) -> Bool {
+    if clash(@kind, @points, @order, @link, other) {
+      not stay_stuck(@kind, @points, @order, @link, other)
+    }
+  }
+
+  spec fn may_refuse(self, other: Link) -> Bool {
+    if clash(@kind, @points, @order, @link, other) {
+      stay_stuck(@kind, @points, @order, @link, other)
+    }
+  }
+
+  fn accepts(self, other: Link) -> Bool { @kind.can_swap(@points, @order, @link, other) }
+}
+
+fn find_swap<K: Kind>(
+  kind: K,
+  order: Permutation,
+  index: LinkIndex,
+  link: Link,
+  shuffle: u64,
+) -> Found {
+  spec points = index.points
+  proved require mirrors(index, kind, points, order), index.holds(link)
+  claim match result {
+    :accepted(other) =>
+      clash(kind, points, order, link, other) and not stay_stuck(kind, points, order, link, other)
+    :all_refused => is_stuck(kind, points, order, link)
+    :no_contact => every other: Link { not index.has_contact(link, other) }
+  }
+
+  found = index.find_contact(link, shuffle, SwapsWith { kind, points: index.points, order, link })
+  prove every other: Link {
+    if found is :all_refused and clash(kind, points, order, link, other) {
+      stay_stuck(kind, points, order, link, other)
+    }
+  } by {
+    links.contact_has_no_direction(points, link, other)
+    prove index.has_contact(link, other)
+    prove clash(kind, points, order, link, other.reversed())
+    prove stay_stuck(kind, points, order, link, other)
+      or stay_stuck(kind, points, order, link, other.reversed())
+  }
+
+  found
+}
+
+// True if the link is in contact with some others, and can't be swapped with any of them.
+pub spec fn is_stuck<K: Kind>(kind: K, points: [Point], order: Permutation, link: Link) -> Bool {
+  (any other: Link { clash(kind, points, order, link, other) }) and every other: Link {
+    if clash(kind, points, order, link, other) { stay_stuck(kind, points, order, link, other) }
+  }
+}
+
+spec fn mirrors<K: Kind>(index: LinkIndex, kind: K, points: [Point], order: Permutation) -> Bool {
+  index.points == points
+    and kind.fits(points, order.items.size)
+    and every link: Link { index.holds(link) == has(kind, order, link) }
+}
+
+// True if the list has at least one of every two links that are in contact.
+spec fn accounts_for(index: LinkIndex, list: [Link]) -> Bool {
+  every a: Link {
+    every b: Link {
+      if index.holds(a) and index.holds(b) and in_contact(index.points, a, b) {
+        is_among(list, a) or is_among(list, b)
+      }
+    }
+  }
+}
+
+// One link may leave the list if it's gone or clear, and any that's new has to join it.
+proof fn still_accounted_for(
+  was: LinkIndex,
+  pending: [Link],
+  index: LinkIndex,
+  next: [Link],
+  done: Link,
+) {
+  require accounts_for(was, pending), index.points == was.points
+  require every link in pending { link == done or next.has(link) }
+  require every link: Link {
+    if index.holds(link) and not was.holds(link) { is_among(next, link) }
+  }
+
+  require next.has(done)
+    or not index.holds(done)
+    or every other: Link { not index.has_contact(done, other) }
+  claim accounts_for(index, next)
+
+  prove every a: Link {
+    every b: Link {
+      if index.holds(a) and index.has_contact(a, b) { is_among(next, a) or is_among(next, b) }
+    }
+  } by {
+    links.contact_is_the_same(index.points, a, b, done, b)
+    links.contact_is_the_same(index.points, a, b, done, a)
+    prove if are_same(a, done) or are_same(b, done) { index.holds(done) }
+    prove if are_same(a, done) { index.has_contact(done, b) }
+    prove if are_same(b, done) { index.has_contact(done, a) }
   }
 }

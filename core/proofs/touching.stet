@@ -74,7 +74,7 @@ proof fn witness(a: Segment, b: Segment, place: Place) {
   claim touch(a, b)
 }
 
-proof fn one_line_is_mutual(a: Segment, b: Segment) {
+pub proof fn one_line_is_mutual(a: Segment, b: Segment) {
   require a.from != a.to
   claim if are_on_one_line(a, b) { are_on_one_line(b, a) }
 
