@@ -4,7 +4,7 @@ pub module
 
 import ./core/geometry { are_all_in_line, has_repeat }
 import ./core/links { are_untangled }
-import ./core/pairings { pairs_each_once }
+import ./core/pairings { pairing_in, pairs_each_once }
 import ./core/permutation { is_bad_start }
 import ./core/refusal { names_a_repeat }
 import ./core/routes { visits_each_once }
@@ -26,6 +26,8 @@ pub fn closed_tour(points: [Point], start: [Int]? = none) -> Route fails Refusal
   }
 
   claim if succeeds { are_untangled(points, points, result.links) }
+  claim if succeeds { routes.is_explained(result, points) }
+  claim if succeeds and start is some(given) { result.start.map(point => Int(point)) == given }
   claim fails == (has_repeat(points) or are_all_in_line(points) or is_bad_start(start, points.size))
   claim if fails reason {
     if has_repeat(points) {
@@ -46,6 +48,8 @@ pub fn open_path(points: [Point], start: [Int]? = none) -> Route fails Refusal {
   }
 
   claim if succeeds { are_untangled(points, points, result.links) }
+  claim if succeeds { routes.is_explained(result, points) }
+  claim if succeeds and start is some(given) { result.start.map(point => Int(point)) == given }
   claim fails == (has_repeat(points) or is_bad_start(start, points.size))
   claim if fails reason {
     if has_repeat(points) { names_a_repeat(reason, points) } else { reason == :invalid_start }
@@ -59,6 +63,11 @@ pub fn open_path(points: [Point], start: [Int]? = none) -> Route fails Refusal {
 pub fn pair_up(first: [Point], second: [Point], start: [Int]? = none) -> PairingOutcome
     fails Refusal {
   claim if succeeds { pairs_each_once(result, first.size) }
+  claim if succeeds { pairings.is_explained(pairing_in(result), first + second) }
+  claim if succeeds and start is some(given) {
+    pairing_in(result).start.map(partner => Int(partner)) == given
+  }
+
   claim if succeeds and result is :untangled(pairing) {
     are_untangled(first, second, pairing.links)
   }

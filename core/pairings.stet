@@ -3,17 +3,20 @@
 // While it's being untangled, a pairing's points are in one list, with the second group after the
 // first. The caller sees indexes into each group.
 
+part proofs/pairings
+
 import ./detours
 import ./geometry { Point, Segment, has_repeat, rejoining_shortens }
 import ./halving
-import ./lengths { are_opposed }
+import ./history { is_shorter, length, swaps_lead }
+import ./lengths { are_opposed, distance }
 import ./link_index { AnyLink, LinkIndex }
 import ./links {
   Link, Swap, are_same, are_untangled, drawn, in_contact, is_among, is_valid, segment_of,
 }
 import ./permutation { Permutation, is_bad_start, uses_each_once }
 import ./refusal { Refusal, names_a_repeat, refuse_repeats }
-import ./swapping { Kind, clash, has, stay_stuck }
+import ./swapping { Kind, clash, has, is_allowed, stay_stuck }
 import ./touching { are_on_one_line, touch }
 
 // In every link here, `from` is an index in the first group and `to` is one in the second.
@@ -34,16 +37,56 @@ pub type PairingOutcome = untangled(Pairing) | overlapping(Pairing, List<Overlap
 
 // True if link i begins at point i of the first group, and each point of the second ends one link.
 pub spec fn pairs_each_once(outcome: PairingOutcome, group_size: Int) -> Bool {
-  links = match outcome {
-    :untangled(pairing) | :overlapping(pairing, _) => pairing.links
-  }
+  chosen = pairing_in(outcome).links
+  uses_each_once(chosen.map(link => Int(link.to)), group_size)
+    and every i, link in chosen { link.from == i }
+}
 
-  uses_each_once(links.map(link => Int(link.to)), group_size)
-    and every i, link in links { link.from == i }
+pub spec fn pairing_in(outcome: PairingOutcome) -> Pairing {
+  match outcome {
+    :untangled(pairing) | :overlapping(pairing, _) => pairing
+  }
+}
+
+// True if `start` has each partner once, and the swaps lead from its links to the pairing's.
+// `points` is the first group followed by the second.
+pub spec fn is_explained(pairing: Pairing, points: [Point]) -> Bool {
+  size = pairing.start.size
+  points.size == 2 * size
+    and size <= 1 << 48
+    and uses_each_once(pairing.start.map(partner => Int(partner)), size)
+    and are_within(pairing.links, size)
+    and (every swap in pairing.swaps {
+      are_within(swap.removed, size) and are_within(swap.added, size)
+    })
+    and swaps_lead(
+      points,
+      range_list(0, size).map(from => Link { from, to: size + pairing.start[from] }),
+      pairing.swaps.map(swap => Swap {
+        removed: as_joined(swap.removed, size),
+        added: as_joined(swap.added, size),
+      }),
+      as_joined(pairing.links, size),
+    )
+}
+
+spec fn are_within(some_links: [Link], size: Int) -> Bool {
+  every link in some_links { link.from < size and link.to < size }
+}
+
+spec fn as_joined(some_links: [Link], size: Int) -> [Link] {
+  require 0 <= size <= 1 << 48, are_within(some_links, size)
+
+  some_links.map(link => Link { from: link.from, to: size + link.to })
 }
 
 pub fn connect(first: [Point], second: [Point], start: [Int]?) -> PairingOutcome fails Refusal {
   claim if succeeds { pairs_each_once(result, first.size) }
+  claim if succeeds { is_explained(pairing_in(result), first + second) }
+  claim if succeeds and start is some(given) {
+    pairing_in(result).start.map(partner => Int(partner)) == given
+  }
+
   claim if succeeds and result is :untangled(pairing) {
     are_untangled(first, second, pairing.links)
   }
@@ -81,6 +124,7 @@ fn untangle_from(points: [Point], take partners: Permutation) -> PairingOutcome 
   spec size = old partners.items.size
   proved require not has_repeat(points), points.size == 2 * size
   claim pairs_each_once(result, size)
+  claim is_explained(pairing_in(result), points), pairing_in(result).start == old partners.items
   claim if result is :untangled(pairing) {
     are_untangled(points[..size], points[size..], pairing.links)
   }
@@ -93,12 +137,12 @@ fn untangle_from(points: [Point], take partners: Permutation) -> PairingOutcome 
   pairing = Pairing {
     links: List.filled_by(group_size, from => Link { from, to: partners.items[from] }),
     start: first_partners,
-    swaps: untangled.swaps.map(swap => Swap {
-      removed: by_group(swap.removed, group_size),
-      added: by_group(swap.added, group_size),
-    }),
+    swaps: swaps_by_group(points, untangled.swaps, group_size),
   }
 
+  proof lists_the_links(partners, as_joined(pairing.links, size))
+  prove start == range_list(0, size).map(from => Link { from, to: size + pairing.start[from] })
+  prove is_explained(pairing, points)
   if untangled.stuck.is_empty() {
     prove every i in 0..group_size {
       every j in 0..group_size {
@@ -124,7 +168,29 @@ fn joined_links(partners: [Size]) -> List<Link> {
 fn first_end(joined: Link) -> Size { min(joined.from, joined.to) }
 
 fn by_group(joined: [Link], group_size: Size) -> List<Link> {
+  claim if group_size <= 1 << 48
+      and every link in joined { link.from < group_size <= link.to < 2 * group_size } {
+    are_within(result, group_size) and as_joined(result, group_size) == joined
+  }
+
   joined.map(link => Link { from: link.from, to: link.to - group_size })
+}
+
+fn swaps_by_group(points: [Point], swaps: [Swap], size: Size) -> List<Swap> {
+  proved require points.size == 2 * size, every swap in swaps { is_allowed(Pairs {}, points, swap) }
+  claim every swap in result {
+    are_within(swap.removed, size) and are_within(swap.added, size)
+  }
+
+  claim result.map(swap => Swap {
+    removed: as_joined(swap.removed, size),
+    added: as_joined(swap.added, size),
+  }) == swaps
+
+  swaps.map(swap => Swap {
+    removed: by_group(swap.removed, size),
+    added: by_group(swap.added, size),
+  })
 }
 
 // A pairing's swap lets two points of the first group exchange partners.
@@ -137,6 +203,10 @@ Pairs is Kind {
     link.from < order.items.size and link.to == order.items.size + order.items[link.from]
   }
 
+  spec fn allows(self, points: [Point], link: Link) -> Bool {
+    link.from < points.size / 2 <= link.to < points.size
+  }
+
   spec fn are_stuck(self, points: [Point], _order: Permutation, a: Link, b: Link) -> Bool {
     is_valid(points, a)
       and is_valid(points, b)
@@ -144,35 +214,30 @@ Pairs is Kind {
   }
 
   fn can_swap(self, points: [Point], order: Permutation, a: Link, b: Link) -> Bool {
-    forward = joined_link(order.items, first_end(a))
-    backward = joined_link(order.items, first_end(b)).reversed()
-    proof if clash(self, points, order, a, b) {
-      links.contact_is_the_same(points, a, b, forward, backward)
-      prove points[forward.from] != points[forward.to]
-        and points[backward.from] != points[backward.to]
-      prove touch(drawn(points, forward), drawn(points, backward))
-      touching.one_line_is_mutual(drawn(points, forward), drawn(points, backward.reversed()))
-    }
-
-    rejoining_shortens(segment_of(forward, points), segment_of(backward, points))
+    exchange_shortens(points, order, a, b)
   }
 
-  fn swap(self, _points: [Point], edit order: Permutation, a: Link, b: Link) -> Swap {
+  fn swap(self, points: [Point], edit order: Permutation, a: Link, b: Link) -> Swap {
+    proof exchange_is_shorter(points, order, a, b)
     (i, j) = (first_end(a), first_end(b))
     removed: List<Link> = [joined_link(order.items, i), joined_link(order.items, j)]
     order.swap(i, j)
-    Swap { removed, added: [joined_link(order.items, i), joined_link(order.items, j)] }
+    added: List<Link> = [joined_link(order.items, i), joined_link(order.items, j)]
+    proof history.adds_up(points, removed)
+    proof history.adds_up(points, added)
+    Swap { removed, added }
   }
 }
 
-proof fn lists_the_links(partners: Permutation, joined: [Link]) {
-  require joined.size == partners.items.size
-  require every from, link in joined { link.from == from and Pairs {}.runs(partners, link) }
-  claim every link: Link { is_among(joined, link) == has(Pairs {}, partners, link) }
-
-  prove every link: Link {
-    if Pairs {}.runs(partners, link) { joined[link.from] == link }
+fn exchange_shortens(points: [Point], partners: Permutation, a: Link, b: Link) -> Bool {
+  claim if clash(Pairs {}, points, partners, a, b) {
+    result != stay_stuck(Pairs {}, points, partners, a, b)
   }
+
+  forward = joined_link(partners.items, first_end(a))
+  backward = joined_link(partners.items, first_end(b)).reversed()
+  proof if clash(Pairs {}, points, partners, a, b) { stuck_if_opposed(points, partners, a, b) }
+  rejoining_shortens(segment_of(forward, points), segment_of(backward, points))
 }
 
 // Gathers all the links that a chain of contacts joins to each stuck one. Listing the contacts

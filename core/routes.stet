@@ -1,9 +1,12 @@
 // Closed tours and open paths.
 
+part proofs/routes
+
 import ./geometry {
   Point, are_all_in_line, has_repeat, is_inside, rejoining_shortens, side, signed_area,
 }
 import ./hilbert
+import ./history { is_shorter, length, swaps_lead }
 import ./lengths { are_opposed, distance }
 import ./links {
   Link, Swap, are_same, are_untangled, drawn, in_contact, is_among, is_valid, segment_of,
@@ -34,9 +37,25 @@ pub spec fn visits_each_once(route: Route, count: Int) -> Bool {
     }
 }
 
+// True if `start` has each point once, and the swaps lead from its links to the route's.
+pub spec fn is_explained(route: Route, points: [Point]) -> Bool {
+  uses_each_once(route.start.map(point => Int(point)), points.size)
+    and route.links.size <= points.size
+    and swaps_lead(points, first_links(route.start, route.links.size), route.swaps, route.links)
+}
+
+spec fn first_links(order: [Size], count: Int) -> [Link] {
+  require 0 <= count <= order.size
+
+  range_list(0, count)
+    .map(i => Link { from: order[i], to: order[if i == order.size - 1 { 0 } else { i + 1 }] })
+}
+
 pub fn connect(shape: Shape, points: [Point], start: [Int]?) -> Route fails Refusal {
   claim if succeeds { visits_each_once(result, points.size) }
   claim if succeeds { are_untangled(points, points, result.links) }
+  claim if succeeds { is_explained(result, points) }
+  claim if succeeds and start is some(given) { result.start.map(point => Int(point)) == given }
   claim if succeeds {
     result.links.size == if shape == :closed { points.size } else { max(points.size - 1, 0) }
   }
@@ -67,7 +86,10 @@ pub fn connect(shape: Shape, points: [Point], start: [Int]?) -> Route fails Refu
   }
 
   first_order = copy order.items
-  untangled = swapping.untangle(shape, points, edit order, links_along(shape, order))
+  start_links = links_along(shape, order)
+  prove uses_each_once(first_order.map(point => Int(point)), points.size)
+  prove start_links == first_links(first_order, start_links.size)
+  untangled = swapping.untangle(shape, points, edit order, start_links)
 
   // Only links that overlap in opposite directions can't be swapped. Follow such an overlap until
   // one of its strands turns or ends. Unless a whole tour is on that line, this finds a corner or
@@ -137,6 +159,8 @@ Shape is Kind {
           and order.rank(link.to) == 0))
   }
 
+  spec fn allows(self, points: [Point], link: Link) -> Bool { is_valid(points, link) }
+
   spec fn are_stuck(self, points: [Point], order: Permutation, a: Link, b: Link) -> Bool {
     is_valid(points, a)
       and is_valid(points, b)
@@ -153,10 +177,32 @@ Shape is Kind {
 
   fn swap(self, points: [Point], edit order: Permutation, a: Link, b: Link) -> Swap {
     stretch = find_stretch(self, points, order, a, b) else panic("these links can be swapped")
-    removed = links_around(self, order, stretch)
-    order.reverse(stretch.first, stretch.last)
-    Swap { removed, added: links_around(self, order, stretch) }
+    reverse_stretch(self, points, edit order, stretch)
   }
+}
+
+fn reverse_stretch(
+  shape: Shape,
+  points: [Point],
+  edit order: Permutation,
+  stretch: Stretch,
+) -> Swap {
+  proved require shape.fits(points, order.items.size), is_shortening(shape, points, order, stretch)
+  claim order.items.size == old order.items.size, is_shorter(points, result)
+  claim every link in result.removed { has(shape, old order, link) }
+  claim every link in result.added { not has(shape, old order, link) }
+  claim every link: Link {
+    has(shape, order, link)
+      == (is_among(result.added, link)
+        or (has(shape, old order, link) and not is_among(result.removed, link)))
+  }
+
+  removed = links_around(shape, order, stretch)
+  order.reverse(stretch.first, stretch.last)
+  added = links_around(shape, order, stretch)
+  proof history.adds_up(points, removed)
+  proof history.adds_up(points, added)
+  Swap { removed, added }
 }
 
 // Returns the stretch whose reversal replaces one or both links, if that's shorter.
@@ -166,7 +212,7 @@ fn find_stretch(shape: Shape, points: [Point], order: Permutation, a: Link, b: L
   }
 
   claim if clash(shape, points, order, a, b) and result is some(stretch) {
-    is_proper(shape, order.items.size, stretch)
+    is_shortening(shape, points, order, stretch)
   }
 
   i = min(position_of(order, a), position_of(order, b))
@@ -185,6 +231,7 @@ fn find_stretch(shape: Shape, points: [Point], order: Permutation, a: Link, b: L
     prove touch(earlier, later)
     touching.one_line_is_mutual(earlier, later)
     lengths.distance_is_mutual(earlier.from, earlier.to)
+    lengths.distance_is_mutual(earlier.from, later.to)
     lengths.distance_is_mutual(later.from, later.to)
   }
 
@@ -200,14 +247,6 @@ fn find_stretch(shape: Shape, points: [Point], order: Permutation, a: Link, b: L
     Stretch { first: i + 1, last }
   } else {
     none
-  }
-}
-
-// True if reversing the stretch changes which points are linked.
-spec fn is_proper(shape: Shape, size: Int, stretch: Stretch) -> Bool {
-  stretch.first < stretch.last < size and match shape {
-    :closed => stretch.first > 0 and stretch.last - stretch.first < size - 2
-    :open => stretch.last - stretch.first < size - 1
   }
 }
 

@@ -1,7 +1,10 @@
 // The search for links to swap, which is the same for every kind of arrangement.
 
+part proofs/swapping
+
 import random
 import ./geometry { Point, has_repeat }
+import ./history { applies_to, each_shortens, is_shorter, replay, swaps_lead }
 import ./link_index { Filter, Found, LinkIndex }
 import ./links { Link, Swap, are_same, in_contact, is_among, is_valid }
 import ./permutation { Permutation }
@@ -14,6 +17,9 @@ pub trait Kind {
   // True if the arrangement has this link, in this direction.
   spec runs(self, order: Permutation, link: Link) -> Bool
 
+  // True if some arrangement of this kind could have the link, in this direction.
+  spec allows(self, points: [Point], link: Link) -> Bool
+
   // Two links in contact, given the way that they run, can be swapped unless this holds both ways.
   spec are_stuck(self, points: [Point], order: Permutation, a: Link, b: Link) -> Bool
 
@@ -24,7 +30,9 @@ pub trait Kind {
   swap(self, points: [Point], edit order: Permutation, a: Link, b: Link) -> Swap
     proved require clash(self, points, order, a, b), not stay_stuck(self, points, order, a, b)
     claim order.items.size == old order.items.size
-    claim every link in result.added { is_valid(points, link) }
+    claim is_shorter(points, result), is_allowed(self, points, result)
+    claim every link in result.removed { has(self, old order, link) }
+    claim every link in result.added { not has(self, old order, link) }
     claim every link: Link {
       has(self, order, link)
         == (is_among(result.added, link)
@@ -34,6 +42,11 @@ pub trait Kind {
 
 pub spec fn has<K: Kind>(kind: K, order: Permutation, link: Link) -> Bool {
   kind.runs(order, link) or kind.runs(order, link.reversed())
+}
+
+pub spec fn is_allowed<K: Kind>(kind: K, points: [Point], swap: Swap) -> Bool {
+  (every link in swap.removed { kind.allows(points, link) })
+    and every link in swap.added { kind.allows(points, link) }
 }
 
 // True of two of the arrangement's links that are in contact.
@@ -77,6 +90,7 @@ pub fn untangle<K: Kind>(
   proved require not has_repeat(points), kind.fits(points, order.items.size)
   proved require every link: Link { is_among(start, link) == has(kind, order, link) }
   claim order.items.size == old order.items.size
+  claim records(kind, points, start, result.swaps, order)
   claim every link in result.stuck { is_stuck(kind, points, order, link) }
   claim every a: Link {
     every b: Link {
@@ -101,6 +115,7 @@ pub fn untangle<K: Kind>(
     var changed = List<Link>(), stuck = List<Link>()
     for at, link in suspects {
       invariant order.items.size == old order.items.size, mirrors(index, kind, points, order)
+      invariant records(kind, points, start, swaps, order)
       invariant accounts_for(index, changed + stuck + suspects[at..])
       invariant swaps.size >= swaps_before
       invariant if swaps.size == swaps_before {
@@ -115,6 +130,7 @@ pub fn untangle<K: Kind>(
           :all_refused => stuck.push(link)
           :accepted(other) => {
             swap = kind.swap(points, edit order, link, other)
+            proof history.one_more(points, start, swaps, swap)
             index.apply(swap)
             changed.extend(swap.added)
 
@@ -192,51 +208,17 @@ pub spec fn is_stuck<K: Kind>(kind: K, points: [Point], order: Permutation, link
   }
 }
 
-spec fn mirrors<K: Kind>(index: LinkIndex, kind: K, points: [Point], order: Permutation) -> Bool {
-  index.points == points
-    and kind.fits(points, order.items.size)
-    and every link: Link { index.holds(link) == has(kind, order, link) }
-}
-
-// True if the list has at least one of every two links that are in contact.
-spec fn accounts_for(index: LinkIndex, list: [Link]) -> Bool {
-  every a: Link {
-    every b: Link {
-      if index.holds(a) and index.holds(b) and in_contact(index.points, a, b) {
-        is_among(list, a) or is_among(list, b)
-      }
+// True if the swaps are shortening ones, and lead from the start to the order's links.
+pub spec fn records<K: Kind>(
+  kind: K,
+  points: [Point],
+  start: [Link],
+  swaps: [Swap],
+  order: Permutation,
+) -> Bool {
+  each_shortens(points, start, swaps)
+    and (every swap in swaps { is_allowed(kind, points, swap) })
+    and every link: Link {
+      is_among(replay(start, swaps), link) == has(kind, order, link)
     }
-  }
-}
-
-// One link may leave the list if it's gone or clear, and any that's new has to join it.
-proof fn still_accounted_for(
-  was: LinkIndex,
-  pending: [Link],
-  index: LinkIndex,
-  next: [Link],
-  done: Link,
-) {
-  require accounts_for(was, pending), index.points == was.points
-  require every link in pending { link == done or next.has(link) }
-  require every link: Link {
-    if index.holds(link) and not was.holds(link) { is_among(next, link) }
-  }
-
-  require next.has(done)
-    or not index.holds(done)
-    or every other: Link { not index.has_contact(done, other) }
-  claim accounts_for(index, next)
-
-  prove every a: Link {
-    every b: Link {
-      if index.holds(a) and index.has_contact(a, b) { is_among(next, a) or is_among(next, b) }
-    }
-  } by {
-    links.contact_is_the_same(index.points, a, b, done, b)
-    links.contact_is_the_same(index.points, a, b, done, a)
-    prove if are_same(a, done) or are_same(b, done) { index.holds(done) }
-    prove if are_same(a, done) { index.has_contact(done, b) }
-    prove if are_same(b, done) { index.has_contact(done, a) }
-  }
 }
