@@ -4,7 +4,7 @@ pub module
 
 import ./core/geometry { are_all_in_line, has_repeat }
 import ./core/links { are_untangled }
-import ./core/pairings { pairing_in, pairs_each_once }
+import ./core/pairings { pairing_in, pairs_each_once, reports_all }
 import ./core/permutation { is_bad_start }
 import ./core/refusal { names_a_repeat }
 import ./core/routes { visits_each_once }
@@ -70,6 +70,10 @@ pub fn pair_up(first: [Point], second: [Point], start: [Int]? = none) -> Pairing
 
   claim if succeeds and result is :untangled(pairing) {
     are_untangled(first, second, pairing.links)
+  }
+
+  claim if succeeds and result is :overlapping(pairing, overlaps) {
+    reports_all(first, second, pairing.links, overlaps)
   }
 
   claim fails

@@ -16,7 +16,7 @@ import ./links {
 }
 import ./permutation { Permutation, is_bad_start, uses_each_once }
 import ./refusal { Refusal, names_a_repeat, refuse_repeats }
-import ./swapping { Kind, clash, has, is_allowed, stay_stuck }
+import ./swapping { Kind, clash, has, is_allowed, is_stuck, stay_stuck }
 import ./touching { are_on_one_line, touch }
 
 // In every link here, `from` is an index in the first group and `to` is one in the second.
@@ -70,6 +70,53 @@ pub spec fn is_explained(pairing: Pairing, points: [Point]) -> Bool {
     )
 }
 
+// True if some links touch, any two that do are listed together and run the same way along one
+// line, and every link that's listed touches another in its list.
+pub spec fn reports_all(
+  first: [Point],
+  second: [Point],
+  chosen: [Link],
+  overlaps: [Overlap],
+) -> Bool {
+  overlaps.size > 0
+    and (every overlap in overlaps { is_real(first, second, chosen, overlap) })
+    and every a in chosen {
+      every b in chosen {
+        if pairs_touch(first, second, a, b) {
+          run_together(first, second, a, b)
+            and any overlap in overlaps { overlap.links.has(a) and overlap.links.has(b) }
+        }
+      }
+    }
+}
+
+spec fn is_real(first: [Point], second: [Point], chosen: [Link], overlap: Overlap) -> Bool {
+  overlap.links.size > 0 and every a in overlap.links {
+    chosen.has(a) and any b in overlap.links { pairs_touch(first, second, a, b) }
+  }
+}
+
+spec fn pairs_touch(first: [Point], second: [Point], a: Link, b: Link) -> Bool {
+  a.from != b.from
+    and a.from < first.size
+    and b.from < first.size
+    and a.to < second.size
+    and b.to < second.size
+    and touch(
+      Segment { from: first[a.from], to: second[a.to] },
+      Segment { from: first[b.from], to: second[b.to] },
+    )
+}
+
+spec fn run_together(first: [Point], second: [Point], a: Link, b: Link) -> Bool {
+  require pairs_touch(first, second, a, b)
+
+  are_opposed(
+    Segment { from: first[a.from], to: second[a.to] },
+    Segment { from: second[b.to], to: first[b.from] },
+  )
+}
+
 spec fn are_within(some_links: [Link], size: Int) -> Bool {
   every link in some_links { link.from < size and link.to < size }
 }
@@ -89,6 +136,10 @@ pub fn connect(first: [Point], second: [Point], start: [Int]?) -> PairingOutcome
 
   claim if succeeds and result is :untangled(pairing) {
     are_untangled(first, second, pairing.links)
+  }
+
+  claim if succeeds and result is :overlapping(pairing, overlaps) {
+    reports_all(first, second, pairing.links, overlaps)
   }
 
   claim fails
@@ -129,6 +180,10 @@ fn untangle_from(points: [Point], take partners: Permutation) -> PairingOutcome 
     are_untangled(points[..size], points[size..], pairing.links)
   }
 
+  claim if result is :overlapping(pairing, overlaps) {
+    reports_all(points[..size], points[size..], pairing.links, overlaps)
+  }
+
   group_size = partners.items.size
   first_partners = copy partners.items
   start = joined_links(first_partners)
@@ -153,7 +208,9 @@ fn untangle_from(points: [Point], take partners: Permutation) -> PairingOutcome 
     return :untangled(pairing)
   }
 
-  :overlapping(pairing, find_overlaps(points, partners.items, untangled.stuck))
+  overlaps = find_overlaps(points, partners, untangled.stuck)
+  proof report_is_complete(points, partners, untangled.stuck, pairing.links, overlaps)
+  :overlapping(pairing, overlaps)
 }
 
 fn joined_link(partners: [Size], from: Size) -> Link {
@@ -242,26 +299,110 @@ fn exchange_shortens(points: [Point], partners: Permutation, a: Link, b: Link) -
 
 // Gathers all the links that a chain of contacts joins to each stuck one. Listing the contacts
 // themselves could take the square of the number of links.
-fn find_overlaps(points: [Point], partners: [Size], stuck: [Link]) -> List<Overlap> {
-  proved require not has_repeat(points)
+fn find_overlaps(points: [Point], partners: Permutation, stuck: [Link]) -> List<Overlap> {
+  spec size = partners.items.size
+  proved require not has_repeat(points), points.size == 2 * size
+  proved require every link in stuck { is_stuck(Pairs {}, points, partners, link) }
+  claim every overlap in result { is_a_group(points, partners, overlap) }
+  claim if stuck.size > 0 { result.size > 0 }
+  claim every i in 0..size {
+    every j in 0..size {
+      if meet(points, partners, i, j) and is_among(stuck, link_of(partners, i)) {
+        are_listed(result, partners, i, j) and are_listed(result, partners, j, i)
+      }
+    }
+  }
 
-  var unreported = LinkIndex.new(points, joined_links(partners)), overlaps = List<Overlap>()
-  for link in stuck {
-    if not unreported.remove(link) { continue }
-    var gathered: List<Link> = [joined_link(partners, first_end(link))], at = 0
-    while at < gathered.size {
-      if unreported.find_contact(gathered[at], 0, AnyLink {}) is :accepted(other) {
-        _ = unreported.remove(other)
-        gathered.push(joined_link(partners, first_end(other)))
-      } else {
-        at += 1
+  all = joined_links(partners.items)
+  proof lists_the_links(partners, all)
+  var unreported = LinkIndex.new(points, all), overlaps = List<Overlap>()
+  for at, link in stuck {
+    invariant is_part_of(unreported, points, partners)
+    invariant every done in stuck[..at] { not unreported.holds(done) }
+    invariant every overlap in overlaps { is_a_group(points, partners, overlap) }
+    invariant every i in 0..size {
+      every j in 0..size {
+        if meet(points, partners, i, j) {
+          (unreported.holds(link_of(partners, i)) and unreported.holds(link_of(partners, j)))
+            or are_listed(overlaps, partners, i, j)
+        }
       }
     }
 
-    gathered.sort_by_int(each => each.from)
-    overlaps.push(Overlap { links: by_group(gathered, partners.size) })
+    invariant every i in 0..size {
+      every j in 0..size {
+        if meet(points, partners, i, j) {
+          unreported.holds(link_of(partners, i)) == unreported.holds(link_of(partners, j))
+        }
+      }
+    }
+
+    if not unreported.has(link) { continue }
+    proof stuck_meets_another(points, partners, link)
+    gathered = gather(edit unreported, partners, first_end(link))
+    overlap = Overlap { links: gathered.map(from => Link { from, to: partners.items[from] }) }
+    prove every from in gathered { overlap.links.has(Link { from, to: partners.items[from] }) }
+    prove is_a_group(points, partners, overlap)
+    overlaps.push(overlap)
+  }
+
+  proof if stuck.size > 0 { stuck_meets_another(points, partners, stuck[0]) }
+  prove every i in 0..size {
+    if is_among(stuck, link_of(partners, i)) { not unreported.holds(link_of(partners, i)) }
   }
 
   overlaps.sort_by_int(overlap => overlap.links[0].from)
   overlaps
+}
+
+// Takes out the link of the first group's point `seed`, and all that a chain of contacts joins to
+// it. Returns their points in the first group, in order.
+fn gather(edit unreported: LinkIndex, partners: Permutation, seed: Size) -> List<Size> {
+  spec was = old unreported
+  spec size = partners.items.size
+  proved require is_part_of(was, was.points, partners),
+    seed < size,
+    was.holds(link_of(partners, seed))
+  claim is_part_of(unreported, was.points, partners), result.has(seed)
+  claim is_taken_out(was, unreported, partners, result)
+  claim every i in result {
+    i == seed or any j in result { meet(was.points, partners, i, j) }
+  }
+
+  claim every i in result {
+    every j in 0..size {
+      not (meet(was.points, partners, i, j) and unreported.holds(link_of(partners, j)))
+    }
+  }
+
+  _ = unreported.remove(joined_link(partners.items, seed))
+  var gathered: List<Size> = [seed], at = 0
+  while at < gathered.size {
+    invariant is_part_of(unreported, was.points, partners),
+      gathered.has(seed),
+      0 <= at <= gathered.size
+    invariant is_taken_out(was, unreported, partners, gathered)
+    invariant every i in gathered {
+      i == seed or any j in gathered { meet(was.points, partners, i, j) }
+    }
+
+    invariant every i in gathered[..at] {
+      every j in 0..size {
+        not (meet(was.points, partners, i, j) and unreported.holds(link_of(partners, j)))
+      }
+    }
+
+    link = joined_link(partners.items, gathered[at])
+    if unreported.find_contact(link, 0, AnyLink {}) is :accepted(other) {
+      proof links.contact_is_the_same(was.points, link, other, upward(other), link)
+      prove meet(was.points, partners, first_end(other), gathered[at])
+      _ = unreported.remove(other)
+      gathered.push(first_end(other))
+    } else {
+      at += 1
+    }
+  }
+
+  gathered.sort()
+  gathered
 }

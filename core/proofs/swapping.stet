@@ -48,3 +48,34 @@ proof fn still_accounted_for(
     prove if are_same(b, done) { index.has_contact(done, a) }
   }
 }
+
+pub proof fn both_are_stuck<K: Kind>(
+  kind: K,
+  points: [Point],
+  order: Permutation,
+  stuck: [Link],
+  a: Link,
+  b: Link,
+) {
+  require every link in stuck { is_stuck(kind, points, order, link) }
+  claim if kind.runs(order, a)
+      and kind.runs(order, b)
+      and in_contact(points, a, b)
+      and (is_among(stuck, a) or is_among(stuck, b)) {
+    kind.are_stuck(points, order, a, b)
+  }
+
+  prove every link in stuck {
+    if kind.runs(order, a)
+        and kind.runs(order, b)
+        and in_contact(points, a, b)
+        and (are_same(link, a) or are_same(link, b)) {
+      kind.are_stuck(points, order, a, b)
+    }
+  } by {
+    spec other = if are_same(link, a) { b } else { a }
+    links.contact_is_the_same(points, a, b, link, other)
+    prove clash(kind, points, order, link, other)
+    prove stay_stuck(kind, points, order, link, other)
+  }
+}
