@@ -12,8 +12,9 @@ import ./links {
   Link, Swap, are_same, are_untangled, drawn, in_contact, is_among, is_valid, segment_of,
 }
 import ./permutation { Permutation, is_bad_start, mirrored, uses_each_once }
+import ./proofs/strands { Walk }
 import ./refusal { Refusal, names_a_repeat, refuse_repeats }
-import ./swapping { Kind, clash, has, stay_stuck }
+import ./swapping { Kind, clash, has, is_stuck, stay_stuck }
 import ./touching { touch }
 
 pub type Shape = closed | open
@@ -91,12 +92,7 @@ pub fn connect(shape: Shape, points: [Point], start: [Int]?) -> Route fails Refu
   prove start_links == first_links(first_order, start_links.size)
   untangled = swapping.untangle(shape, points, edit order, start_links)
 
-  // Only links that overlap in opposite directions can't be swapped. Follow such an overlap until
-  // one of its strands turns or ends. Unless a whole tour is on that line, this finds a corner or
-  // an end that's inside a link. One of a corner's own links then either leaves the line or runs
-  // the same way as that link, and so can be swapped with it. An end has a swap of its own.
-  if not untangled.stuck.is_empty() { panic("a route in contact with itself always has a swap") }
-
+  proof nothing_is_stuck(shape, points, order, untangled.stuck)
   final_links = links_along(shape, order)
   prove every a in final_links {
     every b in final_links { not in_contact(points, a, b) }

@@ -2,7 +2,7 @@
 
 part proofs/touching
 
-import ./geometry { Point, Segment, signed_area }
+import ./geometry { Point, Segment, is_inside, signed_area }
 
 // n times the number that's s/n of the way from `from` to `to`.
 pub spec fn part_way(from: Int, to: Int, s: Int, n: Int) -> Int { (n - s) * from + s * to }

@@ -28,3 +28,81 @@ spec fn is_proper(shape: Shape, size: Int, stretch: Stretch) -> Bool {
     :open => stretch.last - stretch.first < size - 1
   }
 }
+
+// The argument is in strands.stet, which goes by positions in the route.
+proof fn nothing_is_stuck(shape: Shape, points: [Point], order: Permutation, stuck: [Link]) {
+  require shape == :open or not are_all_in_line(points)
+  require every link in stuck { is_stuck(shape, points, order, link) }
+  require every a: Link {
+    every b: Link {
+      if has(shape, order, a) and has(shape, order, b) and in_contact(points, a, b) {
+        is_among(stuck, a) or is_among(stuck, b)
+      }
+    }
+  }
+
+  claim stuck.is_empty()
+
+  if stuck.is_empty() { return }
+  prove is_stuck(shape, points, order, stuck[0])
+  prove not has_repeat(points) and shape.fits(points, order.items.size)
+  spec walk = walk_of(shape, points, order)
+  prove every i in 0..walk.link_count() {
+    every j in 0..walk.link_count() {
+      if walk.touches(i, j) { walk.is_stuck_at(i, j) }
+    }
+  } by {
+    by_position(shape, points, order, i, j)
+    swapping.both_are_stuck(shape, points, order, stuck, link_from(order, i), link_from(order, j))
+  }
+
+  prove walk.has_no_swap()
+  prove every other: Link { not clash(shape, points, order, stuck[0], other) } by {
+    spec a = if shape.runs(order, stuck[0]) { stuck[0] } else { stuck[0].reversed() }
+    spec b = if shape.runs(order, other) { other } else { other.reversed() }
+    links.contact_is_the_same(points, stuck[0], other, a, b)
+    prove a == link_from(order, order.rank(a.from)) and b == link_from(order, order.rank(b.from))
+    by_position(shape, points, order, order.rank(a.from), order.rank(b.from))
+    strands.only_a_line_is_stuck(walk, order.rank(a.from), order.rank(b.from))
+  }
+}
+
+spec fn walk_of(shape: Shape, points: [Point], order: Permutation) -> Walk {
+  opaque
+
+  require order.items.size == points.size
+  claim result.is_closed == (shape == :closed), result.stops.size == points.size
+  claim every at, stop in result.stops { stop == points[order.items[at]] }
+  claim if not has_repeat(points) { not has_repeat(result.stops) }
+  claim if are_all_in_line(result.stops) { are_all_in_line(points) }
+
+  stops = order.items.map(point => points[point])
+  prove every i, point in points { point == stops[order.rank(i)] }
+  Walk { stops, is_closed: shape == :closed }
+}
+
+spec fn link_from(order: Permutation, at: Int) -> Link {
+  require 0 <= at < order.items.size
+
+  Link {
+    from: order.items[at],
+    to: order.items[if at == order.items.size - 1 { 0 } else { at + 1 }],
+  }
+}
+
+proof fn by_position(shape: Shape, points: [Point], order: Permutation, i: Int, j: Int) {
+  require shape.fits(points, order.items.size)
+
+  spec walk = walk_of(shape, points, order)
+
+  require 0 <= i < walk.link_count(), 0 <= j < walk.link_count()
+
+  spec a = link_from(order, i)
+  spec b = link_from(order, j)
+  claim shape.runs(order, a), shape.runs(order, b)
+  claim walk.touches(i, j) == in_contact(points, a, b)
+  claim walk.is_stuck_at(i, j) == shape.are_stuck(points, order, a, b)
+
+  prove is_valid(points, a) and is_valid(points, b) and are_same(a, b) == (i == j)
+  prove walk.link(i) == drawn(points, a) and walk.link(j) == drawn(points, b)
+}

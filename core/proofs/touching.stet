@@ -54,6 +54,25 @@ pub proof fn either_way(a: Segment, b: Segment) {
   }
 }
 
+pub proof fn end_inside_touches(a: Segment, b: Segment) {
+  require is_inside(a, b.from) or is_inside(a, b.to)
+  claim touch(a, b)
+
+  spec end = if is_inside(a, b.from) { b.from } else { b.to }
+  spec upright = a.from.x == a.to.x
+  prove if upright { end.x == a.from.x } else { end.x != a.from.x and end.x != a.to.x }
+  spec s = if upright { (end.y - a.from.y).abs() } else { (end.x - a.from.x).abs() }
+  spec n = if upright { (a.to.y - a.from.y).abs() } else { (a.to.x - a.from.x).abs() }
+  prove 0 < s < n
+  prove part_way(a.from.x, a.to.x, s, n) == n * end.x by { cases upright, a.from < a.to }
+  prove part_way(a.from.y, a.to.y, s, n) == n * end.y by { cases upright, a.from < a.to }
+  if is_inside(a, b.from) {
+    witness(a, b, Place { s, t: 0, n })
+  } else {
+    witness(a, b, Place { s, t: n, n })
+  }
+}
+
 // Each has its ends on different sides of the other's line, with the line itself as a third side.
 spec fn straddle(a: Segment, b: Segment) -> Bool {
   signed_area(a.from, a.to, b.from).sign() != signed_area(a.from, a.to, b.to).sign()
