@@ -1,6 +1,8 @@
 // Rules that are about more than one call, or that no single function is responsible for.
 
-import ./core/geometry { Segment, contact }
+import ./core/geometry { Point, Segment, contact }
+import ./core/history { each_shortens, replay, total_length }
+import ./core/links { Link, Swap }
 import ./core/touching { Place, meet_at, touch, touch_at }
 
 // Segments are never called apart if a place strictly inside one of them is also on the other.
@@ -11,4 +13,23 @@ pub proof fn no_contact_is_missed(a: Segment, s: Int, b: Segment, t: Int, n: Int
 
   prove touch_at(a, b, Place { s, t, n })
   prove touch(a, b)
+}
+
+// Wherever swaps lead from a start to some links, as each call claims that they do, every one of
+// them makes the whole arrangement strictly shorter, by more than rounding could account for.
+pub proof fn every_swap_shortens_the_total(points: [Point], start: [Link], swaps: [Swap], at: Int) {
+  require each_shortens(points, start, swaps), 0 <= at < swaps.size
+  decreases swaps.size
+  claim swaps[at].added.size > 0
+  claim total_length(points, replay(start, swaps[..=at])) + swaps[at].added.size
+    <= total_length(points, replay(start, swaps[..at]))
+
+  spec earlier = swaps[..swaps.size - 1]
+  if at < earlier.size {
+    every_swap_shortens_the_total(points, start, earlier, at)
+    prove earlier[..at] == swaps[..at] and earlier[..=at] == swaps[..=at]
+  } else {
+    prove swaps[..=at] == swaps
+    history.total_falls(points, replay(start, earlier), swaps[at])
+  }
 }

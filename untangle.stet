@@ -21,6 +21,7 @@ pub type Refusal = refusal.Refusal
 // Connects the points into a simple polygon. To untangle a tour of your own, pass the points'
 // indexes in visiting order as `start`.
 pub fn closed_tour(points: [Point], start: [Int]? = none) -> Route fails Refusal {
+  claim terminates
   claim if succeeds {
     visits_each_once(result, points.size) and result.links.size == points.size
   }
@@ -43,6 +44,7 @@ pub fn closed_tour(points: [Point], start: [Int]? = none) -> Route fails Refusal
 // Connects the points into a path that doesn't touch itself. `start` is as for `closed_tour`, and
 // the path may end up with other ends.
 pub fn open_path(points: [Point], start: [Int]? = none) -> Route fails Refusal {
+  claim terminates
   claim if succeeds {
     visits_each_once(result, points.size) and result.links.size == max(points.size - 1, 0)
   }
@@ -62,6 +64,7 @@ pub fn open_path(points: [Point], start: [Int]? = none) -> Route fails Refusal {
 // `start` in which `start[i]` is the index in `second` of the partner of `first[i]`.
 pub fn pair_up(first: [Point], second: [Point], start: [Int]? = none) -> PairingOutcome
     fails Refusal {
+  claim terminates
   claim if succeeds { pairs_each_once(result, first.size) }
   claim if succeeds { pairings.is_explained(pairing_in(result), first + second) }
   claim if succeeds and start is some(given) {

@@ -392,6 +392,10 @@ fn gather(edit unreported: LinkIndex, partners: Permutation, seed: Size) -> List
       }
     }
 
+    invariant gathered.all_distinct(i => i)
+    decreases 2 * size - gathered.size - at
+
+    proof pigeonhole_in_range(gathered, i => i, 0, size)
     link = joined_link(partners.items, gathered[at])
     if unreported.find_contact(link, 0, AnyLink {}) is :accepted(other) {
       proof links.contact_is_the_same(was.points, link, other, upward(other), link)

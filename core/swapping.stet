@@ -4,7 +4,7 @@ part proofs/swapping
 
 import random
 import ./geometry { Point, has_repeat }
-import ./history { applies_to, each_shortens, is_shorter, replay, swaps_lead }
+import ./history { each_shortens, is_shorter, replay, total_length }
 import ./link_index { Filter, Found, LinkIndex }
 import ./links { Link, Swap, are_same, in_contact, is_among, is_valid }
 import ./permutation { Permutation }
@@ -90,6 +90,7 @@ pub fn untangle<K: Kind>(
   proved require not has_repeat(points), kind.fits(points, order.items.size)
   proved require every link: Link { is_among(start, link) == has(kind, order, link) }
   claim order.items.size == old order.items.size
+  claim terminates
   claim records(kind, points, start, result.swaps, order)
   claim every link in result.stuck { is_stuck(kind, points, order, link) }
   claim every a: Link {
@@ -110,7 +111,9 @@ pub fn untangle<K: Kind>(
 
     // Of any two links that are in contact, at least one is a suspect when a round begins.
     invariant accounts_for(index, suspects)
+    decreases total_length(points, replay(start, swaps))
 
+    spec length_before = total_length(points, replay(start, swaps))
     swaps_before = swaps.size
     var changed = List<Link>(), stuck = List<Link>()
     for at, link in suspects {
@@ -118,6 +121,8 @@ pub fn untangle<K: Kind>(
       invariant records(kind, points, start, swaps, order)
       invariant accounts_for(index, changed + stuck + suspects[at..])
       invariant swaps.size >= swaps_before
+      invariant total_length(points, replay(start, swaps)) + swaps.size - swaps_before
+        <= length_before
       invariant if swaps.size == swaps_before {
         changed.is_empty() and every each in stuck { is_stuck(kind, points, order, each) }
       }
