@@ -22,6 +22,7 @@ pub type Refusal = refusal.Refusal
 // indexes in visiting order as `start`.
 pub fn closed_tour(points: [Point], start: [Int]? = none) -> Route fails Refusal {
   claim terminates
+  claim never panics except ["deep recursion", permutation.Permutation.built]
   claim if succeeds {
     visits_each_once(result, points.size) and result.links.size == points.size
   }
@@ -45,6 +46,7 @@ pub fn closed_tour(points: [Point], start: [Int]? = none) -> Route fails Refusal
 // the path may end up with other ends.
 pub fn open_path(points: [Point], start: [Int]? = none) -> Route fails Refusal {
   claim terminates
+  claim never panics except ["deep recursion", permutation.Permutation.built]
   claim if succeeds {
     visits_each_once(result, points.size) and result.links.size == max(points.size - 1, 0)
   }
@@ -65,6 +67,15 @@ pub fn open_path(points: [Point], start: [Int]? = none) -> Route fails Refusal {
 pub fn pair_up(first: [Point], second: [Point], start: [Int]? = none) -> PairingOutcome
     fails Refusal {
   claim terminates
+  claim never panics except [
+    "deep recursion",
+    permutation.Permutation.built,
+    halving.partners,
+    halving.line_up,
+    detours.avoid_overlaps,
+    detours.is_clear,
+    detours.are_compatible,
+  ]
   claim if succeeds { pairs_each_once(result, first.size) }
   claim if succeeds { pairings.is_explained(pairing_in(result), first + second) }
   claim if succeeds and start is some(given) {

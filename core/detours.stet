@@ -6,14 +6,14 @@
 import ./geometry { Point, contact, has_repeat }
 import ./hilbert
 import ./link_index { AnyLink, LinkIndex }
-import ./links { Link, segment_of }
+import ./links { Link, is_valid, segment_of }
 
 // How many links are paired again at a time. The search is exponential in this.
 const patch_size = 10
 
 // Returns new partners with fewer contacts, or none if it finds none. `start[i]` is point i's link.
 pub fn avoid_overlaps(points: [Point], start: [Link]) -> List<Int>? {
-  proved require not has_repeat(points)
+  proved require not has_repeat(points), every link in start { is_valid(points, link) }
 
   var index = LinkIndex.new(points, start), current = copy start, has_changed = false
   nearby = hilbert.curve_order(points[..start.size])

@@ -47,7 +47,7 @@ pub spec fn LinkIndex.holds(self, link: Link) -> Bool {
 }
 
 pub fn LinkIndex.new(points: [Point], links: [Link]) -> LinkIndex {
-  proved require not has_repeat(points)
+  proved require not has_repeat(points), every link in links { is_valid(points, link) }
   claim result.points == points
   claim every link: Link { result.holds(link) == is_among(links, link) }
 
@@ -71,7 +71,7 @@ pub fn LinkIndex.new(points: [Point], links: [Link]) -> LinkIndex {
 }
 
 pub fn LinkIndex.add(edit self, link: Link) {
-  require link.from != link.to
+  require @can_hold(link)
   claim @points == old @points
   claim every other: Link {
     @holds(other) == ((old self).holds(other) or are_same(other, link))
@@ -84,6 +84,7 @@ pub fn LinkIndex.add(edit self, link: Link) {
 
 // Returns false if the link wasn't there. Its direction doesn't matter.
 pub fn LinkIndex.remove(edit self, link: Link) -> Bool {
+  require @can_hold(link)
   claim @points == old @points, result == (old self).holds(link)
   claim every other: Link {
     @holds(other) == ((old self).holds(other) and not are_same(other, link))
@@ -97,6 +98,7 @@ pub fn LinkIndex.remove(edit self, link: Link) -> Bool {
 }
 
 pub fn LinkIndex.apply(edit self, swap: Swap) {
+  proved require every link in swap.removed + swap.added { is_valid(@points, link) }
   claim @points == old @points
   claim every link: Link {
     @holds(link)
@@ -126,6 +128,7 @@ pub fn LinkIndex.apply(edit self, swap: Swap) {
 }
 
 pub fn LinkIndex.has(self, link: Link) -> Bool {
+  require @can_hold(link)
   claim result == @holds(link)
 
   (leaf, stored) = @place_for(link)
@@ -134,17 +137,18 @@ pub fn LinkIndex.has(self, link: Link) -> Bool {
 
 // Chooses among the links that a search finds. Unlike a closure, it can say what its answer means.
 pub trait Filter {
-  spec may_accept(self, link: Link) -> Bool
-  spec may_refuse(self, link: Link) -> Bool
+  spec can_judge(self, link: Link) -> Bool
+  spec wants(self, link: Link) -> Bool
   accepts(self, link: Link) -> Bool
-    claim if result { @may_accept(link) } else { @may_refuse(link) }
+    proved require @can_judge(link)
+    claim result == @wants(link)
 }
 
 pub data AnyLink {}
 
 pub AnyLink is Filter {
-  spec fn may_accept(self, _link: Link) -> Bool { true }
-  spec fn may_refuse(self, _link: Link) -> Bool { false }
+  spec fn can_judge(self, _link: Link) -> Bool { true }
+  spec fn wants(self, _link: Link) -> Bool { true }
   fn accepts(self, _link: Link) -> Bool { true }
 }
 
@@ -154,15 +158,19 @@ pub type Found = accepted(Link) | all_refused | no_contact
 // it accepts. They may be in either direction. The bits of `shuffle` choose which child comes first
 // at each level of the tree, and so the order of the offers.
 pub fn LinkIndex.find_contact(self, link: Link, shuffle: u64, filter: any Filter) -> Found {
-  require link.from != link.to
-  claim if result is :accepted(other) { @has_contact(link, other) and filter.may_accept(other) }
+  require @can_hold(link)
+  proved require every other: Link {
+    if @has_contact(link, other) { filter.can_judge(other) }
+  }
+
+  claim if result is :accepted(other) { @has_contact(link, other) and filter.wants(other) }
   claim if result is :all_refused {
     any other: Link { @has_contact(link, other) }
   }
 
   claim every other: Link {
     if @has_contact(link, other) and result is not :accepted(_) {
-      result is :all_refused and (filter.may_refuse(other) or filter.may_refuse(other.reversed()))
+      result is :all_refused and (not filter.wants(other) or not filter.wants(other.reversed()))
     }
   } by {
     links.contact_has_no_direction(@points, link, other)
@@ -191,16 +199,20 @@ fn LinkIndex.search(
 ) -> Found {
   proved require root <= node < @nodes.size
   proved require is_valid(@points, link), segment == drawn(@points, link)
+  proved require every other: Link {
+    if @has_contact(link, other) { filter.can_judge(other) }
+  }
+
   decreases @nodes.size - node
   claim terminates
-  claim if result is :accepted(other) { @has_contact(link, other) and filter.may_accept(other) }
+  claim if result is :accepted(other) { @has_contact(link, other) and filter.wants(other) }
   claim if result is :all_refused {
     any other: Link { @has_contact(link, other) }
   }
 
   claim every other: Link {
     if @is_below(node, other) and in_contact(@points, link, other) and result is not :accepted(_) {
-      result is :all_refused and filter.may_refuse(other)
+      result is :all_refused and not filter.wants(other)
     }
   }
 
@@ -223,7 +235,7 @@ fn LinkIndex.search(
       }
 
       invariant every each in held[..at] {
-        if in_contact(@points, link, each) { found is :all_refused and filter.may_refuse(each) }
+        if in_contact(@points, link, each) { found is :all_refused and not filter.wants(each) }
       }
 
       if same_ends(link, other) or contact(segment, segment_of(other, @points)) == :apart {
@@ -248,8 +260,14 @@ fn LinkIndex.search(
   if later is :no_contact { found } else { later }
 }
 
+pub fn LinkIndex.can_hold(self, link: Link) -> Bool {
+  link.from < @points.size and link.to < @points.size and link.from != link.to
+}
+
 // A link is stored so that it begins at the end with the lower rank.
 fn LinkIndex.place_for(self, link: Link) -> (Size, Link) {
+  proved require is_valid(@points, link)
+
   stored = if @curve.position_of(link.from) < @curve.position_of(link.to) {
     link
   } else {

@@ -11,8 +11,8 @@ port Offers {
 data RefusesAll {}
 
 RefusesAll is Filter {
-  spec fn may_accept(self, _link: Link) -> Bool { false }
-  spec fn may_refuse(self, _link: Link) -> Bool { true }
+  spec fn can_judge(self, _link: Link) -> Bool { true }
+  spec fn wants(self, _link: Link) -> Bool { false }
 
   fn accepts(self, link: Link) -> Bool {
     Offers.note(link)

@@ -10,6 +10,8 @@ pub fn Link.reversed(self) -> Link { Link { from: @to, to: @from } }
 pub data Swap { removed: List<Link>, added: List<Link> }
 
 pub fn segment_of(link: Link, points: [Point]) -> Segment {
+  require link.from < points.size, link.to < points.size
+
   Segment { from: points[link.from], to: points[link.to] }
 }
 

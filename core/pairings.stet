@@ -189,6 +189,7 @@ fn untangle_from(points: [Point], take partners: Permutation) -> PairingOutcome 
   start = joined_links(first_partners)
   proof lists_the_links(partners, start)
   untangled = swapping.untangle(Pairs {}, points, edit partners, start)
+  prove partners.items.size == group_size
   pairing = Pairing {
     links: List.filled_by(group_size, from => Link { from, to: partners.items[from] }),
     start: first_partners,
@@ -214,10 +215,14 @@ fn untangle_from(points: [Point], take partners: Permutation) -> PairingOutcome 
 }
 
 fn joined_link(partners: [Size], from: Size) -> Link {
+  proved require from < partners.size, partners[from] < partners.size
+
   Link { from, to: partners.size + partners[from] }
 }
 
 fn joined_links(partners: [Size]) -> List<Link> {
+  proved require every partner in partners { partner < partners.size }
+
   List.filled_by(partners.size, from => joined_link(partners, from))
 }
 
@@ -287,13 +292,12 @@ Pairs is Kind {
 }
 
 fn exchange_shortens(points: [Point], partners: Permutation, a: Link, b: Link) -> Bool {
-  claim if clash(Pairs {}, points, partners, a, b) {
-    result != stay_stuck(Pairs {}, points, partners, a, b)
-  }
+  proved require clash(Pairs {}, points, partners, a, b)
+  claim result != stay_stuck(Pairs {}, points, partners, a, b)
 
   forward = joined_link(partners.items, first_end(a))
   backward = joined_link(partners.items, first_end(b)).reversed()
-  proof if clash(Pairs {}, points, partners, a, b) { stuck_if_opposed(points, partners, a, b) }
+  proof stuck_if_opposed(points, partners, a, b)
   rejoining_shortens(segment_of(forward, points), segment_of(backward, points))
 }
 
@@ -340,6 +344,7 @@ fn find_overlaps(points: [Point], partners: Permutation, stuck: [Link]) -> List<
     if not unreported.has(link) { continue }
     proof stuck_meets_another(points, partners, link)
     gathered = gather(edit unreported, partners, first_end(link))
+    prove every from in gathered { from < partners.items.size }
     overlap = Overlap { links: gathered.map(from => Link { from, to: partners.items[from] }) }
     prove every from in gathered { overlap.links.has(Link { from, to: partners.items[from] }) }
     prove is_a_group(points, partners, overlap)

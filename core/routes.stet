@@ -134,6 +134,8 @@ fn link_at(order: [Size], at: Size) -> Link {
 
 // The position that the route enters the link from, whichever way round the link is given.
 fn position_of(order: Permutation, link: Link) -> Size {
+  proved require link.from < order.items.size, link.to < order.items.size
+
   from = order.position_of(link.from)
   if link_at(order.items, from) == link { from } else { order.position_of(link.to) }
 }
@@ -203,19 +205,15 @@ fn reverse_stretch(
 
 // Returns the stretch whose reversal replaces one or both links, if that's shorter.
 fn find_stretch(shape: Shape, points: [Point], order: Permutation, a: Link, b: Link) -> Stretch? {
-  claim if clash(shape, points, order, a, b) {
-    (result is none) == stay_stuck(shape, points, order, a, b)
-  }
-
-  claim if clash(shape, points, order, a, b) and result is some(stretch) {
-    is_shortening(shape, points, order, stretch)
-  }
+  proved require clash(shape, points, order, a, b)
+  claim (result is none) == stay_stuck(shape, points, order, a, b)
+  claim if result is some(stretch) { is_shortening(shape, points, order, stretch) }
 
   i = min(position_of(order, a), position_of(order, b))
   j = max(position_of(order, a), position_of(order, b))
   earlier = segment_of(link_at(order.items, i), points)
   later = segment_of(link_at(order.items, j), points)
-  proof if clash(shape, points, order, a, b) {
+  proof {
     spec x = link_at(order.items, i)
     spec y = link_at(order.items, j)
     prove shape.runs(order, x) and shape.runs(order, y)

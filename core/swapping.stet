@@ -25,7 +25,8 @@ pub trait Kind {
 
   // True if replacing one or both links shortens the arrangement. Each may be in either direction.
   can_swap(self, points: [Point], order: Permutation, a: Link, b: Link) -> Bool
-    claim if clash(self, points, order, a, b) { result != stay_stuck(self, points, order, a, b) }
+    proved require clash(self, points, order, a, b)
+    claim result != stay_stuck(self, points, order, a, b)
 
   swap(self, points: [Point], edit order: Permutation, a: Link, b: Link) -> Swap
     proved require clash(self, points, order, a, b), not stay_stuck(self, points, order, a, b)
@@ -89,6 +90,7 @@ pub fn untangle<K: Kind>(
 ) -> Untangled {
   proved require not has_repeat(points), kind.fits(points, order.items.size)
   proved require every link: Link { is_among(start, link) == has(kind, order, link) }
+  proved require every link in start { is_valid(points, link) }
   claim order.items.size == old order.items.size
   claim terminates
   claim records(kind, points, start, result.swaps, order)
@@ -109,6 +111,8 @@ pub fn untangle<K: Kind>(
   loop {
     invariant order.items.size == old order.items.size, mirrors(index, kind, points, order)
 
+    invariant every link in suspects { is_valid(points, link) }
+
     // Of any two links that are in contact, at least one is a suspect when a round begins.
     invariant accounts_for(index, suspects)
     decreases total_length(points, replay(start, swaps))
@@ -121,6 +125,7 @@ pub fn untangle<K: Kind>(
       invariant records(kind, points, start, swaps, order)
       invariant accounts_for(index, changed + stuck + suspects[at..])
       invariant swaps.size >= swaps_before
+      invariant every each in changed + stuck { is_valid(points, each) }
       invariant total_length(points, replay(start, swaps)) + swaps.size - swaps_before
         <= length_before
       invariant if swaps.size == swaps_before {
@@ -159,18 +164,8 @@ pub fn untangle<K: Kind>(
 type SwapsWith<K: Kind> { kind: read K, points: [Point], order: read Permutation, link: Link }
 
 SwapsWith<K: Kind> is Filter {
-  spec fn may_accept(self, other: Link) -> Bool {
-    if clash(@kind, @points, @order, @link, other) {
-      not stay_stuck(@kind, @points, @order, @link, other)
-    }
-  }
-
-  spec fn may_refuse(self, other: Link) -> Bool {
-    if clash(@kind, @points, @order, @link, other) {
-      stay_stuck(@kind, @points, @order, @link, other)
-    }
-  }
-
+  spec fn can_judge(self, other: Link) -> Bool { clash(@kind, @points, @order, @link, other) }
+  spec fn wants(self, other: Link) -> Bool { not stay_stuck(@kind, @points, @order, @link, other) }
   fn accepts(self, other: Link) -> Bool { @kind.can_swap(@points, @order, @link, other) }
 }
 
