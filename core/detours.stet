@@ -12,7 +12,7 @@ import ./links { Link, is_valid, segment_of }
 const patch_size = 10
 
 // Returns new partners with fewer contacts, or none if it finds none. `start[i]` is point i's link.
-pub fn avoid_overlaps(points: [Point], start: [Link]) -> List<Int>? {
+internal fn avoid_overlaps(points: [Point], start: [Link]) -> List<Int>? {
   proved require not has_repeat(points), every link in start { is_valid(points, link) }
 
   var index = LinkIndex.new(points, start), current = copy start, has_changed = false

@@ -18,8 +18,8 @@ const points_per_leaf = 8
 const root = 1
 
 // Node n's children are 2n and 2n + 1, and leaf i is node `leaves.size + i`.
-pub type LinkIndex {
-  pub readonly points: [Point],
+internal type LinkIndex {
+  internal readonly points: [Point],
   // The points in the order of the Hilbert curve. A point's position there is its rank.
   curve: Permutation,
   leaves: List<List<Link>>,
@@ -38,7 +38,7 @@ pub type LinkIndex {
   claim every node in root + 1..@nodes.size { encloses(@nodes[node / 2], @nodes[node]) }
 
 // True if the link is in the set, in either direction.
-pub spec fn LinkIndex.holds(self, link: Link) -> Bool {
+internal spec fn LinkIndex.holds(self, link: Link) -> Bool {
   opaque
 
   claim if result { is_valid(@points, link) }
@@ -46,7 +46,7 @@ pub spec fn LinkIndex.holds(self, link: Link) -> Bool {
   is_valid(@points, link) and (@stores(link) or @stores(link.reversed()))
 }
 
-pub fn LinkIndex.new(points: [Point], links: [Link]) -> LinkIndex {
+internal fn LinkIndex.new(points: [Point], links: [Link]) -> LinkIndex {
   proved require not has_repeat(points), every link in links { is_valid(points, link) }
   claim result.points == points
   claim every link: Link { result.holds(link) == is_among(links, link) }
@@ -70,7 +70,7 @@ pub fn LinkIndex.new(points: [Point], links: [Link]) -> LinkIndex {
   index
 }
 
-pub fn LinkIndex.add(edit self, link: Link) {
+internal fn LinkIndex.add(edit self, link: Link) {
   require @can_hold(link)
   claim @points == old @points
   claim every other: Link {
@@ -83,7 +83,7 @@ pub fn LinkIndex.add(edit self, link: Link) {
 }
 
 // Returns false if the link wasn't there. Its direction doesn't matter.
-pub fn LinkIndex.remove(edit self, link: Link) -> Bool {
+internal fn LinkIndex.remove(edit self, link: Link) -> Bool {
   require @can_hold(link)
   claim @points == old @points, result == (old self).holds(link)
   claim every other: Link {
@@ -97,7 +97,7 @@ pub fn LinkIndex.remove(edit self, link: Link) -> Bool {
   true
 }
 
-pub fn LinkIndex.apply(edit self, swap: Swap) {
+internal fn LinkIndex.apply(edit self, swap: Swap) {
   proved require every link in swap.removed + swap.added { is_valid(@points, link) }
   claim @points == old @points
   claim every link: Link {
@@ -127,7 +127,7 @@ pub fn LinkIndex.apply(edit self, swap: Swap) {
   }
 }
 
-pub fn LinkIndex.has(self, link: Link) -> Bool {
+internal fn LinkIndex.has(self, link: Link) -> Bool {
   require @can_hold(link)
   claim result == @holds(link)
 
@@ -136,7 +136,7 @@ pub fn LinkIndex.has(self, link: Link) -> Bool {
 }
 
 // Chooses among the links that a search finds. Unlike a closure, it can say what its answer means.
-pub trait Filter {
+internal trait Filter {
   spec can_judge(self, link: Link) -> Bool
   spec wants(self, link: Link) -> Bool
   accepts(self, link: Link) -> Bool
@@ -144,7 +144,7 @@ pub trait Filter {
     claim result == @wants(link)
 }
 
-pub data AnyLink {}
+internal data AnyLink {}
 
 pub AnyLink is Filter {
   spec fn can_judge(self, _link: Link) -> Bool { true }
@@ -152,12 +152,12 @@ pub AnyLink is Filter {
   fn accepts(self, _link: Link) -> Bool { true }
 }
 
-pub type Found = accepted(Link) | all_refused | no_contact
+internal type Found = accepted(Link) | all_refused | no_contact
 
 // Offers the filter the other links that are in contact with this one, and returns the first that
 // it accepts. They may be in either direction. The bits of `shuffle` choose which child comes first
 // at each level of the tree, and so the order of the offers.
-pub fn LinkIndex.find_contact(self, link: Link, shuffle: u64, filter: any Filter) -> Found {
+internal fn LinkIndex.find_contact(self, link: Link, shuffle: u64, filter: any Filter) -> Found {
   require @can_hold(link)
   proved require every other: Link {
     if @has_contact(link, other) { filter.can_judge(other) }
@@ -183,7 +183,7 @@ pub fn LinkIndex.find_contact(self, link: Link, shuffle: u64, filter: any Filter
 }
 
 // True if `other` is in the set, and in contact with the link.
-pub spec fn LinkIndex.has_contact(self, link: Link, other: Link) -> Bool {
+internal spec fn LinkIndex.has_contact(self, link: Link, other: Link) -> Bool {
   @holds(other) and in_contact(@points, link, other)
 }
 
@@ -260,7 +260,7 @@ fn LinkIndex.search(
   if later is :no_contact { found } else { later }
 }
 
-pub fn LinkIndex.can_hold(self, link: Link) -> Bool {
+internal fn LinkIndex.can_hold(self, link: Link) -> Bool {
   link.from < @points.size and link.to < @points.size and link.from != link.to
 }
 

@@ -78,7 +78,7 @@ pub fn Permutation.swap(edit self, i: Size, j: Size) {
 }
 
 // Reverses the items at the positions in first..=last.
-pub fn Permutation.reverse(edit self, first: Size, last: Size) {
+internal fn Permutation.reverse(edit self, first: Size, last: Size) {
   proved require first <= last < @items.size
   claim @items.size == old @items.size
   claim every at in 0..@items.size { @items[at] == (old @items)[mirrored(at, first, last)] }

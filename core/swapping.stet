@@ -10,7 +10,7 @@ import ./links { Link, Swap, are_same, in_contact, is_among, is_valid }
 import ./permutation { Permutation }
 
 // A kind of arrangement, which says what links an order stands for, and what a swap is.
-pub trait Kind {
+internal trait Kind {
   // True if an order of this size is an arrangement of the points.
   spec fits(self, points: [Point], size: Int) -> Bool
 
@@ -41,17 +41,23 @@ pub trait Kind {
     }
 }
 
-pub spec fn has<K: Kind>(kind: K, order: Permutation, link: Link) -> Bool {
+internal spec fn has<K: Kind>(kind: K, order: Permutation, link: Link) -> Bool {
   kind.runs(order, link) or kind.runs(order, link.reversed())
 }
 
-pub spec fn is_allowed<K: Kind>(kind: K, points: [Point], swap: Swap) -> Bool {
+internal spec fn is_allowed<K: Kind>(kind: K, points: [Point], swap: Swap) -> Bool {
   (every link in swap.removed { kind.allows(points, link) })
     and every link in swap.added { kind.allows(points, link) }
 }
 
 // True of two of the arrangement's links that are in contact.
-pub spec fn clash<K: Kind>(kind: K, points: [Point], order: Permutation, a: Link, b: Link) -> Bool {
+internal spec fn clash<K: Kind>(
+  kind: K,
+  points: [Point],
+  order: Permutation,
+  a: Link,
+  b: Link,
+) -> Bool {
   not has_repeat(points)
     and kind.fits(points, order.items.size)
     and has(kind, order, a)
@@ -60,7 +66,7 @@ pub spec fn clash<K: Kind>(kind: K, points: [Point], order: Permutation, a: Link
 }
 
 // `are_stuck`, for links that may be given in either direction and either order.
-pub spec fn stay_stuck<K: Kind>(
+internal spec fn stay_stuck<K: Kind>(
   kind: K,
   points: [Point],
   order: Permutation,
@@ -77,12 +83,12 @@ pub spec fn stay_stuck<K: Kind>(
 }
 
 // `stuck` has at least one link from every two that are still in contact.
-pub data Untangled { swaps: List<Swap>, stuck: List<Link> }
+internal data Untangled { swaps: List<Swap>, stuck: List<Link> }
 
 // Swaps links until no two that are in contact can be swapped. `start` has the order's links.
 //
 // There are only so many arrangements, and a shorter one is never an earlier one, so this ends.
-pub fn untangle<K: Kind>(
+internal fn untangle<K: Kind>(
   kind: K,
   points: [Point],
   edit order: Permutation,
@@ -202,14 +208,19 @@ fn find_swap<K: Kind>(
 }
 
 // True if the link is in contact with some others, and can't be swapped with any of them.
-pub spec fn is_stuck<K: Kind>(kind: K, points: [Point], order: Permutation, link: Link) -> Bool {
+internal spec fn is_stuck<K: Kind>(
+  kind: K,
+  points: [Point],
+  order: Permutation,
+  link: Link,
+) -> Bool {
   (any other: Link { clash(kind, points, order, link, other) }) and every other: Link {
     if clash(kind, points, order, link, other) { stay_stuck(kind, points, order, link, other) }
   }
 }
 
 // True if the swaps are shortening ones, and lead from the start to the order's links.
-pub spec fn records<K: Kind>(
+internal spec fn records<K: Kind>(
   kind: K,
   points: [Point],
   start: [Link],

@@ -49,7 +49,7 @@ proof fn still_accounted_for(
   }
 }
 
-pub proof fn both_are_stuck<K: Kind>(
+internal proof fn both_are_stuck<K: Kind>(
   kind: K,
   points: [Point],
   order: Permutation,

@@ -151,10 +151,23 @@ spec fn place_along(a: Segment, b: Segment) -> Place {
     return middle_of_overlap(a.from.y, a.to.y, b.from.y, b.to.y)
   }
 
-  prove if b.from.x == b.to.x { b.from.y == b.to.y }
+  x_decides(a, b.from, b.to)
+  x_decides(a, b.from, a.from)
+  x_decides(a, b.from, a.to)
+  x_decides(a, b.to, a.from)
+  x_decides(a, b.to, a.to)
   place = middle_of_overlap(a.from.x, a.to.x, b.from.x, b.to.x)
   same_x_is_same_place(a, place.s, b, place.t, place.n)
   place
+}
+
+// Two points on a line that isn't upright can't differ only in y.
+proof fn x_decides(line: Segment, p: Point, q: Point) {
+  require line.from.x != line.to.x
+  require signed_area(line.from, line.to, p) == 0, signed_area(line.from, line.to, q) == 0
+  claim if p.x == q.x { p.y == q.y }
+
+  prove if p.x == q.x { (line.to.x - line.from.x) * (p.y - q.y) == 0 }
 }
 
 proof fn same_x_is_same_place(a: Segment, s: Int, b: Segment, t: Int, n: Int) {
