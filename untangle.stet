@@ -20,7 +20,7 @@ pub type Refusal = refusal.Refusal
 
 // Connects the points into a simple polygon. To untangle a tour of your own, pass the points'
 // indexes in visiting order as `start`.
-pub fn closed_tour(points: [Point], start: [Int]? = none) -> Route fails Refusal {
+pub fn closed_tour(points: [Point], start: [Int]? = none) -> Route fails Refusal uses nothing {
   claim terminates
   claim never panics except ["deep recursion", permutation.Permutation.built]
   claim if succeeds {
@@ -44,7 +44,7 @@ pub fn closed_tour(points: [Point], start: [Int]? = none) -> Route fails Refusal
 
 // Connects the points into a path that doesn't touch itself. `start` is as for `closed_tour`, and
 // the path may end up with other ends.
-pub fn open_path(points: [Point], start: [Int]? = none) -> Route fails Refusal {
+pub fn open_path(points: [Point], start: [Int]? = none) -> Route fails Refusal uses nothing {
   claim terminates
   claim never panics except ["deep recursion", permutation.Permutation.built]
   claim if succeeds {
@@ -65,7 +65,7 @@ pub fn open_path(points: [Point], start: [Int]? = none) -> Route fails Refusal {
 // Pairs each point in `first` with one in `second`. To untangle a pairing of your own, pass a
 // `start` in which `start[i]` is the index in `second` of the partner of `first[i]`.
 pub fn pair_up(first: [Point], second: [Point], start: [Int]? = none) -> PairingOutcome
-    fails Refusal {
+    fails Refusal uses nothing {
   claim terminates
   claim never panics except [
     "deep recursion",

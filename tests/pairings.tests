@@ -119,3 +119,12 @@ test "a start without overlaps is found when that takes all 10 pairs at once" {
   expect_good_pairing(points[..10], points[10..], outcome)
   expect outcome is :untangled(_)
 }
+
+test "a pairing that's already untangled comes back unchanged" (seed: Int) {
+  points = scatter(seed, 12, 6, 6)
+  if pair_up(points[..6], points[6..], indexes(6)) is :untangled(done) {
+    partners = done.links.map(each => each.to)
+    expect pair_up(points[..6], points[6..], partners.map(partner => Int(partner)))
+      == :untangled(Pairing { links: done.links, start: partners, swaps: [] })
+  }
+}

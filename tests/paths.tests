@@ -45,3 +45,10 @@ test "a path is built when there's no start" (seed: Int, count: u8) {
     expect_good_path(points, open_path(points))
   }
 }
+
+test "a path that's already untangled comes back unchanged" (seed: Int) {
+  points = scatter(seed, 20, 5, 5)
+  done = open_path(points, indexes(20))
+  again = open_path(points, done.order.map(point => Int(point)))
+  expect again.order == done.order and again.swaps.is_empty()
+}

@@ -67,3 +67,10 @@ test "a tour is built when there's no start" (seed: Int, extra: u8) {
 test "collinear points are refused when there's no start" {
   expect closed_tour(model.grid(each(0..5), 1)) fails :collinear_tour
 }
+
+test "a tour that's already untangled comes back unchanged" (seed: Int) {
+  points = scatter(seed, 20, 5, 5)
+  done = closed_tour(points, indexes(20))
+  again = closed_tour(points, done.order.map(point => Int(point)))
+  expect again.order == done.order and again.swaps.is_empty()
+}
