@@ -3,16 +3,13 @@
 import ./core/geometry { Point, Segment, contact }
 import ./core/history { each_shortens, replay, total_length }
 import ./core/links { Link, Swap }
-import ./core/touching { Place, meet_at, touch, touch_at }
+import ./core/touching { meet_at }
 
 // Segments are never called apart if a place strictly inside one of them is also on the other.
 pub proof fn no_contact_is_missed(a: Segment, s: Int, b: Segment, t: Int, n: Int) {
   require a.from != a.to, b.from != b.to
   require meet_at(a, s, b, t, n), 0 < s < n or 0 < t < n
   claim contact(a, b) != :apart
-
-  prove touch_at(a, b, Place { s, t, n })
-  prove touch(a, b)
 }
 
 // Wherever swaps lead from a start to some links, as each call claims that they do, every one of
@@ -27,9 +24,7 @@ pub proof fn every_swap_shortens_the_total(points: [Point], start: [Link], swaps
   spec earlier = swaps[..swaps.size - 1]
   if at < earlier.size {
     every_swap_shortens_the_total(points, start, earlier, at)
-    prove earlier[..at] == swaps[..at] and earlier[..=at] == swaps[..=at]
   } else {
-    prove swaps[..=at] == swaps
     history.total_falls(points, replay(start, earlier), swaps[at])
   }
 }

@@ -102,15 +102,13 @@ fn Rectangle.side_of(self, segment: Segment) -> Int {
     (@low.y, @high.y)
   }
 
+  // Those two corners are the furthest to the right and to the left.
   prove every point: Point {
     if @has(point) {
       signed_area(segment.from, segment.to, Point { x: right_x, y: right_y })
         <= signed_area(segment.from, segment.to, point)
         <= signed_area(segment.from, segment.to, Point { x: left_x, y: left_y })
     }
-  } by {
-    further_left(segment, Point { x: right_x, y: right_y }, point)
-    further_left(segment, point, Point { x: left_x, y: left_y })
   }
 
   if side(segment.from, segment.to, Point { x: right_x, y: right_y }) > 0 { return 1 }

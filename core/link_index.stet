@@ -12,7 +12,7 @@ import ./links {
   Link, Swap, are_same, drawn, in_contact, is_among, is_valid, same_ends, segment_of,
 }
 import ./permutation { Permutation }
-import ./touching { touch }
+import ./touching
 
 const points_per_leaf = 8
 const root = 1
@@ -107,7 +107,6 @@ internal fn LinkIndex.apply(edit self, swap: Swap) {
   }
 
   for at, link in swap.removed {
-    invariant @points == old @points
     invariant every other: Link {
       @holds(other) == ((old self).holds(other) and not is_among(swap.removed[..at], other))
     }
@@ -115,16 +114,7 @@ internal fn LinkIndex.apply(edit self, swap: Swap) {
     _ = @remove(link)
   }
 
-  for at, link in swap.added {
-    invariant @points == old @points
-    invariant every other: Link {
-      @holds(other)
-        == (is_among(swap.added[..at], other)
-          or ((old self).holds(other) and not is_among(swap.removed, other)))
-    }
-
-    @add(link)
-  }
+  for link in swap.added { @add(link) }
 }
 
 internal fn LinkIndex.has(self, link: Link) -> Bool {
@@ -174,7 +164,6 @@ internal fn LinkIndex.find_contact(self, link: Link, shuffle: u64, filter: any F
     }
   } by {
     links.contact_has_no_direction(@points, link, other)
-    all_are_below_root(self, other)
     all_are_below_root(self, other.reversed())
   }
 
@@ -229,11 +218,6 @@ fn LinkIndex.search(
   if node >= @leaves.size {
     spec held = @leaves[node - @leaves.size]
     for at, other in @leaves[node - @leaves.size] {
-      invariant found is not :accepted(_)
-      invariant if found is :all_refused {
-        any each: Link { @has_contact(link, each) }
-      }
-
       invariant every each in held[..at] {
         if in_contact(@points, link, each) { found is :all_refused and not filter.wants(each) }
       }
@@ -282,11 +266,7 @@ fn bounds_of(points: [Point], held: [Link]) -> Bounds? {
   claim covers_all(result, points, held)
 
   var bounds: Bounds? = none
-  for at, link in held {
-    invariant covers_all(bounds, points, held[..at])
-
-    bounds = union(bounds, Bounds.of(segment_of(link, points)))
-  }
+  for link in held { bounds = union(bounds, Bounds.of(segment_of(link, points))) }
 
   bounds
 }
@@ -302,13 +282,6 @@ fn refit(edit nodes: [Bounds?], leaf_node: Size, leaf_bounds: Bounds?) {
 
   var node = leaf_node, bounds = leaf_bounds
   while nodes[node] != bounds {
-    invariant root <= node,
-      (node == leaf_node and bounds == leaf_bounds)
-        or (node < nodes.size / 2 and nodes[leaf_node] == leaf_bounds)
-    invariant every each in nodes.size / 2..nodes.size {
-      each == leaf_node or nodes[each] == (old nodes)[each]
-    }
-
     invariant every each in root + 1..nodes.size {
       encloses(if each / 2 == node { bounds } else { nodes[each / 2] }, nodes[each])
     }

@@ -61,7 +61,6 @@ pub proof fn contact_is_the_same(points: [Point], a: Link, b: Link, x: Link, y: 
 
   contact_has_no_direction(points, a, b)
   contact_has_no_direction(points, a.reversed(), b)
-  contact_has_no_direction(points, x, y)
 }
 
 pub proof fn contact_has_no_direction(points: [Point], a: Link, b: Link) {
@@ -71,7 +70,6 @@ pub proof fn contact_has_no_direction(points: [Point], a: Link, b: Link) {
 
   if is_valid(points, a) and is_valid(points, b) {
     touching.either_way(drawn(points, a), drawn(points, b))
-    touching.either_way(drawn(points, b), drawn(points, a))
     touching.either_way(drawn(points, a.reversed()), drawn(points, b))
     touching.either_way(drawn(points, a), drawn(points, b.reversed()))
   }

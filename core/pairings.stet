@@ -8,16 +8,14 @@ part proofs/pairings
 import ./detours
 import ./geometry { Point, Segment, has_repeat, rejoining_shortens }
 import ./halving
-import ./history { is_shorter, length, swaps_lead }
+import ./history { swaps_lead }
 import ./lengths { are_opposed, distance }
 import ./link_index { AnyLink, LinkIndex }
-import ./links {
-  Link, Swap, are_same, are_untangled, drawn, in_contact, is_among, is_valid, segment_of,
-}
+import ./links { Link, Swap, are_untangled, drawn, in_contact, is_among, is_valid, segment_of }
 import ./permutation { Permutation, is_bad_start, uses_each_once }
 import ./refusal { Refusal, names_a_repeat, refuse_repeats }
 import ./swapping { Kind, clash, has, is_allowed, is_stuck, stay_stuck }
-import ./touching { are_on_one_line, touch }
+import ./touching { touch }
 
 // In every link here, `from` is an index in the first group and `to` is one in the second.
 pub data Pairing {
@@ -285,8 +283,6 @@ Pairs is Kind {
     removed: List<Link> = [joined_link(order.items, i), joined_link(order.items, j)]
     order.swap(i, j)
     added: List<Link> = [joined_link(order.items, i), joined_link(order.items, j)]
-    proof history.adds_up(points, removed)
-    proof history.adds_up(points, added)
     Swap { removed, added }
   }
 }
@@ -387,9 +383,6 @@ fn gather(edit unreported: LinkIndex, partners: Permutation, seed: Size) -> List
       gathered.has(seed),
       0 <= at <= gathered.size
     invariant is_taken_out(was, unreported, partners, gathered)
-    invariant every i in gathered {
-      i == seed or any j in gathered { meet(was.points, partners, i, j) }
-    }
 
     invariant every i in gathered[..at] {
       every j in 0..size {
@@ -397,7 +390,6 @@ fn gather(edit unreported: LinkIndex, partners: Permutation, seed: Size) -> List
       }
     }
 
-    invariant gathered.all_distinct(i => i)
     decreases 2 * size - gathered.size - at
 
     proof pigeonhole_in_range(gathered, i => i, 0, size)

@@ -2,16 +2,14 @@
 
 part proofs/routes
 
-import ./geometry {
-  Point, are_all_in_line, has_repeat, is_inside, rejoining_shortens, side, signed_area,
-}
+import ./geometry { Point, are_all_in_line, has_repeat, is_inside, rejoining_shortens, side }
 import ./hilbert
-import ./history { is_shorter, length, swaps_lead }
+import ./history { is_shorter, swaps_lead }
 import ./lengths { are_opposed, distance }
 import ./links {
   Link, Swap, are_same, are_untangled, drawn, in_contact, is_among, is_valid, segment_of,
 }
-import ./permutation { Permutation, is_bad_start, mirrored, uses_each_once }
+import ./permutation { Permutation, is_bad_start, uses_each_once }
 import ./proofs/strands { Walk }
 import ./refusal { Refusal, names_a_repeat, refuse_repeats }
 import ./swapping { Kind, clash, has, is_stuck, stay_stuck }
@@ -120,12 +118,7 @@ fn links_along(shape: Shape, order: Permutation) -> List<Link> {
     :open => max(order.items.size - 1, 0)
   }
 
-  along = List.filled_by(count, at => link_at(order.items, at))
-  prove every link: Link {
-    if shape.runs(order, link) { along[order.rank(link.from)] == link }
-  }
-
-  along
+  List.filled_by(count, at => link_at(order.items, at))
 }
 
 fn link_at(order: [Size], at: Size) -> Link {
@@ -198,7 +191,6 @@ fn reverse_stretch(
   removed = links_around(shape, order, stretch)
   order.reverse(stretch.first, stretch.last)
   added = links_around(shape, order, stretch)
-  proof history.adds_up(points, removed)
   proof history.adds_up(points, added)
   Swap { removed, added }
 }
@@ -224,9 +216,6 @@ fn find_stretch(shape: Shape, points: [Point], order: Permutation, a: Link, b: L
     prove earlier.from != earlier.to and later.from != later.to
     prove touch(earlier, later)
     touching.one_line_is_mutual(earlier, later)
-    lengths.distance_is_mutual(earlier.from, earlier.to)
-    lengths.distance_is_mutual(earlier.from, later.to)
-    lengths.distance_is_mutual(later.from, later.to)
   }
 
   if rejoining_shortens(earlier, later) { return Stretch { first: i + 1, last: j } }

@@ -191,20 +191,7 @@ fn find_swap<K: Kind>(
     :no_contact => every other: Link { not index.has_contact(link, other) }
   }
 
-  found = index.find_contact(link, shuffle, SwapsWith { kind, points: index.points, order, link })
-  prove every other: Link {
-    if found is :all_refused and clash(kind, points, order, link, other) {
-      stay_stuck(kind, points, order, link, other)
-    }
-  } by {
-    links.contact_has_no_direction(points, link, other)
-    prove index.has_contact(link, other)
-    prove clash(kind, points, order, link, other.reversed())
-    prove stay_stuck(kind, points, order, link, other)
-      or stay_stuck(kind, points, order, link, other.reversed())
-  }
-
-  found
+  index.find_contact(link, shuffle, SwapsWith { kind, points: index.points, order, link })
 }
 
 // True if the link is in contact with some others, and can't be swapped with any of them.

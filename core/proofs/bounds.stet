@@ -30,17 +30,4 @@ proof fn ranges_meet(a_from: Int, a_to: Int, s: Int, b_from: Int, b_to: Int, t: 
   require n > 0, 0 <= s <= n, 0 <= t <= n
   require part_way(a_from, a_to, s, n) == part_way(b_from, b_to, t, n)
   claim have_common_value(a_from, a_to, b_from, b_to)
-
-  touching.stays_between(a_from, a_to, s, n)
-  touching.stays_between(b_from, b_to, t, n)
-}
-
-// Moving toward the segment's left along each axis doesn't make the area smaller.
-proof fn further_left(segment: Segment, from: Point, to: Point) {
-  require if segment.from.y < segment.to.y { to.x <= from.x } else { to.x >= from.x }
-  require if segment.from.x < segment.to.x { to.y >= from.y } else { to.y <= from.y }
-  claim signed_area(segment.from, segment.to, from) <= signed_area(segment.from, segment.to, to)
-
-  prove (segment.to.x - segment.from.x) * (to.y - from.y) >= 0
-  prove (segment.to.y - segment.from.y) * (to.x - from.x) <= 0
 }

@@ -14,8 +14,6 @@ pub proof fn one_more(points: [Point], start: [Link], swaps: [Swap], swap: Swap)
         or (is_among(present, link) and not is_among(swap.removed, link)))
   }
 
-  prove (swaps + [swap])[..swaps.size] == swaps
-  prove next == swapped(present, swap)
   what_is_left(present, swap)
   total_falls(points, present, swap)
 }
@@ -57,14 +55,9 @@ proof fn removing_saves(points: [Point], present: [Link], removed: [Link]) {
   if present.size > 0 {
     spec earlier = present[..present.size - 1]
     spec link = present[present.size - 1]
-    prove present == earlier + [link]
     removing_saves(points, earlier, removed)
     if is_valid(points, link) {
       lengths.distance_is_mutual(points[link.from], points[link.to])
     }
-
-    prove is_among(removed, link) == (are_same(link, first) or are_same(link, last))
-    prove is_among(present, first) == (is_among(earlier, first) or are_same(link, first))
-    prove is_among(present, last) == (is_among(earlier, last) or are_same(link, last))
   }
 }

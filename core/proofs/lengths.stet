@@ -5,11 +5,6 @@ part of lengths
 
 pub proof fn distance_is_mutual(from: Point, to: Point) {
   claim distance(from, to) == distance(to, from)
-
-  prove squared_length(to.x - from.x, to.y - from.y) == squared_length(from.x - to.x, from.y - to.y)
-
-  unfold distance(from, to)
-  unfold distance(to, from)
 }
 
 // The way to a point inside a segment is shorter than the segment.
@@ -17,12 +12,8 @@ pub proof fn stopping_early_is_shorter(from: Point, to: Point, point: Point) {
   require from < point < to or to < point < from, signed_area(from, to, point) == 0
   claim distance(from, point) + 1 <= distance(from, to)
 
-  prove from.x <= point.x <= to.x or to.x <= point.x <= from.x
   prove from.y <= point.y <= to.y or to.y <= point.y <= from.y
-  prove point.x != to.x or point.y != to.y
 
-  squares_keep_order((point.x - from.x).abs(), (to.x - from.x).abs())
-  squares_keep_order((point.y - from.y).abs(), (to.y - from.y).abs())
   spec part = squared_length(point.x - from.x, point.y - from.y)
   prove part < squared_length(to.x - from.x, to.y - from.y)
   distance_is_close(from, point)
@@ -42,16 +33,9 @@ pub proof fn rejoining_is_shorter(a: Segment, b: Segment) {
   spec a_back = Segment { from: a.to, to: a.from }
   spec b_back = Segment { from: b.to, to: b.from }
   directions_differ(a, b, place.s, place.t, place.n)
-  prove turns(a_back, b_back)
-  prove meet_at(a_back, place.n - place.s, b_back, place.n - place.t, place.n)
   shortcut(a, b, place)
   shortcut(a_back, b_back, Place { s: place.n - place.s, t: place.n - place.t, n: place.n })
   distance_is_mutual(a.from, a.to)
-  distance_is_mutual(b.from, b.to)
-  spec new = distance(a.from, b.from) + distance(a.to, b.to)
-  spec was = distance(a.from, a.to) + distance(b.from, b.to)
-  prove (new + 4) * place.n <= (was + 2) * place.n
-  scaling_keeps_order(new + 4, was + 2, place.n)
 }
 
 // True if going along a, and then backward along b, isn't going straight on.
@@ -68,7 +52,6 @@ proof fn directions_differ(a: Segment, b: Segment, s: Int, t: Int, n: Int) {
   spec to = signed_area(a.from, a.to, b.to)
   prove part_way(from, to, t, n) == 0
   if from == to {
-    prove are_on_one_line(a, b)
     parallel_ways(a.to.x - a.from.x, a.to.y - a.from.y, b.to.x - b.from.x, b.to.y - b.from.y)
   }
 }
@@ -77,9 +60,6 @@ proof fn parallel_ways(ux: Int, uy: Int, vx: Int, vy: Int) {
   require ux * vy == uy * vx, ux != 0 or uy != 0, vx != 0 or vy != 0
   require (ux > 0 or (ux == 0 and uy > 0)) == (vx > 0 or (vx == 0 and vy > 0))
   claim ux * vx + uy * vy > 0
-
-  prove (ux == 0) == (vx == 0)
-  prove uy * vy >= 0
 }
 
 // Straight from a's start to b's, against going by way of the common place. All is n times as
@@ -102,17 +82,14 @@ proof fn shortcut(a: Segment, b: Segment, place: Place) {
   spec w = n * distance(a.from, b.from)
   distance_is_close(a.from, a.to)
   distance_is_close(b.from, b.to)
-  distance_is_close(a.from, b.from)
   bounds_scale(distance(a.from, a.to) + 1, a.to.x - a.from.x, a.to.y - a.from.y, s)
   bounds_scale(distance(b.from, b.to) + 1, b.from.x - b.to.x, b.from.y - b.to.y, t)
   bounds_scale(distance(a.from, b.from), b.from.x - a.from.x, b.from.y - a.from.y, n)
+
+  // The two legs add up to the straight way.
   prove ux + vx == n * (b.from.x - a.from.x) and uy + vy == n * (b.from.y - a.from.y)
-  prove is_at_least(u, ux, uy)
-  prove is_at_least(v, vx, vy)
-  prove is_at_most(w, ux + vx, uy + vy)
   triangle(ux, uy, u, vx, vy, v, w)
   if s > 0 and t > 0 {
-    still_turns(a.to.x - a.from.x, a.to.y - a.from.y, s, b.from.x - b.to.x, b.from.y - b.to.y, t)
     stays_small(s, a.to.x - a.from.x)
     stays_small(s, a.to.y - a.from.y)
     stays_small(t, b.from.x - b.to.x)
@@ -136,8 +113,8 @@ proof fn distance_is_close(from: Point, to: Point) {
   claim is_at_least(distance(from, to) + 1, to.x - from.x, to.y - from.y)
   claim distance(from, to) <= scale() << 65
 
-  unfold distance(from, to)
   prove 0 <= squared_length(to.x - from.x, to.y - from.y) <= 1 << 129
+
   squares_keep_order(scale() << 65, distance(from, to))
 }
 
@@ -148,18 +125,6 @@ proof fn bounds_scale(units: Int, run: Int, rise: Int, factor: Int) {
   }
 
   claim if is_at_most(units, run, rise) { is_at_most(factor * units, factor * run, factor * rise) }
-
-  scaling_keeps_order(units * units, scale() * scale() * squared_length(run, rise), factor * factor)
-}
-
-proof fn still_turns(ux: Int, uy: Int, s: Int, vx: Int, vy: Int, t: Int) {
-  require s > 0, t > 0, ux * vy != uy * vx or ux * vx + uy * vy < 0
-  claim (s * ux) * (t * vy) != (s * uy) * (t * vx) or (s * ux) * (t * vx) + (s * uy) * (t * vy) < 0
-
-  prove s * t > 0
-
-  scaling_keeps_order(ux * vy, uy * vx, s * t)
-  scaling_keeps_order(ux * vx + uy * vy, 0, s * t)
 }
 
 proof fn triangle(ux: Int, uy: Int, u: Int, vx: Int, vy: Int, v: Int, w: Int) {
@@ -200,15 +165,12 @@ proof fn sum_has_room(u: Int, u_squared: Int, v: Int, v_squared: Int, w: Int, do
 
   squares_keep_order(scale() << 196, w)
   prove w <= scale() << 196
-  prove (w + (1 << 132)) * (w + (1 << 132)) <= (u + v) * (u + v)
   squares_keep_order(u + v, w + (1 << 132))
 }
 
 proof fn stays_small(factor: Int, step: Int) {
   require 0 <= factor <= 1 << 130, -(1 << 64) <= step <= 1 << 64
   claim is_small(factor * step)
-
-  product_grows(factor, max(step, -step), 1 << 130, 1 << 64)
 }
 
 proof fn product_is_small(a: Int, b: Int) {
@@ -223,7 +185,6 @@ proof fn product_of_lengths(ux: Int, uy: Int, u: Int, vx: Int, vy: Int, v: Int) 
   require is_at_least(u, ux, uy), is_at_least(v, vx, vy)
   claim is_at_least(u * v, scale() * (ux * vx + uy * vy), scale() * (ux * vy - uy * vx))
 
-  square_is_nonnegative(ux)
   square_is_nonnegative(uy)
   square_is_nonnegative(vx)
   square_is_nonnegative(vy)
@@ -240,7 +201,6 @@ proof fn product_is_enough(product: Int, dot: Int, cross: Int) {
   claim product >= scale() * scale() * dot
 
   square_is_nonnegative(cross)
-  squares_keep_order(product, scale() * scale() * dot)
 }
 
 proof fn product_has_room(product: Int, dot: Int, cross: Int) {

@@ -36,8 +36,6 @@ proof fn bounds_cover_all_below(index: LinkIndex, node: Int, link: Link) {
   if node < index.leaves.size {
     bounds_cover_all_below(index, 2 * node, link)
     bounds_cover_all_below(index, 2 * node + 1, link)
-    prove encloses(index.nodes[node], index.nodes[2 * node])
-    prove encloses(index.nodes[node], index.nodes[2 * node + 1])
   }
 }
 

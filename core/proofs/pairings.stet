@@ -23,8 +23,6 @@ proof fn stuck_if_opposed(points: [Point], partners: Permutation, a: Link, b: Li
   claim stay_stuck(Pairs {}, points, partners, a, b) == are_opposed(forward, backward)
 
   links.contact_is_the_same(points, a, b, upward(a), upward(b).reversed())
-  prove Pairs {}.runs(partners, upward(a)) and Pairs {}.runs(partners, upward(b))
-  prove forward.from != forward.to and backward.from != backward.to
   touching.one_line_is_mutual(forward, drawn(points, upward(b)))
 }
 
@@ -38,8 +36,6 @@ proof fn exchange_is_shorter(points: [Point], partners: Permutation, a: Link, b:
 
   stuck_if_opposed(points, partners, a, b)
   lengths.rejoining_is_shorter(x, drawn(points, upward(b).reversed()))
-  lengths.distance_is_mutual(x.to, y.from)
-  lengths.distance_is_mutual(y.to, y.from)
 }
 
 spec fn link_of(partners: Permutation, from: Int) -> Link {
@@ -135,13 +131,6 @@ proof fn report_is_complete(
   }
 
   claim reports_all(points[..size], points[size..], chosen, overlaps)
-
-  prove every i in 0..size {
-    every j in 0..size {
-      meet(points, partners, i, j)
-        == pairs_touch(points[..size], points[size..], chosen[i], chosen[j])
-    }
-  }
 
   prove every i in 0..size {
     every j in 0..size {

@@ -56,7 +56,6 @@ proof fn nothing_is_stuck(shape: Shape, points: [Point], order: Permutation, stu
     swapping.both_are_stuck(shape, points, order, stuck, link_from(order, i), link_from(order, j))
   }
 
-  prove walk.has_no_swap()
   prove every other: Link { not clash(shape, points, order, stuck[0], other) } by {
     spec a = if shape.runs(order, stuck[0]) { stuck[0] } else { stuck[0].reversed() }
     spec b = if shape.runs(order, other) { other } else { other.reversed() }
@@ -102,7 +101,4 @@ proof fn by_position(shape: Shape, points: [Point], order: Permutation, i: Int, 
   claim shape.runs(order, a), shape.runs(order, b)
   claim walk.touches(i, j) == in_contact(points, a, b)
   claim walk.is_stuck_at(i, j) == shape.are_stuck(points, order, a, b)
-
-  prove is_valid(points, a) and is_valid(points, b) and are_same(a, b) == (i == j)
-  prove walk.link(i) == drawn(points, a) and walk.link(j) == drawn(points, b)
 }

@@ -52,9 +52,7 @@ pub proof fn only_a_line_is_stuck(walk: Walk, i: Int, j: Int) {
   require walk.has_no_swap(), walk.touches(i, j)
   claim walk.is_closed and are_all_in_line(walk.stops)
 
-  unfold walk.touches(i, j)
   spec line = walk.link(i)
-  ends_are_on_it(line)
   stays_on_the_line(walk, line, j, i)
   spec at_the_end = follow(walk, line, j, i)
   spec at_the_start = overlap_of_next(walk, line, walk.link_count() - 1, at_the_end)
@@ -147,7 +145,6 @@ proof fn overlapping_touch(walk: Walk, line: Segment, i: Int, j: Int) {
   three_on_a_line(line, a.from, a.to, b.from)
   three_on_a_line(line, a.from, a.to, b.to)
   touching.what_shows_touches(a, b)
-  prove touch(a, b)
   touching.either_way(a, b)
 }
 
@@ -159,7 +156,6 @@ proof fn end_inside(walk: Walk, line: Segment, i: Int, j: Int) {
   claim overlap(walk, line, i, j), overlap(walk, line, j, i)
 
   touching.end_inside_touches(walk.link(j), walk.link(i))
-  prove walk.touches(j, i)
   stays_on_the_line(walk, line, i, j)
 }
 
@@ -170,24 +166,16 @@ proof fn stays_on_the_line(walk: Walk, line: Segment, i: Int, j: Int) {
     lies_on(line, walk.link(j))
   claim overlap(walk, line, i, j), overlap(walk, line, j, i)
 
-  unfold walk.touches(j, i)
-  prove walk.is_stuck_at(j, i)
   spec a = walk.link(i)
   spec b = walk.link(j)
-  prove a.from != a.to
   touching.touching_shows(b, a)
   same_line(line, b, a.from)
-  same_line(line, b, a.to)
 }
-
-proof fn ends_are_on_it(line: Segment) { claim is_on(line, line.from), is_on(line, line.to) }
 
 proof fn same_line(line: Segment, link: Segment, point: Point) {
   require lies_on(line, link), signed_area(link.from, link.to, point) == 0
   claim is_on(line, point)
 
-  touching.one_line_is_mutual(line, link)
-  prove is_on(link, line.from) and is_on(link, line.to) and is_on(link, point)
   three_on_a_line(link, line.from, line.to, point)
 }
 

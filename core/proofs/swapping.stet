@@ -43,9 +43,6 @@ proof fn still_accounted_for(
   } by {
     links.contact_is_the_same(index.points, a, b, done, b)
     links.contact_is_the_same(index.points, a, b, done, a)
-    prove if are_same(a, done) or are_same(b, done) { index.holds(done) }
-    prove if are_same(a, done) { index.has_contact(done, b) }
-    prove if are_same(b, done) { index.has_contact(done, a) }
   }
 }
 
@@ -75,7 +72,5 @@ internal proof fn both_are_stuck<K: Kind>(
   } by {
     spec other = if are_same(link, a) { b } else { a }
     links.contact_is_the_same(points, a, b, link, other)
-    prove clash(kind, points, order, link, other)
-    prove stay_stuck(kind, points, order, link, other)
   }
 }

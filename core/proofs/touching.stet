@@ -14,8 +14,6 @@ pub proof fn touching_shows(a: Segment, b: Segment) {
     ends_straddle(b, place.t, a, place.s, place.n)
     spans_meet(a, place.s, b, place.t, place.n)
     spans_meet(b, place.t, a, place.s, place.n)
-    one_line_is_mutual(a, b)
-    one_line_is_mutual(b, a)
   }
 }
 
@@ -103,7 +101,6 @@ pub proof fn one_line_is_mutual(a: Segment, b: Segment) {
     == (b.from.x - a.from.x) * to - (b.to.x - a.from.x) * from
   prove signed_area(b.from, b.to, a.from) * (a.to.y - a.from.y)
     == (b.from.y - a.from.y) * to - (b.to.y - a.from.y) * from
-  prove signed_area(b.from, b.to, a.to) == signed_area(b.from, b.to, a.from) + from - to
 }
 
 // The areas that one segment's ends make with the other tell how far along it the lines cross.
@@ -166,8 +163,6 @@ proof fn x_decides(line: Segment, p: Point, q: Point) {
   require line.from.x != line.to.x
   require signed_area(line.from, line.to, p) == 0, signed_area(line.from, line.to, q) == 0
   claim if p.x == q.x { p.y == q.y }
-
-  prove if p.x == q.x { (line.to.x - line.from.x) * (p.y - q.y) == 0 }
 }
 
 proof fn same_x_is_same_place(a: Segment, s: Int, b: Segment, t: Int, n: Int) {
@@ -179,7 +174,6 @@ proof fn same_x_is_same_place(a: Segment, s: Int, b: Segment, t: Int, n: Int) {
   spec rise = part_way(b.from.y, b.to.y, t, n) - part_way(a.from.y, a.to.y, s, n)
   prove (a.to.x - a.from.x) * rise - (a.to.y - a.from.y) * run
     == part_way(signed_area(a.from, a.to, b.from), signed_area(a.from, a.to, b.to), t, n)
-  prove (a.to.x - a.from.x) * rise == 0
 }
 
 spec fn middle_of_overlap(a_from: Int, a_to: Int, b_from: Int, b_to: Int) -> Place {
