@@ -50,15 +50,27 @@ These are times for random points, on one core.
 The last two grow with about the square of the size, and so does a pairing with thousands of links on one line.
 
 ## What's proved
-For every call that returns:
+These hold at any coordinates. The claims are on the three calls in untangle.stet.
 - A tour or a path has each point exactly once, and its links join each point to the next.
 - A pairing links each point of the first group to a different point of the second, and leaves none out.
-- A call is refused exactly when a point is repeated, a tour's points are all on one line (as fewer than three always are), the groups differ in size, or your start doesn't use each point once.
-- The test of whether two links are in contact never misses a crossing, a touch or an overlap, at any coordinates. Applying it to all the links that might meet is only tested.
+- No two links cross, touch or overlap in a tour, a path or an `:untangled` pairing. They can only share a point that's an end of both.
+- A pairing is only `:overlapping` if some of its links do overlap. Any two that touch then run the same way along one line, and are listed in the same `Overlap`. Every link that's listed touches another in its list.
+- `start` uses each point once, and is yours if you gave one. Applied to it in order, the swaps give `links`. Each removes one or two links that are there, and adds as many that aren't.
+- Every swap makes the total length strictly shorter.
+- A call is refused exactly when the groups differ in size, a point is repeated, a tour's points are all on one line (as fewer than three always are), or your start doesn't use each point once. The reason is the first of those that applies, and a point that it names really is repeated.
+- Every call ends, and none overflows or panics, apart from what's listed under "Where the proofs stop".
 
-## What's only tested or checked
-These are tested against a plain model, on crowded grids and at the limits of Int:
-- No contact remains in a success, and a pairing's overlaps are all reported.
-- Every swap is strictly shorter, so every call ends, and the swaps lead from the start to the links.
+core/touching.stet defines touching, core/lengths.stet length and core/history.stet a list of swaps, each without calling the code that's judged.
 
-Which reason a refusal gives is tested by examples. That a built start uses each point once, and that the search left no contact that it found in a tour or a path, is checked on every call, which would otherwise panic.
+## Where the proofs stop
+- They have only integers. So touching means meeting at some fraction of each link, and a swap is shorter if it saves more than rounding each length to 2^-1024 could account for. That these imply the same of real numbers is ordinary mathematics, which the prover doesn't check.
+- Nothing is proved about how good a built start is. That it uses each point once is checked on every call, which would otherwise panic. The same check covers the order in which the points are indexed, even with your own start.
+- The code that builds a pairing's start (core/halving.stet and core/detours.stet) isn't proved free of panics. Its indexes and arithmetic are checked as it runs.
+- They rely on Stet's libraries, and say nothing of time, memory or stack depth.
+
+## What's only tested
+- A built pairing of up to 10 pairs has an overlap only if every pairing of its points has one. That's compared with a search of them all.
+- Each `Overlap` is exactly one stretch, no link is listed twice, and the lists are in the first group's order.
+- A start that's already untangled comes back with no swaps, and a tour begins where its start does.
+
+The tests also judge whole answers by a separate, plain model of the geometry, on crowded grids and at the limits of Int. Scripts run each call on 100,000 points, and the example above in a project of its own.
