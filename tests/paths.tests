@@ -52,3 +52,10 @@ test "a path that's already untangled comes back unchanged" (seed: Int) {
   again = open_path(points, done.order.map(point => Int(point)))
   expect again.order == done.order and again.swaps.is_empty()
 }
+
+// This takes a second or two, and minutes if the work grows with the square of the size.
+test "a path is built along a long, steep line within the time limit" {
+  points = List.filled_by(100_000, i => at(i, 2 * i))
+  order = open_path(points).order.map(point => Int(point))
+  expect order == indexes(points.size) or order.reversed() == indexes(points.size)
+}
