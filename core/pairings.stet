@@ -285,6 +285,8 @@ Pairs is Kind {
     added: List<Link> = [joined_link(order.items, i), joined_link(order.items, j)]
     Swap { removed, added }
   }
+
+  fn link_at_new_end(self, _points: [Point], _order: Permutation, _swap: Swap) -> Link? { none }
 }
 
 fn exchange_shortens(points: [Point], partners: Permutation, a: Link, b: Link) -> Bool {

@@ -170,6 +170,13 @@ Shape is Kind {
     stretch = find_stretch(self, points, order, a, b) else panic("these links can be swapped")
     reverse_stretch(self, points, edit order, stretch)
   }
+
+  fn link_at_new_end(self, _points: [Point], order: Permutation, swap: Swap) -> Link? {
+    // Only cutting one link short changes an end. At the path's front, that link keeps its `to`.
+    if swap.added.size != 1 { return none }
+    is_at_front = swap.added[0].to == swap.removed[0].to
+    link_at(order.items, if is_at_front { 0 } else { order.items.size - 2 })
+  }
 }
 
 fn reverse_stretch(

@@ -39,6 +39,12 @@ internal trait Kind {
         == (is_among(result.added, link)
           or (has(self, old order, link) and not is_among(result.removed, link)))
     }
+
+  // If the swap that was just made gave a path a new end, returns the link there. It may have been
+  // stuck until now.
+  link_at_new_end(self, points: [Point], order: Permutation, swap: Swap) -> Link?
+    proved require @fits(points, order.items.size), is_shorter(points, swap)
+    claim if result is some(link) { is_valid(points, link) }
 }
 
 internal spec fn has<K: Kind>(kind: K, order: Permutation, link: Link) -> Bool {
@@ -125,21 +131,24 @@ internal fn untangle<K: Kind>(
 
     spec length_before = total_length(points, replay(start, swaps))
     swaps_before = swaps.size
-    var changed = List<Link>(), stuck = List<Link>()
-    for at, link in suspects {
+    var stuck = List<Link>(), at = 0
+    while at < suspects.size {
       invariant order.items.size == old order.items.size, mirrors(index, kind, points, order)
       invariant records(kind, points, start, swaps, order)
-      invariant accounts_for(index, changed + stuck + suspects[at..])
+      invariant 0 <= at <= suspects.size, accounts_for(index, stuck + suspects[at..])
       invariant swaps.size >= swaps_before
-      invariant every each in changed + stuck { is_valid(points, each) }
+      invariant every each in stuck + suspects { is_valid(points, each) }
       invariant total_length(points, replay(start, swaps)) + swaps.size - swaps_before
         <= length_before
       invariant if swaps.size == swaps_before {
-        changed.is_empty() and every each in stuck { is_stuck(kind, points, order, each) }
+        every each in stuck { is_stuck(kind, points, order, each) }
       }
 
+      decreases (total_length(points, replay(start, swaps)), suspects.size - at)
+
+      link = suspects[at]
       spec was = index
-      spec pending = changed + stuck + suspects[at..]
+      spec pending = stuck + suspects[at..]
       if index.has(link) {
         match find_swap(kind, order, index, link, rng.next()) {
           :no_contact => {}
@@ -148,22 +157,26 @@ internal fn untangle<K: Kind>(
             swap = kind.swap(points, edit order, link, other)
             proof history.one_more(points, start, swaps, swap)
             index.apply(swap)
-            changed.extend(swap.added)
+            suspects.extend(swap.added)
+            if kind.link_at_new_end(points, order, swap) is some(end) { suspects.push(end) }
 
             // The swap may have replaced only the other link.
-            if index.has(link) { changed.push(link) }
+            if index.has(link) { suspects.push(link) }
             swaps.push(swap)
           }
         }
       }
 
-      proof still_accounted_for(was, pending, index, changed + stuck + suspects[at + 1..], link)
+      at += 1
+      proof still_accounted_for(was, pending, index, stuck + suspects[at..], link)
     }
 
     if swaps.size == swaps_before { return Untangled { swaps, stuck } }
 
     // A swap turns part of a route around, which can free links that were stuck far away from it.
-    suspects = changed + stuck
+    // They wait until nothing else is left to try. Along a line, each swap may only make way for
+    // one more, and trying them all after each would take the square of their number.
+    suspects = stuck
   }
 }
 
