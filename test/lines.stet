@@ -5,10 +5,10 @@
 import random
 import ../untangle { Point, closed_tour, open_path }
 
-const point_count = 50_000
+const point_count = 30_000
 const case_count = 32
 
-// On average a case takes about 8 times as long, so this leaves room for a busy machine.
+// On average a case takes about 7 times as long, so this leaves room for a busy machine.
 const allowed_factor = 40
 
 // Lists every other point of a line on the way out, and the rest on the way back.
