@@ -27,14 +27,14 @@ demo/main.stet is a longer example, which `stet run demo/main.stet` runs.
 | Call | The optional `start` | Returns |
 |-|-|-|
 | `closed_tour(points, start)` | The points' indexes, in visiting order | `Route { order, links, start, swaps }` |
-| `open_path(points, start)` | The same | The same, with no link from the last point to the first |
+| `open_path(points, start)` | The same | The same, with no link from the last point to the first. Its ends may differ from your start's |
 | `pair_up(first, second, start)` | For each point in `first`, its partner's index in `second` | `:untangled(pairing)` or `:overlapping(pairing, overlaps)`, with a `Pairing { links, start, swaps }` |
 
 - A coordinate is any Int, and contacts are decided exactly.
 - A `Link { from, to }` holds two indexes. In a pairing, `from` is in `first` and `to` is in `second`.
 - Links may not cross, overlap or pass through another point. Neighbors in a tour or a path share their common point, and may continue in a straight line.
 - Each `Swap { removed, added }` makes the total length strictly shorter. Applied in order to `start`, they give `links`. In a tour or a path a swap reverses part of the route, so a link may be named in either direction.
-- Tours and paths always come out untangled. A pairing can be left with links that run the same way along one line, as when a row of points slides along itself. Each `Overlap { links }` lists the links on one such stretch.
+- Tours and paths always come out untangled. A pairing can be left with links that run the same way along one line, as when a row of points slides along itself. Each `Overlap { links }` lists the links on one such stretch. If you gave the start, or there are more than 10 pairs, another pairing of the same points may have no overlap.
 - A call fails with a `Refusal`: `:repeated_point(point)`, `:collinear_tour`, `:unequal_groups(first_size, second_size)` or `:invalid_start`.
 
 ## Speed
@@ -47,7 +47,14 @@ These are times for random points, on one core.
 | Your own shuffled tour of 10,000 points, or of 50,000 | 0.7 s, or 23 s |
 | A pairing of two groups of 10,000 that are far apart on a slant, built or shuffled | 1.2 s, or 4.5 s |
 
-The last two grow with about the square of the size, and so does a pairing with thousands of links on one line.
+The last two grow with about the square of the size. So do these, where the points aren't random.
+
+| Input | Time |
+|-|-|
+| A route that doubles back along a line, as a built one may. A path along a line of 100,000 points, or of a million | 0.9 s, or 60 s |
+| Long links that pass close to many others. A tour of 100,000 points in line and one just beside them | 9 s |
+| The same in a pairing, of a row of 100,000 with a column beyond its end | 46 s |
+| Many links that overlap. A row of 10,000 that slides along itself, or of 100,000 | 3 s, or 4 minutes |
 
 ## What's proved
 These hold at any coordinates. The claims are on the three calls in untangle.stet.
@@ -73,4 +80,4 @@ core/touching.stet defines touching, core/lengths.stet length and core/history.s
 - Each `Overlap` is exactly one stretch, no link is listed twice, and the lists are in the first group's order.
 - A start that's already untangled comes back with no swaps, and a tour begins where its start does.
 
-The tests also judge whole answers by a separate, plain model of the geometry, on crowded grids and at the limits of Int. Scripts run each call on 100,000 points, and the example above in a project of its own.
+The tests also judge whole answers by a separate, plain model of the geometry, on crowded grids and at the limits of Int. Scripts run each call on 100,000 points, time routes through points on lines against scattered ones, and run the example above in a project of its own.
