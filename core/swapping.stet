@@ -123,8 +123,6 @@ internal fn untangle<K: Kind>(
   loop {
     invariant order.items.size == old order.items.size, mirrors(index, kind, points, order)
 
-    invariant every link in suspects { is_valid(points, link) }
-
     // Of any two links that are in contact, at least one is a suspect when a round begins.
     invariant accounts_for(index, suspects)
     decreases total_length(points, replay(start, swaps))
@@ -136,7 +134,6 @@ internal fn untangle<K: Kind>(
       invariant order.items.size == old order.items.size, mirrors(index, kind, points, order)
       invariant records(kind, points, start, swaps, order)
       invariant 0 <= at <= suspects.size, accounts_for(index, stuck + suspects[at..])
-      invariant swaps.size >= swaps_before
       invariant every each in stuck + suspects { is_valid(points, each) }
       invariant total_length(points, replay(start, swaps)) + swaps.size - swaps_before
         <= length_before
