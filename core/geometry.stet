@@ -74,18 +74,18 @@ pub fn Segment.has_inside(self, point: Point) -> Bool {
   @least() < point and point < @greatest() and side(@from, @to, point) == 0
 }
 
-// Neither segment may be a single point.
+fn Segment.has(self, point: Point) -> Bool { point == @from or point == @to or @has_inside(point) }
+
+// A segment may be a single point, which overlaps any segment that it's on.
 pub fn contact(a: Segment, b: Segment) -> Contact {
-  claim if a.from != a.to and b.from != b.to {
-    result
-      == if not touch(a, b) {
-        :apart
-      } else if are_on_one_line(a, b) {
-        :overlapping
-      } else {
-        :crossing
-      }
-  }
+  claim result
+    == if not touch(a, b) {
+      :apart
+    } else if are_on_one_line(a, b) {
+      :overlapping
+    } else {
+      :crossing
+    }
 
   proof if a.from != a.to and b.from != b.to {
     touching.touching_shows(a, b)
@@ -95,6 +95,14 @@ pub fn contact(a: Segment, b: Segment) -> Contact {
   from_side = side(a.from, a.to, b.from)
   to_side = side(a.from, a.to, b.to)
   if from_side == 0 and to_side == 0 {
+    if a.from == a.to {
+      return if b.has(a.from) { :overlapping } else { :apart }
+    }
+
+    if b.from == b.to {
+      return if a.has(b.from) { :overlapping } else { :apart }
+    }
+
     return if spans_overlap(a, b) { :overlapping } else { :apart }
   }
 

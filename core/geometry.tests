@@ -25,6 +25,20 @@ test "every two segments on a small grid meet as the model says" {
   }
 }
 
+test "a single point is in contact with just the segments that it's on" {
+  expect contact(segment(1, 1, 1, 1), segment(0, 0, 2, 2)) == :overlapping
+  expect contact(segment(1, 0, 1, 0), segment(0, 0, 2, 2)) == :apart
+
+  cells = model.grid(4, 4)
+  spots = cells.map(point => Segment { from: point, to: point })
+  for spot in spots {
+    for other in spots + segments_between(cells) {
+      expect contact(spot, other) == model.meeting(spot, other)
+      expect contact(other, spot) == model.meeting(spot, other)
+    }
+  }
+}
+
 test "segments in contact are rejoined exactly when that's shorter" {
   segments = segments_between(model.grid(4, 3))
   for a in segments {

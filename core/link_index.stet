@@ -6,7 +6,7 @@
 part proofs/link_index
 
 import ./bounds { Bounds, covers, encloses, union }
-import ./geometry { Point, Segment, contact, has_repeat }
+import ./geometry { Point, Segment, contact }
 import ./hilbert
 import ./links {
   Link, Swap, are_same, drawn, in_contact, is_among, is_valid, same_ends, segment_of,
@@ -25,7 +25,7 @@ internal type LinkIndex {
   leaves: List<List<Link>>,
   nodes: List<Bounds?>,
 }
-  claim not has_repeat(@points), @curve.items.size == @points.size
+  claim @curve.items.size == @points.size
   claim @leaves.size > 0, @points.size <= @leaves.size * points_per_leaf
   claim @nodes.size == 2 * @leaves.size
   // Each link is in one place, which is the one that `place_for` gives.
@@ -47,7 +47,7 @@ internal spec fn LinkIndex.holds(self, link: Link) -> Bool {
 }
 
 internal fn LinkIndex.new(points: [Point], links: [Link]) -> LinkIndex {
-  proved require not has_repeat(points), every link in links { is_valid(points, link) }
+  proved require every link in links { is_valid(points, link) }
   claim result.points == points
   claim every link: Link { result.holds(link) == is_among(links, link) }
 

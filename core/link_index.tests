@@ -49,3 +49,12 @@ test "the index finds the same contacts as a search of every link" (seed: Int) {
     }
   }
 }
+
+test "the index holds a link between two points at one position" {
+  points = [model.at(0, 0), model.at(2, 1), model.at(4, 2), model.at(2, 1), model.at(4, 3)]
+  (standing, through) = (Link { from: 1, to: 3 }, Link { from: 0, to: 2 })
+  index = LinkIndex.new(points, [standing, through])
+  expect index.find_contact(standing, 0, AnyLink {}) is :accepted(a) and same_ends(a, through)
+  expect index.find_contact(through, 0, AnyLink {}) is :accepted(b) and same_ends(b, standing)
+  expect index.find_contact(Link { from: 0, to: 4 }, 0, AnyLink {}) is :no_contact
+}

@@ -14,8 +14,21 @@ fn minus(a: Point, b: Point) -> Point { at(a.x - b.x, a.y - b.y) }
 fn cross(a: Point, b: Point) -> Int { a.x * b.y - a.y * b.x }
 fn dot(a: Point, b: Point) -> Int { a.x * b.x + a.y * b.y }
 
+fn passes_through(segment: Segment, point: Point) -> Bool {
+  back = minus(segment.from, point)
+  ahead = minus(segment.to, point)
+  cross(back, ahead) == 0 and dot(back, ahead) <= 0
+}
+
 // Solves a.from + s * u = b.from + t * v, where u and v are the segments' directions.
 pub fn meeting(a: Segment, b: Segment) -> Contact {
+  // A member who stands still is in contact with any link that passes through that position.
+  if a.from == a.to {
+    return if passes_through(b, a.from) { :overlapping } else { :apart }
+  }
+
+  if b.from == b.to { return meeting(b, a) }
+
   u = minus(a.to, a.from)
   v = minus(b.to, b.from)
   gap = minus(b.from, a.from)
