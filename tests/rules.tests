@@ -59,6 +59,25 @@ fn path_links(order: [Size]) -> List<Link> {
 
 fn tour_links(order: [Size]) -> List<Link> { path_links(order + [order[0]]) }
 
+// True if the tour or the path in this order has every pinned link, and any pinned ends.
+pub fn keeps_pins(order: [Int], is_tour: Bool, pins: [Link], first: Int?, last: Int?) -> Bool {
+  points = order.map(point => Size(point))
+  links = if is_tour { tour_links(points) } else { path_links(points) }
+  pins.all(pin => links.any(link => ends(link) == ends(pin)))
+    and (first is none or first == order.first())
+    and (last is none or last == order.last())
+}
+
+// Every set of links among the points in 0..count.
+pub fn all_link_sets(count: Size) -> List<List<Link>> {
+  var sets: List<List<Link>> = [[]]
+  for to in 0..count {
+    for from in 0..to { sets.append(sets.map(set => set + [Link { from, to }])) }
+  }
+
+  sets
+}
+
 fn expect_each_once(order: [Size], count: Size) {
   expect order.map(index => Int(index)).sorted() == indexes(count)
 }
