@@ -257,7 +257,9 @@ fn swaps_by_group(points: [Point], swaps: [Swap], size: Size) -> List<Swap> {
 data Pairs {}
 
 Pairs is Kind {
-  spec fn fits(self, points: [Point], size: Int) -> Bool { points.size == 2 * size }
+  spec fn fits(self, points: [Point], order: Permutation) -> Bool {
+    points.size == 2 * order.items.size and not has_repeat(points)
+  }
 
   spec fn runs(self, order: Permutation, link: Link) -> Bool {
     link.from < order.items.size and link.to == order.items.size + order.items[link.from]

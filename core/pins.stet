@@ -1,6 +1,6 @@
 // The parts of an arrangement that the caller has fixed.
 
-import ./links { Link, is_among }
+import ./links { Link }
 
 // A link may be pinned in either direction. Only a path has a pinned `first` or `last` point.
 internal type Pins {
@@ -25,6 +25,10 @@ internal fn Pins.has(self, link: Link) -> Bool {
 
 internal spec fn Pins.holds(self, link: Link) -> Bool {
   @links.has(link) or @links.has(link.reversed())
+}
+
+internal spec fn Pins.are_none(self) -> Bool {
+  @first is none and @last is none and every link: Link { not @links.has(link) }
 }
 
 // True if every pin names points in 0..count.

@@ -10,12 +10,16 @@ import ./links {
   Link, Swap, are_same, are_untangled, drawn, in_contact, is_among, is_valid, segment_of,
 }
 import ./permutation { Permutation, is_bad_start, uses_each_once }
+import ./pins { Pins }
 import ./proofs/strands { Walk }
 import ./refusal { Refusal, names_a_repeat, refuse_repeats }
 import ./swapping { Kind, clash, has, is_stuck, stay_stuck }
 import ./touching { touch }
 
 pub type Shape = closed | open
+
+// The tours or the paths that keep some pins.
+internal data Routes { shape: Shape, pins: Pins }
 
 pub data Route {
   // The points' indexes, in the order that they're visited.
@@ -84,36 +88,54 @@ pub fn connect(shape: Shape, points: [Point], start: [Int]?) -> Route fails Refu
     Permutation.built(hilbert.curve_order(points), points.size)
   }
 
-  first_order = copy order.items
-  start_links = links_along(shape, order)
-  prove uses_each_once(first_order.map(point => Int(point)), points.size)
-  prove start_links == first_links(first_order, start_links.size)
-  untangled = swapping.untangle(shape, points, edit order, start_links)
-
-  proof nothing_is_stuck(shape, points, order, untangled.stuck)
-  final_links = links_along(shape, order)
-  prove every a in final_links {
-    every b in final_links { not in_contact(points, a, b) }
+  kind = Routes { shape, pins: Pins.new() }
+  (route, stuck) = untangle_from(kind, points, edit order)
+  proof nothing_is_stuck(kind, points, order, stuck)
+  prove every a in route.links {
+    every b in route.links { not in_contact(points, a, b) }
   }
 
-  Route { order: order.items, links: final_links, start: first_order, swaps: untangled.swaps }
+  route
 }
 
-fn are_collinear(points: [Point]) -> Bool {
+// Also returns at least one link from every two that are left in contact.
+internal fn untangle_from(
+  kind: Routes,
+  points: [Point],
+  edit order: Permutation,
+) -> (Route, List<Link>) {
+  proved require kind.fits(points, order)
+
+  first_order = copy order.items
+  start_links = links_along(kind, order)
+  prove uses_each_once(first_order.map(point => Int(point)), points.size)
+  prove start_links == first_links(first_order, start_links.size)
+  untangled = swapping.untangle(kind, points, edit order, start_links)
+  route = Route {
+    order: order.items,
+    links: links_along(kind, order),
+    start: first_order,
+    swaps: untangled.swaps,
+  }
+
+  (route, untangled.stuck)
+}
+
+internal fn are_collinear(points: [Point]) -> Bool {
   proved require not has_repeat(points)
   claim result == are_all_in_line(points)
 
   points.size < 3 or points.all(point => side(points[0], points[1], point) == 0)
 }
 
-fn links_along(shape: Shape, order: Permutation) -> List<Link> {
+fn links_along(kind: Routes, order: Permutation) -> List<Link> {
   claim result.size
-    == if shape == :closed { order.items.size } else { max(order.items.size - 1, 0) }
+    == if kind.shape == :closed { order.items.size } else { max(order.items.size - 1, 0) }
   claim every at, link in result { link == link_at(order.items, at) }
-  claim every link in result { shape.runs(order, link) }
-  claim every link: Link { is_among(result, link) == has(shape, order, link) }
+  claim every link in result { kind.runs(order, link) }
+  claim every link: Link { is_among(result, link) == has(kind, order, link) }
 
-  count = match shape {
+  count = match kind.shape {
     :closed => order.items.size
     :open => max(order.items.size - 1, 0)
   }
@@ -133,33 +155,74 @@ fn position_of(order: Permutation, link: Link) -> Size {
   if link_at(order.items, from) == link { from } else { order.position_of(link.to) }
 }
 
+internal fn Routes.is_kept_by(self, order: Permutation) -> Bool {
+  claim result == @keeps_pins(order)
+
+  @pins.are_within(order.items.size)
+    and @pins.links.all(link => @joins(order, link) or @joins(order, link.reversed()))
+    and (if @pins.first is some(point) { order.position_of(point) == 0 } else { true })
+    and if @pins.last is some(point) {
+      order.position_of(point) == order.items.size - 1
+    } else {
+      true
+    }
+}
+
+internal spec fn Routes.keeps_pins(self, order: Permutation) -> Bool {
+  (every link: Link {
+    if @pins.links.has(link) { has(self, order, link) }
+  })
+    and (if @pins.first is some(point) { order.items.size > 0 and order.items[0] == point })
+    and if @pins.last is some(point) {
+      order.items.size > 0 and order.items[order.items.size - 1] == point
+    }
+}
+
+fn Routes.joins(self, order: Permutation, link: Link) -> Bool {
+  proved require link.from < order.items.size, link.to < order.items.size
+  claim result == @runs(order, link)
+
+  at = order.position_of(link.from)
+  link_at(order.items, at) == link and (@shape == :closed or at + 1 < order.items.size)
+}
+
 // A route's swap reverses the points at the positions in first..=last.
 data Stretch { first: Size, last: Size }
 
-Shape is Kind {
-  spec fn fits(self, points: [Point], size: Int) -> Bool {
-    size == points.size and (self == :open or size >= 3)
+pub Routes is Kind {
+  spec fn fits(self, points: [Point], order: Permutation) -> Bool {
+    not has_repeat(points)
+      and order.items.size == points.size
+      and (@shape == :open or (points.size >= 3 and @pins.first is none and @pins.last is none))
+      and @keeps_pins(order)
   }
 
   spec fn runs(self, order: Permutation, link: Link) -> Bool {
     link.from < order.items.size
       and link.to < order.items.size
       and (order.rank(link.to) == order.rank(link.from) + 1
-        or (self == :closed
+        or (@shape == :closed
           and order.rank(link.from) == order.items.size - 1
           and order.rank(link.to) == 0))
   }
 
-  spec fn allows(self, points: [Point], link: Link) -> Bool { is_valid(points, link) }
+  spec fn allows(self, points: [Point], link: Link) -> Bool {
+    is_valid(points, link) and not @pins.holds(link)
+  }
 
   spec fn are_stuck(self, points: [Point], order: Permutation, a: Link, b: Link) -> Bool {
     is_valid(points, a)
       and is_valid(points, b)
       and order.items.size == points.size
-      and are_opposed(drawn(points, a), drawn(points, b))
-      and (self == :closed
-        or not ((order.rank(a.from) == 0 and is_inside(drawn(points, b), points[a.from]))
-          or (order.rank(a.to) == points.size - 1 and is_inside(drawn(points, b), points[a.to]))))
+      and (@pins.holds(a) or @pins.holds(b) or are_opposed(drawn(points, a), drawn(points, b)))
+      and (@shape == :closed
+        or @pins.holds(b)
+        or not ((@pins.first is none
+            and order.rank(a.from) == 0
+            and is_inside(drawn(points, b), points[a.from]))
+          or (@pins.last is none
+            and order.rank(a.to) == points.size - 1
+            and is_inside(drawn(points, b), points[a.to]))))
   }
 
   fn can_swap(self, points: [Point], order: Permutation, a: Link, b: Link) -> Bool {
@@ -180,33 +243,34 @@ Shape is Kind {
 }
 
 fn reverse_stretch(
-  shape: Shape,
+  kind: Routes,
   points: [Point],
   edit order: Permutation,
   stretch: Stretch,
 ) -> Swap {
-  proved require shape.fits(points, order.items.size), is_shortening(shape, points, order, stretch)
+  proved require kind.fits(points, order), is_shortening(kind.shape, points, order, stretch)
   claim order.items.size == old order.items.size, is_shorter(points, result)
-  claim every link in result.removed { has(shape, old order, link) }
-  claim every link in result.added { not has(shape, old order, link) }
+  claim every link in result.removed { has(kind, old order, link) }
+  claim every link in result.added { not has(kind, old order, link) }
   claim every link: Link {
-    has(shape, order, link)
+    has(kind, order, link)
       == (is_among(result.added, link)
-        or (has(shape, old order, link) and not is_among(result.removed, link)))
+        or (has(kind, old order, link) and not is_among(result.removed, link)))
   }
 
-  removed = links_around(shape, order, stretch)
+  removed = links_around(kind.shape, order, stretch)
   order.reverse(stretch.first, stretch.last)
-  added = links_around(shape, order, stretch)
+  added = links_around(kind.shape, order, stretch)
   proof history.adds_up(points, added)
   Swap { removed, added }
 }
 
-// Returns the stretch whose reversal replaces one or both links, if that's shorter.
-fn find_stretch(shape: Shape, points: [Point], order: Permutation, a: Link, b: Link) -> Stretch? {
-  proved require clash(shape, points, order, a, b)
-  claim (result is none) == stay_stuck(shape, points, order, a, b)
-  claim if result is some(stretch) { is_shortening(shape, points, order, stretch) }
+// Returns the stretch whose reversal replaces one or both links, if that's shorter and undoes no
+// pin.
+fn find_stretch(kind: Routes, points: [Point], order: Permutation, a: Link, b: Link) -> Stretch? {
+  proved require clash(kind, points, order, a, b)
+  claim (result is none) == stay_stuck(kind, points, order, a, b)
+  claim if result is some(stretch) { is_shortening(kind.shape, points, order, stretch) }
 
   i = min(position_of(order, a), position_of(order, b))
   j = max(position_of(order, a), position_of(order, b))
@@ -215,7 +279,7 @@ fn find_stretch(shape: Shape, points: [Point], order: Permutation, a: Link, b: L
   proof {
     spec x = link_at(order.items, i)
     spec y = link_at(order.items, j)
-    prove shape.runs(order, x) and shape.runs(order, y)
+    prove kind.runs(order, x) and kind.runs(order, y)
     prove (are_same(x, a) and are_same(y, b)) or (are_same(x, b) and are_same(y, a))
     links.contact_is_the_same(points, a, b, x, y)
     prove i < j
@@ -225,15 +289,23 @@ fn find_stretch(shape: Shape, points: [Point], order: Permutation, a: Link, b: L
     touching.one_line_is_mutual(earlier, later)
   }
 
-  if rejoining_shortens(earlier, later) { return Stretch { first: i + 1, last: j } }
-  if shape == :closed { return none }
+  is_earlier_free = not kind.pins.has(link_at(order.items, i))
+  is_later_free = not kind.pins.has(link_at(order.items, j))
+  if is_earlier_free and is_later_free and rejoining_shortens(earlier, later) {
+    return Stretch { first: i + 1, last: j }
+  }
+
+  if kind.shape == :closed { return none }
 
   // If an end of the path is inside a link, cut that link short there. The point that it let go of
   // becomes the new end.
   last = order.items.size - 1
-  if i == 0 and later.has_inside(earlier.from) {
+  if i == 0 and kind.pins.first is none and is_later_free and later.has_inside(earlier.from) {
     Stretch { first: 0, last: j }
-  } else if j + 1 == last and earlier.has_inside(later.to) {
+  } else if j + 1 == last
+      and kind.pins.last is none
+      and is_earlier_free
+      and earlier.has_inside(later.to) {
     Stretch { first: i + 1, last }
   } else {
     none

@@ -3,34 +3,36 @@
 part proofs/swapping
 
 import random
-import ./geometry { Point, has_repeat }
+import ./geometry { Point }
 import ./history { each_shortens, is_shorter, replay, total_length }
 import ./link_index { Filter, Found, LinkIndex }
 import ./links { Link, Swap, are_same, in_contact, is_among, is_valid }
 import ./permutation { Permutation }
 
-// A kind of arrangement, which says what links an order stands for, and what a swap is.
+// A kind of arrangement, which says what links an order stands for, what's pinned, and what a swap
+// is.
 internal trait Kind {
-  // True if an order of this size is an arrangement of the points.
-  spec fits(self, points: [Point], size: Int) -> Bool
+  // True if the order is an arrangement of the points, and keeps the pins.
+  spec fits(self, points: [Point], order: Permutation) -> Bool
 
   // True if the arrangement has this link, in this direction.
   spec runs(self, order: Permutation, link: Link) -> Bool
 
-  // True if some arrangement of this kind could have the link, in this direction.
+  // True if a swap could remove or add the link, in this direction.
   spec allows(self, points: [Point], link: Link) -> Bool
 
   // Two links in contact, given the way that they run, can be swapped unless this holds both ways.
   spec are_stuck(self, points: [Point], order: Permutation, a: Link, b: Link) -> Bool
 
-  // True if replacing one or both links shortens the arrangement. Each may be in either direction.
+  // True if replacing one or both links shortens the arrangement, and undoes no pin. Each may be in
+  // either direction.
   can_swap(self, points: [Point], order: Permutation, a: Link, b: Link) -> Bool
     proved require clash(self, points, order, a, b)
     claim result != stay_stuck(self, points, order, a, b)
 
   swap(self, points: [Point], edit order: Permutation, a: Link, b: Link) -> Swap
     proved require clash(self, points, order, a, b), not stay_stuck(self, points, order, a, b)
-    claim order.items.size == old order.items.size
+    claim order.items.size == old order.items.size, @fits(points, order)
     claim is_shorter(points, result), is_allowed(self, points, result)
     claim every link in result.removed { has(self, old order, link) }
     claim every link in result.added { not has(self, old order, link) }
@@ -43,7 +45,7 @@ internal trait Kind {
   // If the swap that was just made gave a path a new end, returns the link there. It may have been
   // stuck until now.
   link_at_new_end(self, points: [Point], order: Permutation, swap: Swap) -> Link?
-    proved require @fits(points, order.items.size), is_shorter(points, swap)
+    proved require @fits(points, order), is_shorter(points, swap)
     claim if result is some(link) { is_valid(points, link) }
 }
 
@@ -64,8 +66,7 @@ internal spec fn clash<K: Kind>(
   a: Link,
   b: Link,
 ) -> Bool {
-  not has_repeat(points)
-    and kind.fits(points, order.items.size)
+  kind.fits(points, order)
     and has(kind, order, a)
     and has(kind, order, b)
     and in_contact(points, a, b)
@@ -100,10 +101,10 @@ internal fn untangle<K: Kind>(
   edit order: Permutation,
   start: [Link],
 ) -> Untangled {
-  proved require not has_repeat(points), kind.fits(points, order.items.size)
+  proved require kind.fits(points, order)
   proved require every link: Link { is_among(start, link) == has(kind, order, link) }
   proved require every link in start { is_valid(points, link) }
-  claim order.items.size == old order.items.size
+  claim order.items.size == old order.items.size, kind.fits(points, order)
   claim terminates
   claim records(kind, points, start, result.swaps, order)
   claim every link in result.stuck { is_stuck(kind, points, order, link) }

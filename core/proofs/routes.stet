@@ -30,12 +30,12 @@ spec fn is_proper(shape: Shape, size: Int, stretch: Stretch) -> Bool {
 }
 
 // The argument is in strands.stet, which goes by positions in the route.
-proof fn nothing_is_stuck(shape: Shape, points: [Point], order: Permutation, stuck: [Link]) {
-  require shape == :open or not are_all_in_line(points)
-  require every link in stuck { is_stuck(shape, points, order, link) }
+proof fn nothing_is_stuck(kind: Routes, points: [Point], order: Permutation, stuck: [Link]) {
+  require kind.pins.are_none(), kind.shape == :open or not are_all_in_line(points)
+  require every link in stuck { is_stuck(kind, points, order, link) }
   require every a: Link {
     every b: Link {
-      if has(shape, order, a) and has(shape, order, b) and in_contact(points, a, b) {
+      if has(kind, order, a) and has(kind, order, b) and in_contact(points, a, b) {
         is_among(stuck, a) or is_among(stuck, b)
       }
     }
@@ -44,24 +44,24 @@ proof fn nothing_is_stuck(shape: Shape, points: [Point], order: Permutation, stu
   claim stuck.is_empty()
 
   if stuck.is_empty() { return }
-  prove is_stuck(shape, points, order, stuck[0])
-  prove not has_repeat(points) and shape.fits(points, order.items.size)
-  spec walk = walk_of(shape, points, order)
+  prove is_stuck(kind, points, order, stuck[0])
+  prove not has_repeat(points) and kind.fits(points, order)
+  spec walk = walk_of(kind.shape, points, order)
   prove every i in 0..walk.link_count() {
     every j in 0..walk.link_count() {
       if walk.touches(i, j) { walk.is_stuck_at(i, j) }
     }
   } by {
-    by_position(shape, points, order, i, j)
-    swapping.both_are_stuck(shape, points, order, stuck, link_from(order, i), link_from(order, j))
+    by_position(kind, points, order, i, j)
+    swapping.both_are_stuck(kind, points, order, stuck, link_from(order, i), link_from(order, j))
   }
 
-  prove every other: Link { not clash(shape, points, order, stuck[0], other) } by {
-    spec a = if shape.runs(order, stuck[0]) { stuck[0] } else { stuck[0].reversed() }
-    spec b = if shape.runs(order, other) { other } else { other.reversed() }
+  prove every other: Link { not clash(kind, points, order, stuck[0], other) } by {
+    spec a = if kind.runs(order, stuck[0]) { stuck[0] } else { stuck[0].reversed() }
+    spec b = if kind.runs(order, other) { other } else { other.reversed() }
     links.contact_is_the_same(points, stuck[0], other, a, b)
     prove a == link_from(order, order.rank(a.from)) and b == link_from(order, order.rank(b.from))
-    by_position(shape, points, order, order.rank(a.from), order.rank(b.from))
+    by_position(kind, points, order, order.rank(a.from), order.rank(b.from))
     strands.only_a_line_is_stuck(walk, order.rank(a.from), order.rank(b.from))
   }
 }
@@ -89,16 +89,16 @@ spec fn link_from(order: Permutation, at: Int) -> Link {
   }
 }
 
-proof fn by_position(shape: Shape, points: [Point], order: Permutation, i: Int, j: Int) {
-  require shape.fits(points, order.items.size)
+proof fn by_position(kind: Routes, points: [Point], order: Permutation, i: Int, j: Int) {
+  require kind.pins.are_none(), kind.fits(points, order)
 
-  spec walk = walk_of(shape, points, order)
+  spec walk = walk_of(kind.shape, points, order)
 
   require 0 <= i < walk.link_count(), 0 <= j < walk.link_count()
 
   spec a = link_from(order, i)
   spec b = link_from(order, j)
-  claim shape.runs(order, a), shape.runs(order, b)
+  claim kind.runs(order, a), kind.runs(order, b)
   claim walk.touches(i, j) == in_contact(points, a, b)
-  claim walk.is_stuck_at(i, j) == shape.are_stuck(points, order, a, b)
+  claim walk.is_stuck_at(i, j) == kind.are_stuck(points, order, a, b)
 }

@@ -2,7 +2,7 @@ part of swapping
 
 spec fn mirrors<K: Kind>(index: LinkIndex, kind: K, points: [Point], order: Permutation) -> Bool {
   index.points == points
-    and kind.fits(points, order.items.size)
+    and kind.fits(points, order)
     and every link: Link { index.holds(link) == has(kind, order, link) }
 }
 
