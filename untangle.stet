@@ -6,6 +6,7 @@ import ./core/geometry { are_all_in_line, has_repeat }
 import ./core/links { are_untangled }
 import ./core/pairings { pairing_in, pairs_each_once, reports_all }
 import ./core/permutation { is_bad_start }
+import ./core/pinned_routes
 import ./core/refusal { names_a_repeat }
 import ./core/routes { visits_each_once }
 
@@ -17,6 +18,9 @@ pub type Pairing = pairings.Pairing
 pub type Overlap = pairings.Overlap
 pub type PairingOutcome = pairings.PairingOutcome
 pub type Refusal = refusal.Refusal
+pub type PathPins = pinned_routes.PathPins
+pub type RouteOutcome = pinned_routes.RouteOutcome
+pub type PinnedRefusal = refusal.PinnedRefusal
 
 // Connects the points into a simple polygon. To untangle a tour of your own, pass the points'
 // indexes in visiting order as `start`.
@@ -103,4 +107,17 @@ pub fn pair_up(first: [Point], second: [Point], start: [Int]? = none) -> Pairing
   }
 
   pairings.connect(first, second, start)
+}
+
+// Like `closed_tour`, but the tour keeps each link in `pins`, in either direction. A `start` has to
+// keep them too.
+pub fn pinned_tour(points: [Point], pins: [Link], start: [Int]? = none) -> RouteOutcome
+    fails PinnedRefusal uses nothing {
+  pinned_routes.connect(:closed, points, PathPins { links: pins }, start)
+}
+
+// Like `open_path`, but the path keeps the pinned links and ends. A `start` has to keep them too.
+pub fn pinned_path(points: [Point], pins: PathPins, start: [Int]? = none) -> RouteOutcome
+    fails PinnedRefusal uses nothing {
+  pinned_routes.connect(:open, points, pins, start)
 }

@@ -17,6 +17,27 @@ Refusal is Shown {
   }
 }
 
+// What a call with pins fails with. It's a type of its own, since a new case in Refusal would break
+// a `match` in a program that gives no pins.
+pub type PinnedRefusal =
+  | repeated_point(Point)
+  | collinear_tour
+  | unequal_groups(Size, Size)
+  | invalid_pins
+  | invalid_start
+
+PinnedRefusal is Shown {
+  fn text(self) -> Text {
+    match self {
+      :repeated_point(point) => Refusal.repeated_point(point).text()
+      :collinear_tour => Refusal.collinear_tour.text()
+      :unequal_groups(first, second) => Refusal.unequal_groups(first, second).text()
+      :invalid_pins => "no arrangement of the points could keep these pins"
+      :invalid_start => "{Refusal.invalid_start.text()}, and keep the pins"
+    }
+  }
+}
+
 pub spec fn names_a_repeat(reason: Refusal, points: [Point]) -> Bool {
   reason is :repeated_point(point) and points.count_of(point) > 1
 }
@@ -25,11 +46,20 @@ pub fn refuse_repeats(points: [Point]) fails Refusal {
   claim fails == has_repeat(points)
   claim if fails reason { names_a_repeat(reason, points) }
 
+  if find_repeat(points) is some(point) { fail :repeated_point(point) }
+}
+
+pub fn find_repeat(points: [Point]) -> Point? {
+  claim (result is not none) == has_repeat(points)
+  claim if result is some(point) { points.count_of(point) > 1 }
+
   var seen = Set<Point>()
   for at, point in points {
     invariant every other: Point { seen.has(other) == points[..at].has(other) }
 
-    if seen.has(point) { fail :repeated_point(point) }
+    if seen.has(point) { return point }
     seen.add(point)
   }
+
+  none
 }

@@ -2,7 +2,7 @@
 
 import random
 import ../core/geometry { Segment }
-import ../untangle { Link, Overlap, PairingOutcome, Point, Route, Swap }
+import ../untangle { Link, Overlap, PairingOutcome, PathPins, Point, Route, RouteOutcome, Swap }
 import ./model
 
 pub fn indexes(count: Size) -> List<Int> { List.filled_by(count, i => i) }
@@ -61,8 +61,7 @@ fn tour_links(order: [Size]) -> List<Link> { path_links(order + [order[0]]) }
 
 // True if the tour or the path in this order has every pinned link, and any pinned ends.
 pub fn keeps_pins(order: [Int], is_tour: Bool, pins: [Link], first: Int?, last: Int?) -> Bool {
-  points = order.map(point => Size(point))
-  links = if is_tour { tour_links(points) } else { path_links(points) }
+  links = links_of(order.map(point => Size(point)), is_tour)
   pins.all(pin => links.any(link => ends(link) == ends(pin)))
     and (first is none or first == order.first())
     and (last is none or last == order.last())
@@ -97,6 +96,61 @@ pub fn expect_good_path(points: [Point], path: Route) {
   expect path.links == path_links(path.order)
   expect_swaps_lead(points, path_links(path.start), path.swaps, path.links)
   expect_no_contact(points, path.links)
+}
+
+// Returns the links that are in contact with another, and expects that two unpinned ones only ever
+// overlap.
+fn contacts_among(points: [Point], links: [Link], pins: [Link]) -> List<Link> {
+  pinned = pins.map(ends)
+  drawn = segments(links, points)
+  var found = List<Link>()
+  for i, link in links {
+    others = indexes(links.size).filter(j => j != i and model.meeting(drawn[i], drawn[j]) != :apart)
+    if not others.is_empty() { found.push(link) }
+    for j in others {
+      expect pinned.has(ends(link))
+        or pinned.has(ends(links[j]))
+        or model.meeting(drawn[i], drawn[j]) == :overlapping
+    }
+  }
+
+  found
+}
+
+// No swap takes away a pinned link, or changes how many links there are at a pinned end.
+fn expect_no_pin_undone(swaps: [Swap], pins: PathPins) {
+  for swap in swaps {
+    expect not swap.removed.any(link => pins.links.map(ends).has(ends(link)))
+    for end in [pins.first, pins.last] {
+      expect swap.removed.count(link => end == link.from or end == link.to)
+        == swap.added.count(link => end == link.from or end == link.to)
+    }
+  }
+}
+
+pub fn route_in(outcome: RouteOutcome) -> Route {
+  match outcome {
+    :untangled(route) | :blocked(route, _) => route
+  }
+}
+
+pub fn links_of(order: [Size], is_tour: Bool) -> List<Link> {
+  if is_tour { tour_links(order) } else { path_links(order) }
+}
+
+pub fn expect_good_route(points: [Point], is_tour: Bool, pins: PathPins, outcome: RouteOutcome) {
+  route = route_in(outcome)
+  for order in [route.order, route.start] {
+    expect_each_once(order, points.size)
+    expect keeps_pins(order.map(point => Int(point)), is_tour, pins.links, pins.first, pins.last)
+  }
+
+  expect route.links == links_of(route.order, is_tour)
+  expect not is_tour or route.order[0] == route.start[0]
+  expect_swaps_lead(points, links_of(route.start, is_tour), route.swaps, route.links)
+  expect_no_pin_undone(route.swaps, pins)
+  contacts = contacts_among(points, route.links, pins.links)
+  expect outcome == if contacts.is_empty() { :untangled(route) } else { :blocked(route, contacts) }
 }
 
 // The same links, as indexes in the two groups' joined list.
