@@ -6,6 +6,7 @@ import ./core/geometry { are_all_in_line, has_repeat }
 import ./core/links { are_untangled }
 import ./core/pairings { pairing_in, pairs_each_once, reports_all }
 import ./core/permutation { is_bad_start }
+import ./core/pinned_pairings
 import ./core/pinned_routes
 import ./core/refusal { names_a_repeat }
 import ./core/routes { visits_each_once }
@@ -20,6 +21,7 @@ pub type PairingOutcome = pairings.PairingOutcome
 pub type Refusal = refusal.Refusal
 pub type PathPins = pinned_routes.PathPins
 pub type RouteOutcome = pinned_routes.RouteOutcome
+pub type PinnedPairingOutcome = pinned_pairings.PinnedPairingOutcome
 pub type PinnedRefusal = refusal.PinnedRefusal
 
 // Connects the points into a simple polygon. To untangle a tour of your own, pass the points'
@@ -120,4 +122,15 @@ pub fn pinned_tour(points: [Point], pins: [Link], start: [Int]? = none) -> Route
 pub fn pinned_path(points: [Point], pins: PathPins, start: [Int]? = none) -> RouteOutcome
     fails PinnedRefusal uses nothing {
   pinned_routes.connect(:open, points, pins, start)
+}
+
+// Like `pair_up`, but the pairing keeps each link in `pins`, and a `start` has to keep them too. A
+// pinned link may join two points at one position, for a member who stands still.
+pub fn pinned_pairing(
+  first: [Point],
+  second: [Point],
+  pins: [Link],
+  start: [Int]? = none,
+) -> PinnedPairingOutcome fails PinnedRefusal uses nothing {
+  pinned_pairings.connect(first, second, pins, start)
 }

@@ -13,6 +13,7 @@ import ./lengths { are_opposed, distance }
 import ./link_index { AnyLink, LinkIndex }
 import ./links { Link, Swap, are_untangled, drawn, in_contact, is_among, is_valid, segment_of }
 import ./permutation { Permutation, is_bad_start, uses_each_once }
+import ./pins { Pins }
 import ./refusal { Refusal, names_a_repeat, refuse_repeats }
 import ./swapping { Kind, clash, has, is_allowed, is_stuck, stay_stuck }
 import ./touching { touch }
@@ -182,34 +183,40 @@ fn untangle_from(points: [Point], take partners: Permutation) -> PairingOutcome 
     reports_all(points[..size], points[size..], pairing.links, overlaps)
   }
 
+  kind = Pairs { pins: Pins.new() }
+  (pairing, stuck) = swap_from(kind, points, edit partners)
+  if stuck.is_empty() { return :untangled(pairing) }
+
+  overlaps = find_overlaps(points, partners, stuck)
+  proof report_is_complete(kind, points, partners, stuck, pairing.links, overlaps)
+  :overlapping(pairing, overlaps)
+}
+
+// Also returns at least one link from every two that are left in contact.
+internal fn swap_from(
+  kind: Pairs,
+  points: [Point],
+  edit partners: Permutation,
+) -> (Pairing, List<Link>) {
+  spec size = old partners.items.size
+  proved require kind.fits(points, partners)
+
   group_size = partners.items.size
   first_partners = copy partners.items
   start = joined_links(first_partners)
-  proof lists_the_links(partners, start)
-  untangled = swapping.untangle(Pairs {}, points, edit partners, start)
+  proof lists_the_links(kind, partners, start)
+  untangled = swapping.untangle(kind, points, edit partners, start)
   prove partners.items.size == group_size
   pairing = Pairing {
     links: List.filled_by(group_size, from => Link { from, to: partners.items[from] }),
     start: first_partners,
-    swaps: swaps_by_group(points, untangled.swaps, group_size),
+    swaps: swaps_by_group(untangled.swaps, group_size),
   }
 
-  proof lists_the_links(partners, as_joined(pairing.links, size))
+  proof lists_the_links(kind, partners, as_joined(pairing.links, size))
   prove start == range_list(0, size).map(from => Link { from, to: size + pairing.start[from] })
   prove is_explained(pairing, points)
-  if untangled.stuck.is_empty() {
-    prove every i in 0..group_size {
-      every j in 0..group_size {
-        not in_contact(points, joined_link(partners.items, i), joined_link(partners.items, j))
-      }
-    }
-
-    return :untangled(pairing)
-  }
-
-  overlaps = find_overlaps(points, partners, untangled.stuck)
-  proof report_is_complete(points, partners, untangled.stuck, pairing.links, overlaps)
-  :overlapping(pairing, overlaps)
+  (pairing, untangled.stuck)
 }
 
 fn joined_link(partners: [Size], from: Size) -> Link {
@@ -218,7 +225,7 @@ fn joined_link(partners: [Size], from: Size) -> Link {
   Link { from, to: partners.size + partners[from] }
 }
 
-fn joined_links(partners: [Size]) -> List<Link> {
+internal fn joined_links(partners: [Size]) -> List<Link> {
   proved require every partner in partners { partner < partners.size }
 
   List.filled_by(partners.size, from => joined_link(partners, from))
@@ -227,17 +234,19 @@ fn joined_links(partners: [Size]) -> List<Link> {
 // The end that's in the first group, whichever way round the link is given.
 fn first_end(joined: Link) -> Size { min(joined.from, joined.to) }
 
-fn by_group(joined: [Link], group_size: Size) -> List<Link> {
-  claim if group_size <= 1 << 48
-      and every link in joined { link.from < group_size <= link.to < 2 * group_size } {
+internal fn by_group(joined: [Link], group_size: Size) -> List<Link> {
+  claim if go_across(joined, group_size) {
     are_within(result, group_size) and as_joined(result, group_size) == joined
   }
 
   joined.map(link => Link { from: link.from, to: link.to - group_size })
 }
 
-fn swaps_by_group(points: [Point], swaps: [Swap], size: Size) -> List<Swap> {
-  proved require points.size == 2 * size, every swap in swaps { is_allowed(Pairs {}, points, swap) }
+fn swaps_by_group(swaps: [Swap], size: Size) -> List<Swap> {
+  proved require every swap in swaps {
+    go_across(swap.removed, size) and go_across(swap.added, size)
+  }
+
   claim every swap in result {
     are_within(swap.removed, size) and are_within(swap.added, size)
   }
@@ -253,12 +262,17 @@ fn swaps_by_group(points: [Point], swaps: [Swap], size: Size) -> List<Swap> {
   })
 }
 
-// A pairing's swap lets two points of the first group exchange partners.
-data Pairs {}
+// The pairings that keep some pins, which are links in the joined list. A swap lets two points of
+// the first group exchange partners.
+internal data Pairs { pins: Pins }
 
-Pairs is Kind {
+pub Pairs is Kind {
   spec fn fits(self, points: [Point], order: Permutation) -> Bool {
-    points.size == 2 * order.items.size and not has_repeat(points)
+    points.size == 2 * order.items.size and every link: Link {
+      if @pins.links.has(link) or stands_still(points, link) {
+        @pins.links.has(link) and @runs(order, link)
+      }
+    }
   }
 
   spec fn runs(self, order: Permutation, link: Link) -> Bool {
@@ -266,21 +280,23 @@ Pairs is Kind {
   }
 
   spec fn allows(self, points: [Point], link: Link) -> Bool {
-    link.from < points.size / 2 <= link.to < points.size
+    link.from < points.size / 2 <= link.to < points.size and not @pins.holds(link)
   }
 
   spec fn are_stuck(self, points: [Point], _order: Permutation, a: Link, b: Link) -> Bool {
     is_valid(points, a)
       and is_valid(points, b)
-      and are_opposed(drawn(points, a), drawn(points, b.reversed()))
+      and (@pins.holds(a)
+        or @pins.holds(b)
+        or are_opposed(drawn(points, a), drawn(points, b.reversed())))
   }
 
   fn can_swap(self, points: [Point], order: Permutation, a: Link, b: Link) -> Bool {
-    exchange_shortens(points, order, a, b)
+    exchange_shortens(self, points, order, a, b)
   }
 
   fn swap(self, points: [Point], edit order: Permutation, a: Link, b: Link) -> Swap {
-    proof exchange_is_shorter(points, order, a, b)
+    proof exchange_is_shorter(self, points, order, a, b)
     (i, j) = (first_end(a), first_end(b))
     removed: List<Link> = [joined_link(order.items, i), joined_link(order.items, j)]
     order.swap(i, j)
@@ -291,22 +307,29 @@ Pairs is Kind {
   fn link_at_new_end(self, _points: [Point], _order: Permutation, _swap: Swap) -> Link? { none }
 }
 
-fn exchange_shortens(points: [Point], partners: Permutation, a: Link, b: Link) -> Bool {
-  proved require clash(Pairs {}, points, partners, a, b)
-  claim result != stay_stuck(Pairs {}, points, partners, a, b)
+fn exchange_shortens(
+  kind: Pairs,
+  points: [Point],
+  partners: Permutation,
+  a: Link,
+  b: Link,
+) -> Bool {
+  proved require clash(kind, points, partners, a, b)
+  claim result != stay_stuck(kind, points, partners, a, b)
 
+  if kind.pins.has(a) or kind.pins.has(b) { return false }
   forward = joined_link(partners.items, first_end(a))
   backward = joined_link(partners.items, first_end(b)).reversed()
-  proof stuck_if_opposed(points, partners, a, b)
+  proof stuck_if_opposed(kind, points, partners, a, b)
   rejoining_shortens(segment_of(forward, points), segment_of(backward, points))
 }
 
 // Gathers all the links that a chain of contacts joins to each stuck one. Listing the contacts
 // themselves could take the square of the number of links.
-fn find_overlaps(points: [Point], partners: Permutation, stuck: [Link]) -> List<Overlap> {
+internal fn find_overlaps(points: [Point], partners: Permutation, stuck: [Link]) -> List<Overlap> {
   spec size = partners.items.size
-  proved require not has_repeat(points), points.size == 2 * size
-  proved require every link in stuck { is_stuck(Pairs {}, points, partners, link) }
+  proved require points.size == 2 * size
+  proved require every link in stuck { meets_another(points, partners, link) }
   claim every overlap in result { is_a_group(points, partners, overlap) }
   claim if stuck.size > 0 { result.size > 0 }
   claim every i in 0..size {
@@ -318,7 +341,6 @@ fn find_overlaps(points: [Point], partners: Permutation, stuck: [Link]) -> List<
   }
 
   all = joined_links(partners.items)
-  proof lists_the_links(partners, all)
   var unreported = LinkIndex.new(points, all), overlaps = List<Overlap>()
   for at, link in stuck {
     invariant is_part_of(unreported, points, partners)
@@ -342,7 +364,6 @@ fn find_overlaps(points: [Point], partners: Permutation, stuck: [Link]) -> List<
     }
 
     if not unreported.has(link) { continue }
-    proof stuck_meets_another(points, partners, link)
     gathered = gather(edit unreported, partners, first_end(link))
     prove every from in gathered { from < partners.items.size }
     overlap = Overlap { links: gathered.map(from => Link { from, to: partners.items[from] }) }
@@ -351,7 +372,6 @@ fn find_overlaps(points: [Point], partners: Permutation, stuck: [Link]) -> List<
     overlaps.push(overlap)
   }
 
-  proof if stuck.size > 0 { stuck_meets_another(points, partners, stuck[0]) }
   prove every i in 0..size {
     if is_among(stuck, link_of(partners, i)) { not unreported.holds(link_of(partners, i)) }
   }

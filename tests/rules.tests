@@ -2,7 +2,10 @@
 
 import random
 import ../core/geometry { Segment }
-import ../untangle { Link, Overlap, PairingOutcome, PathPins, Point, Route, RouteOutcome, Swap }
+import ../untangle {
+  Link, Overlap, PairingOutcome, PathPins, PinnedPairingOutcome, Pairing, Point, Route,
+  RouteOutcome, Swap,
+}
 import ./model
 
 pub fn indexes(count: Size) -> List<Int> { List.filled_by(count, i => i) }
@@ -179,12 +182,7 @@ fn overlaps_among(first: [Point], second: [Point], links: [Link]) -> List<Overla
     .filter(overlap => overlap.links.size > 1)
 }
 
-pub fn expect_good_pairing(first: [Point], second: [Point], outcome: PairingOutcome) {
-  (pairing, overlaps) = match outcome {
-    :untangled(found) => (found, List<Overlap>())
-    :overlapping(found, left) => (found, left)
-  }
-
+fn expect_pairs_each_once(first: [Point], second: [Point], pairing: Pairing) {
   count = first.size
   expect pairing.links.map(link => Int(link.from)) == indexes(count)
   expect_each_once(pairing.links.map(link => link.to), count)
@@ -195,8 +193,49 @@ pub fn expect_good_pairing(first: [Point], second: [Point], outcome: PairingOutc
   })
 
   expect_swaps_lead(first + second, joined(start, count), swaps, joined(pairing.links, count))
+}
+
+pub fn expect_good_pairing(first: [Point], second: [Point], outcome: PairingOutcome) {
+  (pairing, overlaps) = match outcome {
+    :untangled(found) => (found, List<Overlap>())
+    :overlapping(found, left) => (found, left)
+  }
+
+  expect_pairs_each_once(first, second, pairing)
   expect overlaps == overlaps_among(first, second, pairing.links)
   expect (outcome is :untangled(_)) == overlaps.is_empty()
+}
+
+pub fn pairing_in(outcome: PinnedPairingOutcome) -> Pairing {
+  match outcome {
+    :untangled(pairing) | :overlapping(pairing, _) | :blocked(pairing, _) => pairing
+  }
+}
+
+pub fn expect_good_pinned_pairing(
+  first: [Point],
+  second: [Point],
+  pins: [Link],
+  outcome: PinnedPairingOutcome,
+) {
+  pairing = pairing_in(outcome)
+  expect_pairs_each_once(first, second, pairing)
+  for pin in pins {
+    expect pairing.start[pin.from] == pin.to and pairing.links.has(pin)
+    expect not pairing.swaps.any(swap => swap.removed.has(pin))
+  }
+
+  count = first.size
+  contacts = contacts_among(first + second, joined(pairing.links, count), joined(pins, count))
+    .map(link => pairing.links[link.from])
+  expect outcome
+    == if contacts.is_empty() {
+      :untangled(pairing)
+    } else if contacts.any(link => pins.has(link)) {
+      :blocked(pairing, contacts)
+    } else {
+      :overlapping(pairing, overlaps_among(first, second, pairing.links))
+    }
 }
 
 // Tries every pairing, and gives up on one as soon as two of its links meet.

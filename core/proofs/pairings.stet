@@ -1,40 +1,65 @@
 part of pairings
 
-proof fn lists_the_links(partners: Permutation, joined: [Link]) {
+proof fn lists_the_links(kind: Pairs, partners: Permutation, joined: [Link]) {
   require joined.size == partners.items.size
-  require every from, link in joined { link.from == from and Pairs {}.runs(partners, link) }
-  claim every link: Link { is_among(joined, link) == has(Pairs {}, partners, link) }
+  require every from, link in joined { link.from == from and kind.runs(partners, link) }
+  claim every link: Link { is_among(joined, link) == has(kind, partners, link) }
 
   prove every link: Link {
-    if Pairs {}.runs(partners, link) { joined[link.from] == link }
+    if kind.runs(partners, link) { joined[link.from] == link }
   }
+}
+
+// True of a link from the first group to the second, whose ends are at one position.
+spec fn stands_still(points: [Point], link: Link) -> Bool {
+  link.from < points.size / 2 <= link.to < points.size and points[link.from] == points[link.to]
+}
+
+spec fn go_across(joined: [Link], size: Int) -> Bool {
+  size <= 1 << 48 and every link in joined { link.from < size <= link.to < 2 * size }
+}
+
+// True if the pairing has the link, in either direction.
+spec fn is_linked(partners: Permutation, link: Link) -> Bool {
+  upward(link).from < partners.items.size and upward(link) == link_of(partners, upward(link).from)
+}
+
+spec fn meets_another(points: [Point], partners: Permutation, link: Link) -> Bool {
+  is_linked(partners, link)
+    and any j in 0..partners.items.size { meet(points, partners, upward(link).from, j) }
 }
 
 spec fn upward(link: Link) -> Link {
   if link.from < link.to { link } else { link.reversed() }
 }
 
-proof fn stuck_if_opposed(points: [Point], partners: Permutation, a: Link, b: Link) {
-  require clash(Pairs {}, points, partners, a, b)
+proof fn stuck_if_opposed(kind: Pairs, points: [Point], partners: Permutation, a: Link, b: Link) {
+  require clash(kind, points, partners, a, b)
 
   spec forward = drawn(points, upward(a))
   spec backward = drawn(points, upward(b).reversed())
   claim forward.from != forward.to, backward.from != backward.to, touch(forward, backward)
-  claim stay_stuck(Pairs {}, points, partners, a, b) == are_opposed(forward, backward)
+  claim stay_stuck(kind, points, partners, a, b) == are_opposed(forward, backward)
 
   links.contact_is_the_same(points, a, b, upward(a), upward(b).reversed())
   touching.one_line_is_mutual(forward, drawn(points, upward(b)))
 }
 
-proof fn exchange_is_shorter(points: [Point], partners: Permutation, a: Link, b: Link) {
-  require clash(Pairs {}, points, partners, a, b), not stay_stuck(Pairs {}, points, partners, a, b)
+proof fn exchange_is_shorter(
+  kind: Pairs,
+  points: [Point],
+  partners: Permutation,
+  a: Link,
+  b: Link,
+) {
+  require clash(kind, points, partners, a, b), not stay_stuck(kind, points, partners, a, b)
 
   spec x = drawn(points, upward(a))
   spec y = drawn(points, upward(b))
   claim distance(x.from, y.to) + distance(y.from, x.to) + 2
     <= distance(x.from, x.to) + distance(y.from, y.to)
 
-  stuck_if_opposed(points, partners, a, b)
+  stuck_if_opposed(kind, points, partners, a, b)
   lengths.rejoining_is_shorter(x, drawn(points, upward(b).reversed()))
 }
 
@@ -60,7 +85,7 @@ spec fn meet(points: [Point], partners: Permutation, i: Int, j: Int) -> Bool {
 
 spec fn is_part_of(index: LinkIndex, points: [Point], partners: Permutation) -> Bool {
   index.points == points and points.size == 2 * partners.items.size and every link: Link {
-    if index.holds(link) { has(Pairs {}, partners, link) }
+    if index.holds(link) { is_linked(partners, link) }
   }
 }
 
@@ -93,13 +118,13 @@ spec fn are_listed(overlaps: [Overlap], partners: Permutation, i: Int, j: Int) -
   }
 }
 
-proof fn stuck_meets_another(points: [Point], partners: Permutation, link: Link) {
-  require is_stuck(Pairs {}, points, partners, link)
+proof fn stuck_meets_another(kind: Pairs, points: [Point], partners: Permutation, link: Link) {
+  require is_stuck(kind, points, partners, link)
   claim any j in 0..partners.items.size { meet(points, partners, upward(link).from, j) }
-  claim has(Pairs {}, partners, link)
+  claim has(kind, partners, link)
 
   prove every other: Link {
-    if clash(Pairs {}, points, partners, link, other) {
+    if clash(kind, points, partners, link, other) {
       meet(points, partners, upward(link).from, upward(other).from)
     }
   } by {
@@ -108,7 +133,8 @@ proof fn stuck_meets_another(points: [Point], partners: Permutation, link: Link)
 }
 
 // From the joined list to the caller's two groups.
-proof fn report_is_complete(
+internal proof fn report_is_complete(
+  kind: Pairs,
   points: [Point],
   partners: Permutation,
   stuck: [Link],
@@ -119,7 +145,7 @@ proof fn report_is_complete(
 
   require not has_repeat(points), points.size == 2 * size, chosen.size == size, overlaps.size > 0
   require every from, link in chosen { link.from == from and link.to == partners.items[from] }
-  require every link in stuck { is_stuck(Pairs {}, points, partners, link) }
+  require every link in stuck { is_stuck(kind, points, partners, link) }
   require every overlap in overlaps { is_a_group(points, partners, overlap) }
   require every i in 0..size {
     every j in 0..size {
@@ -135,12 +161,12 @@ proof fn report_is_complete(
   prove every i in 0..size {
     every j in 0..size {
       if meet(points, partners, i, j) {
-        Pairs {}.are_stuck(points, partners, link_of(partners, i), link_of(partners, j))
+        kind.are_stuck(points, partners, link_of(partners, i), link_of(partners, j))
       }
     }
   } by {
     swapping.both_are_stuck(
-      Pairs {},
+      kind,
       points,
       partners,
       stuck,
