@@ -3,20 +3,22 @@
 //
 // As in pairings.stet, the second group's points come after the first's.
 
-import ./geometry { Point, contact, has_repeat }
+import ./geometry { Point, contact }
 import ./hilbert
 import ./link_index { AnyLink, LinkIndex }
 import ./links { Link, is_valid, segment_of }
+import ./pins { Pins }
 
 // How many links are paired again at a time. The search is exponential in this.
 const patch_size = 10
 
 // Returns new partners with fewer contacts, or none if it finds none. `start[i]` is point i's link.
-internal fn avoid_overlaps(points: [Point], start: [Link]) -> List<Int>? {
-  proved require not has_repeat(points), every link in start { is_valid(points, link) }
+// Pinned links are left out of every patch.
+internal fn avoid_overlaps(points: [Point], start: [Link], pins: Pins) -> List<Int>? {
+  proved require every link in start { is_valid(points, link) }
 
   var index = LinkIndex.new(points, start), current = copy start, has_changed = false
-  nearby = hilbert.curve_order(points[..start.size])
+  nearby = hilbert.curve_order(points[..start.size]).filter(point => not pins.has(start[point]))
   for at, point in nearby {
     if is_clear(index, current[point]) { continue }
     patch = nearby[..min(max(at + patch_size / 2, patch_size), nearby.size)].last_items(patch_size)

@@ -166,7 +166,7 @@ pub fn connect(first: [Point], second: [Point], start: [Int]?) -> PairingOutcome
 
   // The start was ours to choose, so look for a better one.
   stuck_at = joined_links(pairing.links.map(link => link.to))
-  better = detours.avoid_overlaps(points, stuck_at) else return outcome
+  better = detours.avoid_overlaps(points, stuck_at, Pins.new()) else return outcome
   untangle_from(points, Permutation.built(better, first.size))
 }
 

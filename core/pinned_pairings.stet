@@ -1,6 +1,7 @@
 // Pairings that keep some pins.
 
 import ./contacts { links_in_contact }
+import ./detours
 import ./geometry { Point }
 import ./halving
 import ./links { Link }
@@ -16,6 +17,12 @@ pub type PinnedPairingOutcome =
   | overlapping(Pairing, List<Overlap>)
   | blocked(Pairing, List<Link>)
 
+pub fn pairing_in(outcome: PinnedPairingOutcome) -> read Pairing {
+  match outcome {
+    :untangled(pairing) | :overlapping(pairing, _) | :blocked(pairing, _) => pairing
+  }
+}
+
 pub fn connect(first: [Point], second: [Point], pins: [Link], start: [Int]?) -> PinnedPairingOutcome
     fails PinnedRefusal {
   if first.size != second.size { fail :unequal_groups(first.size, second.size) }
@@ -30,7 +37,14 @@ pub fn connect(first: [Point], second: [Point], pins: [Link], start: [Int]?) -> 
     return untangle_from(kind, points, partners)
   }
 
-  untangle_from(kind, points, built(partners_around(first, second, pins), first.size, pins))
+  outcome =
+    untangle_from(kind, points, built(partners_around(first, second, pins), first.size, pins))
+  if outcome is :untangled(_) { return outcome }
+
+  // The start was ours to choose, so look for a better one.
+  stuck_at = joined_links(pairing_in(outcome).links.map(link => link.to))
+  better = detours.avoid_overlaps(points, stuck_at, kind.pins) else return outcome
+  untangle_from(kind, points, built(better, first.size, pins))
 }
 
 // Returns a point that's twice in one group, or in both without a pin that joins the two.

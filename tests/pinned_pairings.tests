@@ -1,7 +1,10 @@
 import random
+import ../core/geometry { Segment }
 import ../untangle { Link, Overlap, PinnedPairingOutcome, Point, pair_up, pinned_pairing }
 import ./model { at }
-import ./rules { all_orders, expect_good_pinned_pairing, indexes, pairing_in, scatter }
+import ./rules {
+  all_orders, can_be_paired_clearly, expect_good_pinned_pairing, indexes, pairing_in, scatter,
+}
 
 fn link(from: Size, to: Size) -> Link { Link { from, to } }
 
@@ -40,6 +43,11 @@ test "a link through a member who stands still is blocked" {
   :blocked(pairing, contacts) = outcome else panic("it wasn't blocked")
   expect pairing.swaps.is_empty()
   expect contacts == [link(0, 0), link(1, 1)]
+}
+
+test "a built start goes around a member who stands still" {
+  outcome = connect(before_standing, after_standing, [link(1, 1)])
+  expect outcome is :untangled(pairing) and pairing.links == [link(0, 2), link(1, 1), link(2, 0)]
 }
 
 test "everybody may stand still" {
@@ -121,12 +129,36 @@ test "a random pinned pairing is untangled, overlapping or blocked" (seed: Int, 
   }
 }
 
-test "an empty set of pins gives the answer without pins" (seed: Int, pairs: u8) {
+// The pins are those of `draw_pins`.
+fn can_be_cleared(first: [Point], second: [Point], pins: [Link]) -> Bool {
+  pinned = Set.of(pins.map(pin => Segment { from: first[pin.from], to: second[pin.to] })).keys()
+  free = indexes(first.size).filter(i => not pins.has(link(i, i)))
+  pinned.all(a => pinned.all(b => a == b or model.meeting(a, b) == :apart))
+    and can_be_paired_clearly(free.map(i => first[i]), free.map(i => second[i]), pinned)
+}
+
+test "a built pairing of up to 10 pairs succeeds whenever any that keeps the pins does" (
+  seed: Int,
+) {
+  var rng = random.new(seed)
+  for (width, height) in [(5, 4), (30, 30)] {
+    for count in 1..=10 {
+      points = scatter(seed, 2 * count, width, height)
+      var second = copy points[count..]
+      pins = draw_pins(edit rng, points[..count], edit second, 3)
+      outcome = connect(points[..count], second, pins)
+      expect (outcome is :untangled(_)) == can_be_cleared(points[..count], second, pins)
+    }
+  }
+}
+
+test "an empty set of pins gives the answer without pins" (seed: Int, pairs: u8, has_start: Bool) {
   for (width, height) in [(6, 6), (18, 2), (36, 1), (30, 30)] {
     count = Int(pairs % 19)
     points = scatter(seed, 2 * count, width, height)
     (first, second) = (points[..count], points[count..])
-    start = indexes(count)
+    listed = indexes(count)
+    start: [Int]? = if has_start { listed[..] } else { none }
     expect pinned_pairing(first, second, [], start) == match pair_up(first, second, start) {
       :untangled(pairing) => :untangled(pairing)
       :overlapping(pairing, overlaps) => :overlapping(pairing, overlaps)
