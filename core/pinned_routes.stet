@@ -9,6 +9,7 @@ import ./permutation { Permutation }
 import ./pins { Pins }
 import ./refusal { PinnedRefusal, find_repeat }
 import ./routes { Route, Routes, Shape, are_collinear }
+import ./small_routes
 
 // The links that a path has to have, in either direction, and the indexes of its ends.
 pub data PathPins { links: List<Link> = [], first: Int? = none, last: Int? = none }
@@ -30,9 +31,14 @@ pub fn connect(shape: Shape, points: [Point], pins: PathPins, start: [Int]?) -> 
     return untangle_from(kind, points, own)
   }
 
-  built = build_start(kind, points) else fail PinnedRefusal.invalid_pins
+  first_try = build_start(kind, points) else fail PinnedRefusal.invalid_pins
   if start is not none { fail :invalid_start }
-  untangle_from(kind, points, built)
+  outcome = untangle_from(kind, points, first_try)
+  if outcome is :untangled(_) or points.size > small_routes.most_points { return outcome }
+
+  // The start was ours to choose, so look for a better one.
+  better = small_routes.find_clear_order(kind, points) else return outcome
+  untangle_from(kind, points, built(kind, better, points.size))
 }
 
 // Returns none if no order keeps the pins.
@@ -41,6 +47,13 @@ fn build_start(kind: Routes, points: [Point]) -> Permutation? {
   order =
     Permutation.built(chains.order_around(kind.pins, hilbert.curve_order(points)), points.size)
   if kind.is_kept_by(order) { order } else { none }
+}
+
+// For an order that a search found.
+fn built(kind: Routes, list: [Int], count: Size) -> Permutation {
+  order = Permutation.built(list, count)
+  if not kind.is_kept_by(order) { panic("a start that's built keeps the pins") }
+  order
 }
 
 fn untangle_from(kind: Routes, points: [Point], take order: Permutation) -> RouteOutcome {

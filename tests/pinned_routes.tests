@@ -4,7 +4,9 @@ import ../untangle {
   pinned_tour,
 }
 import ./model { at }
-import ./rules { all_orders, expect_good_route, indexes, keeps_pins, links_of, route_in, scatter }
+import ./rules {
+  all_orders, expect_good_route, indexes, is_clear, keeps_pins, links_of, route_in, scatter,
+}
 
 fn link(from: Size, to: Size) -> Link { Link { from, to } }
 
@@ -53,6 +55,12 @@ test "a tour with a pinned diagonal is blocked" {
   expect tour.order == [0, 2, 1, 3] and tour.swaps.is_empty()
   expect contacts == [link(0, 2), link(1, 3)]
   expect connect(square(), true, pins) is :blocked(_, _)
+}
+
+test "a built tour goes around its pins" {
+  pins = PathPins { links: [link(4, 2), link(3, 4), link(2, 4)] }
+  :untangled(tour) = connect(square() + [at(2, 1)], true, pins) else panic("it was blocked")
+  expect keeps_pins([0, 1, 2, 4, 3], true, tour.links, none, none)
 }
 
 test "pins that cross are blocked, and not refused" {
@@ -164,6 +172,33 @@ test "every path along a line is untangled or blocked" (seed: Int) {
   for start in all_orders(5) {
     _ = connect(model.grid(5, 1), false, draw_pins(edit rng, start, false, 2), start)
   }
+}
+
+// Compares built starts with a list of every clear route, for pins from those and from any route.
+fn expect_success_if_possible(seed: Int, points: [Point], is_tour: Bool) {
+  var rng = random.new(seed)
+  orders = all_orders(points.size)
+  clear =
+    orders.filter(order => is_clear(points, links_of(order.map(point => Size(point)), is_tour)))
+  for attempt in 0..40 {
+    source = if attempt % 2 == 0 { clear[..] } else { orders[..] }
+    pins = draw_pins(edit rng, source[rng.below(source.size)], is_tour, 4)
+    expect (connect(points, is_tour, pins) is :untangled(_))
+      == clear.any(order => keeps_pins(order, is_tour, pins.links, pins.first, pins.last))
+  }
+}
+
+test "a small built route succeeds whenever any that keeps the pins does" (
+  seed: Int,
+  is_tour: Bool,
+) {
+  for count in 4..=6 {
+    expect_success_if_possible(seed, scatter(seed, count, 3, 3), is_tour)
+  }
+}
+
+test "the search for a route around the pins is complete for as many as 9 points" {
+  expect_success_if_possible(1, scatter(1, 9, each(4, 30), 4), each(true, false))
 }
 
 test "an empty set of pins gives the answer without pins" (seed: Int, extra: u8, has_start: Bool) {

@@ -131,6 +131,11 @@ fn expect_no_pin_undone(swaps: [Swap], pins: PathPins) {
   }
 }
 
+pub fn is_clear(points: [Point], links: [Link]) -> Bool {
+  drawn = segments(links, points)
+  indexes(drawn.size).all(i => drawn[..i].all(other => model.meeting(drawn[i], other) == :apart))
+}
+
 pub fn route_in(outcome: RouteOutcome) -> Route {
   match outcome {
     :untangled(route) | :blocked(route, _) => route
