@@ -10,7 +10,7 @@ import ./links { Link, is_valid, segment_of }
 import ./pins { Pins }
 
 // How many links are paired again at a time. The search is exponential in this.
-const patch_size = 10
+internal const patch_size = 10
 
 // Returns new partners with fewer contacts, or none if it finds none. `start[i]` is point i's link.
 // Pinned links are left out of every patch.

@@ -15,6 +15,7 @@ import ./links { Link, Swap, are_untangled, drawn, in_contact, is_among, is_vali
 import ./permutation { Permutation, is_bad_start, uses_each_once }
 import ./pins { Pins }
 import ./refusal { Refusal, names_a_repeat, refuse_repeats }
+import ./rerouting { Movable }
 import ./swapping { Kind, clash, has, is_allowed, is_stuck, stay_stuck }
 import ./touching { touch }
 
@@ -187,6 +188,7 @@ fn untangle_from(points: [Point], take partners: Permutation) -> PairingOutcome 
   (pairing, stuck) = swap_from(kind, points, edit partners)
   if stuck.is_empty() { return :untangled(pairing) }
 
+  proof stuck_meet_others(kind, points, partners, stuck)
   overlaps = find_overlaps(points, partners, stuck)
   proof report_is_complete(kind, points, partners, stuck, pairing.links, overlaps)
   :overlapping(pairing, overlaps)
@@ -305,6 +307,22 @@ pub Pairs is Kind {
   }
 
   fn link_at_new_end(self, _points: [Point], _order: Permutation, _swap: Swap) -> Link? { none }
+}
+
+pub Pairs is Movable {
+  fn can_link(self, order: Permutation, from: Size, to: Size) -> Bool {
+    (from < order.items.size) != (to < order.items.size)
+  }
+
+  fn relink(self, edit order: Permutation, link: Link, target: Size) -> Swap? {
+    size = order.items.size
+    (i, j) =
+      (first_end(link), if target < size { target } else { order.position_of(target - size) })
+    removed: List<Link> = [joined_link(order.items, i), joined_link(order.items, j)]
+    if @pins.has(removed[1]) { return none }
+    order.swap(i, j)
+    Swap { removed, added: [joined_link(order.items, i), joined_link(order.items, j)] }
+  }
 }
 
 fn exchange_shortens(

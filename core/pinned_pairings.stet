@@ -9,6 +9,7 @@ import ./pairings { Overlap, Pairing, Pairs, by_group, find_overlaps, joined_lin
 import ./permutation { Permutation }
 import ./pins { Pins }
 import ./refusal { PinnedRefusal, find_repeat }
+import ./rerouting
 
 // Only `untangled` is a success. In `overlapping`, the only contacts are overlaps between unpinned
 // links. `blocked` has every link that's in contact with another, in the first group's order.
@@ -37,14 +38,34 @@ pub fn connect(first: [Point], second: [Point], pins: [Link], start: [Int]?) -> 
     return untangle_from(kind, points, partners)
   }
 
-  outcome =
+  var outcome =
     untangle_from(kind, points, built(partners_around(first, second, pins), first.size, pins))
   if outcome is :untangled(_) { return outcome }
 
   // The start was ours to choose, so look for a better one.
-  stuck_at = joined_links(pairing_in(outcome).links.map(link => link.to))
-  better = detours.avoid_overlaps(points, stuck_at, kind.pins) else return outcome
-  untangle_from(kind, points, built(better, first.size, pins))
+  if detours.avoid_overlaps(points, joined_links(partners_in(outcome)), kind.pins) is some(better) {
+    outcome = untangle_from(kind, points, built(better, first.size, pins))
+  }
+
+  // Without pins, the answer has to be pair_up's. And that search misses nothing in a small
+  // pairing.
+  if outcome is :untangled(_) or pins.is_empty() or first.size <= detours.patch_size {
+    return outcome
+  }
+
+  stuck_at = built(partners_in(outcome).map(to => Int(to)), first.size, pins)
+  clear = rerouting.find_clear_order(
+    kind,
+    kind.pins,
+    points,
+    stuck_at,
+    joined_links(stuck_at.items),
+  ) else return outcome
+  untangle_from(kind, points, built(clear, first.size, pins))
+}
+
+fn partners_in(outcome: PinnedPairingOutcome) -> List<Size> {
+  pairing_in(outcome).links.map(link => link.to)
 }
 
 // Returns a point that's twice in one group, or in both without a pin that joins the two.

@@ -8,6 +8,7 @@ import ./links { Link }
 import ./permutation { Permutation }
 import ./pins { Pins }
 import ./refusal { PinnedRefusal, find_repeat }
+import ./rerouting
 import ./routes { Route, Routes, Shape, are_collinear }
 import ./small_routes
 
@@ -34,10 +35,22 @@ pub fn connect(shape: Shape, points: [Point], pins: PathPins, start: [Int]?) -> 
   first_try = build_start(kind, points) else fail PinnedRefusal.invalid_pins
   if start is not none { fail :invalid_start }
   outcome = untangle_from(kind, points, first_try)
-  if outcome is :untangled(_) or points.size > small_routes.most_points { return outcome }
+  :blocked(route, _) = outcome else return outcome
 
   // The start was ours to choose, so look for a better one.
-  better = small_routes.find_clear_order(kind, points) else return outcome
+  found = if points.size <= small_routes.most_points {
+    small_routes.find_clear_order(kind, points)
+  } else {
+    rerouting.find_clear_order(
+      kind,
+      kind.pins,
+      points,
+      built(kind, route.order.map(point => Int(point)), points.size),
+      route.links,
+    )
+  }
+
+  better = found else return outcome
   untangle_from(kind, points, built(kind, better, points.size))
 }
 

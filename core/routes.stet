@@ -13,6 +13,7 @@ import ./permutation { Permutation, is_bad_start, uses_each_once }
 import ./pins { Pins }
 import ./proofs/strands { Walk }
 import ./refusal { Refusal, names_a_repeat, refuse_repeats }
+import ./rerouting { Movable }
 import ./swapping { Kind, clash, has, is_stuck, stay_stuck }
 import ./touching { touch }
 
@@ -128,7 +129,7 @@ internal fn are_collinear(points: [Point]) -> Bool {
   points.size < 3 or points.all(point => side(points[0], points[1], point) == 0)
 }
 
-fn links_along(kind: Routes, order: Permutation) -> List<Link> {
+internal fn links_along(kind: Routes, order: Permutation) -> List<Link> {
   claim result.size
     == if kind.shape == :closed { order.items.size } else { max(order.items.size - 1, 0) }
   claim every at, link in result { link == link_at(order.items, at) }
@@ -318,4 +319,29 @@ fn links_around(shape: Shape, order: Permutation, stretch: Stretch) -> List<Link
   if stretch.first == 0 { return [link_at(order.items, stretch.last)] }
   leading_in = link_at(order.items, stretch.first - 1)
   if has_next { [leading_in, link_at(order.items, stretch.last)] } else { [leading_in] }
+}
+
+pub Routes is Movable {
+  fn can_link(self, _order: Permutation, from: Size, to: Size) -> Bool { from != to }
+
+  fn relink(self, edit order: Permutation, link: Link, target: Size) -> Swap? {
+    size = order.items.size
+    own = position_of(order, link)
+    at = order.position_of(target)
+
+    // To keep the route in one piece, both points have to let go on the same side. Past a path's
+    // end there's nothing to let go of, and the path gets a new end.
+    before = if at == 0 and @shape == :closed { size - 1 } else { at - 1 }
+    other = if order.items[own] == link.from { at } else { before }
+    stretch = Stretch { first: min(own, other) + 1, last: max(own, other) }
+    if stretch.first >= stretch.last { return none }
+    if @shape == :closed and stretch.last - stretch.first >= size - 2 { return none }
+    if stretch.first == 0 and @pins.first is not none { return none }
+    if stretch.last == size - 1 and @pins.last is not none { return none }
+
+    removed = links_around(@shape, order, stretch)
+    if removed.any(each => @pins.has(each)) { return none }
+    order.reverse(stretch.first, stretch.last)
+    Swap { removed, added: links_around(@shape, order, stretch) }
+  }
 }

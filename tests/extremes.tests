@@ -1,9 +1,14 @@
 // Scaling and moving the points changes neither contacts nor which lengths are shorter. So an
 // answer for huge coordinates has to be good for the small points that they were made from.
 
-import ../untangle { Point, closed_tour, open_path, pair_up }
+import ../untangle {
+  Link, PathPins, Point, closed_tour, open_path, pair_up, pinned_pairing, pinned_path, pinned_tour,
+}
 import ./model { at }
-import ./rules { expect_good_pairing, expect_good_path, expect_good_tour, indexes, scatter }
+import ./rules {
+  expect_good_pairing, expect_good_path, expect_good_pinned_pairing, expect_good_route,
+  expect_good_tour, indexes, scatter,
+}
 
 // Each spreads a 6 by 6 grid from a corner: over all of Int, and tightly at each of its ends.
 fn placements() -> List<(Int, Int)> {
@@ -26,6 +31,23 @@ test "every kind of arrangement works at the limits of Int" (seed: Int, has_star
     expect_good_tour(small, closed_tour(huge, route_start))
     expect_good_path(small, open_path(huge, route_start))
     expect_good_pairing(small[..10], small[10..], pair_up(huge[..10], huge[10..], pairing_start))
+  }
+}
+
+test "pins work at the limits of Int, in small arrangements and larger ones" {
+  count = each(8, 12)
+  pairing_pins = [Link { from: 0, to: 0 }, Link { from: 1, to: 2 }]
+  route_pins = PathPins { links: pairing_pins[1..] }
+  for seed in 0..5 {
+    small = scatter(seed, 2 * count, 6, 6)
+    (first, second) = (small[..count], [small[0]] + small[count + 1..])
+    for (corner, spacing) in placements() {
+      (huge_first, huge_second) = (placed(first, corner, spacing), placed(second, corner, spacing))
+      expect_good_route(first, true, route_pins, pinned_tour(huge_first, route_pins.links))
+      expect_good_route(first, false, route_pins, pinned_path(huge_first, route_pins))
+      outcome = pinned_pairing(huge_first, huge_second, pairing_pins)
+      expect_good_pinned_pairing(first, second, pairing_pins, outcome)
+    }
   }
 }
 

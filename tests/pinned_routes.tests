@@ -167,6 +167,16 @@ test "a random route on a crowded grid is untangled or blocked" (
   }
 }
 
+// Few of these can succeed, so each takes as long as the search goes on.
+test "a route that's built on a crowded grid is untangled or blocked" {
+  (seed, is_tour) = (each(0..10), each(true, false))
+  var rng = random.new(seed)
+  for (width, height) in [(5, 5), (12, 2), (3, 9), (30, 30)] {
+    points = scatter(seed, 13 + 2 * seed, width, height)
+    _ = connect(points, is_tour, draw_pins(edit rng, indexes(points.size), is_tour, 6))
+  }
+}
+
 test "every path along a line is untangled or blocked" (seed: Int) {
   var rng = random.new(seed)
   for start in all_orders(5) {

@@ -118,6 +118,18 @@ spec fn are_listed(overlaps: [Overlap], partners: Permutation, i: Int, j: Int) -
   }
 }
 
+internal proof fn stuck_meet_others(
+  kind: Pairs,
+  points: [Point],
+  partners: Permutation,
+  stuck: [Link],
+) {
+  require every link in stuck { is_stuck(kind, points, partners, link) }
+  claim every link in stuck { meets_another(points, partners, link) } by {
+    stuck_meets_another(kind, points, partners, link)
+  }
+}
+
 proof fn stuck_meets_another(kind: Pairs, points: [Point], partners: Permutation, link: Link) {
   require is_stuck(kind, points, partners, link)
   claim any j in 0..partners.items.size { meet(points, partners, upward(link).from, j) }

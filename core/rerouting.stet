@@ -1,0 +1,116 @@
+// Moves links out of the way of pinned ones, in an arrangement that's too large to search in full.
+// That may be longer, so it's only used to choose a start.
+//
+// Links that are in the way are set aside as loose, and the rest are clear of each other. A move
+// links one end of a loose link to a point that it can see. That point has to let go of a link, and
+// the two points that are left over are linked instead. So the loose link wanders, along a pin and
+// around its end, until it's clear or it merges with another.
+
+import random
+import ./geometry { Point }
+import ./link_index { AnyLink, LinkIndex }
+import ./links { Link, Swap, is_valid }
+import ./permutation { Permutation }
+import ./pins { Pins }
+
+// How many links a move looks past, to find a point that it can see.
+const most_turns = 20
+
+// A loose link can be walled in, so now and then one that's in its way is set aside too. That stops
+// at a few more than the fewest so far, or it would undo the progress.
+const loosening_chance = 0.05
+const spare_loose_links = 3
+
+// A kind of arrangement whose links can be moved, even if that's longer.
+internal trait Movable {
+  // True if some arrangement of this kind links the two points.
+  can_link(self, order: Permutation, from: Size, to: Size) -> Bool
+
+  // Replaces one of the order's links with one from its `from` to `target`, and mends the rest.
+  // Returns none if that would undo a pin, or if those two are already linked.
+  relink(self, edit order: Permutation, link: Link, target: Size) -> Swap?
+}
+
+// Returns an order in which only pins are in contact, and only with each other, or none if it
+// doesn't find one. `start` has the order's links.
+internal fn find_clear_order<K: Movable>(
+  kind: K,
+  pins: Pins,
+  points: [Point],
+  take order: Permutation,
+  start: [Link],
+) -> List<Int>? {
+  proved require every link in start { is_valid(points, link) }
+
+  var drawing = Drawing { clear: LinkIndex.new(points, start), loose: Set() }
+  for link in start {
+    if not pins.has(link) and drawing.obstacle(link, 0) is not none { drawing.loosen(link) }
+  }
+
+  // The seed is fixed, so the same input gives the same answer.
+  var rng = random.new(0), fewest = drawing.loose.size
+  for _ in 0..most_moves(start.size) {
+    if drawing.loose.is_empty() { break }
+    fewest = min(fewest, drawing.loose.size)
+    picked = drawing.loose.key_at(rng.below(drawing.loose.size))
+    link = if rng.chance(0.5) { picked } else { picked.reversed() }
+
+    // Heading for the link's other end makes progress, and heading anywhere gets out of corners.
+    var target = if rng.chance(0.5) { link.to } else { Size(rng.below(points.size)) }
+    if not kind.can_link(order, link.from, target) { continue }
+    for _ in 0..most_turns {
+      obstacle = drawing.obstacle(Link { from: link.from, to: target }, rng.next()) else {
+        drawing.move(kind, edit order, link, target)
+        break
+      }
+
+      has_room = drawing.loose.size < fewest + spare_loose_links
+      if has_room and not pins.has(obstacle) and rng.chance(loosening_chance) {
+        drawing.loosen(obstacle)
+      } else {
+        ends = [obstacle.from, obstacle.to].filter(end => kind.can_link(order, link.from, end))
+        target = rng.choice(ends) else break
+      }
+    }
+  }
+
+  if drawing.loose.is_empty() { order.items.map(item => Int(item)) } else { none }
+}
+
+// There may be no clear arrangement, so the search gives up after this many. That's a fraction of a
+// second for 100 links, and a few seconds for 100,000.
+fn most_moves(link_count: Size) -> Int { link_count + 1_000 * min(link_count, 100) }
+
+// Every link of the arrangement is in one of these. Pinned ones are always in `clear`, and a loose
+// one goes from its lower index to its higher.
+type Drawing { clear: LinkIndex, loose: Set<Link> }
+
+fn Drawing.obstacle(self, link: Link, shuffle: u64) -> Link? {
+  if @clear.find_contact(link, shuffle, AnyLink {}) is :accepted(other) { other } else { none }
+}
+
+fn Drawing.loosen(edit self, link: Link) {
+  _ = @clear.remove(link)
+  @loose.add(upward(link))
+}
+
+// Links a loose link's `from` to a point that it can see.
+fn Drawing.move<K: Movable>(edit self, kind: K, edit order: Permutation, link: Link, target: Size) {
+  change = if target == link.to {
+    Swap { removed: [link], added: [link] }
+  } else {
+    kind.relink(edit order, link, target) else return
+  }
+
+  for each in change.removed {
+    if not @clear.remove(each) { @loose.swap_remove(upward(each)) }
+  }
+
+  for each in change.added {
+    if @obstacle(each, 0) is none { @clear.add(each) } else { @loose.add(upward(each)) }
+  }
+}
+
+fn upward(link: Link) -> Link {
+  if link.from < link.to { link } else { link.reversed() }
+}
