@@ -7,7 +7,7 @@ import ./core/links { are_untangled }
 import ./core/pairings { pairing_in, pairs_each_once, reports_all }
 import ./core/permutation { is_bad_start }
 import ./core/pinned_pairings
-import ./core/pinned_routes
+import ./core/pinned_routes { route_in }
 import ./core/refusal { names_a_repeat }
 import ./core/routes { visits_each_once }
 
@@ -115,12 +115,53 @@ pub fn pair_up(first: [Point], second: [Point], start: [Int]? = none) -> Pairing
 // keep them too.
 pub fn pinned_tour(points: [Point], pins: [Link], start: [Int]? = none) -> RouteOutcome
     fails PinnedRefusal uses nothing {
+  claim terminates
+  claim if succeeds {
+    visits_each_once(route_in(result), points.size) and route_in(result).links.size == points.size
+  }
+
+  claim if succeeds {
+    pinned_routes.keeps_pins(:closed, route_in(result), PathPins { links: pins })
+  }
+
+  claim if succeeds {
+    pinned_routes.is_reported(points, PathPins { links: pins }, result)
+  }
+
+  claim if succeeds { routes.is_explained(route_in(result), points) }
+  claim if succeeds and start is some(given) {
+    route_in(result).start.map(point => Int(point)) == given
+  }
+
+  claim if succeeds { not has_repeat(points) and not are_all_in_line(points) }
+  claim if fails reason {
+    pinned_routes.is_refused_for(reason, :closed, points, PathPins { links: pins }, start)
+  }
+
   pinned_routes.connect(:closed, points, PathPins { links: pins }, start)
 }
 
 // Like `open_path`, but the path keeps the pinned links and ends. A `start` has to keep them too.
 pub fn pinned_path(points: [Point], pins: PathPins, start: [Int]? = none) -> RouteOutcome
     fails PinnedRefusal uses nothing {
+  claim terminates
+  claim if succeeds {
+    visits_each_once(route_in(result), points.size)
+      and route_in(result).links.size == max(points.size - 1, 0)
+  }
+
+  claim if succeeds { pinned_routes.keeps_pins(:open, route_in(result), pins) }
+  claim if succeeds { pinned_routes.is_reported(points, pins, result) }
+  claim if succeeds { routes.is_explained(route_in(result), points) }
+  claim if succeeds and start is some(given) {
+    route_in(result).start.map(point => Int(point)) == given
+  }
+
+  claim if succeeds { not has_repeat(points) }
+  claim if fails reason {
+    pinned_routes.is_refused_for(reason, :open, points, pins, start)
+  }
+
   pinned_routes.connect(:open, points, pins, start)
 }
 
@@ -132,5 +173,28 @@ pub fn pinned_pairing(
   pins: [Link],
   start: [Int]? = none,
 ) -> PinnedPairingOutcome fails PinnedRefusal uses nothing {
+  claim terminates
+  claim if succeeds {
+    pairs_each_once(:untangled(pinned_pairings.pairing_in(result)), first.size)
+  }
+
+  claim if succeeds {
+    pinned_pairings.keeps_pins(pinned_pairings.pairing_in(result), pins)
+  }
+
+  claim if succeeds { pinned_pairings.is_reported(first, second, pins, result) }
+  claim if succeeds {
+    pairings.is_explained(pinned_pairings.pairing_in(result), first + second)
+  }
+
+  claim if succeeds and start is some(given) {
+    pinned_pairings.pairing_in(result).start.map(partner => Int(partner)) == given
+  }
+
+  claim if succeeds { pinned_pairings.is_accepted(first, second, pins, start) }
+  claim if fails reason {
+    pinned_pairings.is_refused_for(reason, first, second, pins, start)
+  }
+
   pinned_pairings.connect(first, second, pins, start)
 }

@@ -1,13 +1,43 @@
 // The list of links that a blocked answer gives.
 
-import ./geometry { Point, Segment }
+import ./geometry { Point }
 import ./link_index { AnyLink, LinkIndex }
-import ./links { Link, in_contact, is_valid }
+import ./links { Link, in_contact, is_among, links_touch }
 
-// Returns the links that are in contact with another, in the order that they're given.
-internal fn links_in_contact(points: [Point], all: [Link]) -> List<Link> {
-  proved require every link in all { is_valid(points, link) }
+// The links that touch another, in the order that they're given.
+pub spec fn all_that_touch(starts: [Point], ends: [Point], all: [Link]) -> [Link] {
+  all.filter(link => touches_another(starts, ends, all, link))
+}
 
-  index = LinkIndex.new(points, all)
-  all.filter(link => index.find_contact(link, 0, AnyLink {}) is :accepted(_))
+pub spec fn touches_another(starts: [Point], ends: [Point], all: [Link], link: Link) -> Bool {
+  any other in all { links_touch(starts, ends, link, other) }
+}
+
+// Each link goes from one of `starts`, which no other does, to one of `ends`.
+internal fn links_in_contact(starts: [Point], ends: [Point], all: [Link]) -> List<Link> {
+  proved require every link in all { link.from < starts.size and link.to < ends.size }
+  proved require all.all_distinct(link => link.from)
+  claim result == all_that_touch(starts, ends, all)
+
+  points = starts + ends
+  joined = all.map(link => Link { from: link.from, to: starts.size + link.to })
+  index = LinkIndex.new(points, joined)
+  var found = List<Link>()
+  for at, link in all {
+    invariant found == all[..at].filter(each => touches_another(starts, ends, all, each))
+
+    prove every i in 0..all.size {
+      links_touch(starts, ends, link, all[i]) == index.has_contact(joined[at], joined[i])
+    }
+
+    prove every other: Link {
+      if index.has_contact(joined[at], other) { touches_another(starts, ends, all, link) }
+    } by {
+      links.contact_has_no_direction(points, joined[at], other)
+    }
+
+    if index.find_contact(joined[at], 0, AnyLink {}) is :accepted(_) { found.push(link) }
+  }
+
+  found
 }

@@ -90,6 +90,9 @@ pub fn contact(a: Segment, b: Segment) -> Contact {
   proof if a.from != a.to and b.from != b.to {
     touching.touching_shows(a, b)
     touching.what_shows_touches(a, b)
+  } else {
+    touching.a_point_touches(a, b)
+    touching.a_point_touches(b, a)
   }
 
   from_side = side(a.from, a.to, b.from)

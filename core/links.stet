@@ -88,3 +88,16 @@ pub spec fn are_untangled(starts: [Point], ends: [Point], links: [Link]) -> Bool
       }
     }
 }
+
+// True if two links of one arrangement touch. Only a link itself has its `from`.
+pub spec fn links_touch(starts: [Point], ends: [Point], a: Link, b: Link) -> Bool {
+  a.from != b.from
+    and a.from < starts.size
+    and b.from < starts.size
+    and a.to < ends.size
+    and b.to < ends.size
+    and touch(
+      Segment { from: starts[a.from], to: ends[a.to] },
+      Segment { from: starts[b.from], to: ends[b.to] },
+    )
+}

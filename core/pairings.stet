@@ -11,12 +11,14 @@ import ./halving
 import ./history { swaps_lead }
 import ./lengths { are_opposed, distance }
 import ./link_index { AnyLink, LinkIndex }
-import ./links { Link, Swap, are_untangled, drawn, in_contact, is_among, is_valid, segment_of }
+import ./links {
+  Link, Swap, are_untangled, drawn, in_contact, is_among, is_valid, links_touch, segment_of,
+}
 import ./permutation { Permutation, is_bad_start, uses_each_once }
 import ./pins { Pins }
 import ./refusal { Refusal, names_a_repeat, refuse_repeats }
 import ./rerouting { Movable }
-import ./swapping { Kind, clash, has, is_allowed, is_stuck, stay_stuck }
+import ./swapping { Kind, clash, has, is_allowed, is_settled, is_stuck, stay_stuck }
 import ./touching { touch }
 
 // In every link here, `from` is an index in the first group and `to` is one in the second.
@@ -82,7 +84,7 @@ pub spec fn reports_all(
     and (every overlap in overlaps { is_real(first, second, chosen, overlap) })
     and every a in chosen {
       every b in chosen {
-        if pairs_touch(first, second, a, b) {
+        if links_touch(first, second, a, b) {
           run_together(first, second, a, b)
             and any overlap in overlaps { overlap.links.has(a) and overlap.links.has(b) }
         }
@@ -92,24 +94,12 @@ pub spec fn reports_all(
 
 spec fn is_real(first: [Point], second: [Point], chosen: [Link], overlap: Overlap) -> Bool {
   overlap.links.size > 0 and every a in overlap.links {
-    chosen.has(a) and any b in overlap.links { pairs_touch(first, second, a, b) }
+    chosen.has(a) and any b in overlap.links { links_touch(first, second, a, b) }
   }
 }
 
-spec fn pairs_touch(first: [Point], second: [Point], a: Link, b: Link) -> Bool {
-  a.from != b.from
-    and a.from < first.size
-    and b.from < first.size
-    and a.to < second.size
-    and b.to < second.size
-    and touch(
-      Segment { from: first[a.from], to: second[a.to] },
-      Segment { from: first[b.from], to: second[b.to] },
-    )
-}
-
-spec fn run_together(first: [Point], second: [Point], a: Link, b: Link) -> Bool {
-  require pairs_touch(first, second, a, b)
+pub spec fn run_together(first: [Point], second: [Point], a: Link, b: Link) -> Bool {
+  require links_touch(first, second, a, b)
 
   are_opposed(
     Segment { from: first[a.from], to: second[a.to] },
@@ -203,6 +193,21 @@ internal fn swap_from(
   spec size = old partners.items.size
   proved require kind.fits(points, partners)
 
+  spec made = result.0
+  spec stuck = result.1
+  claim partners.items.size == size, kind.fits(points, partners)
+  claim is_settled(kind, points, partners, stuck)
+  claim made.links.size == size
+  claim every from, link in made.links { link.from == from and link.to == partners.items[from] }
+  claim is_explained(made, points), made.start == old partners.items
+  claim every swap in made.swaps {
+    every link in swap.removed {
+      not kind.pins.holds(Link { from: link.from, to: size + link.to })
+    }
+  }
+
+  claim if stuck.is_empty() { are_untangled(points[..size], points[size..], made.links) }
+
   group_size = partners.items.size
   first_partners = copy partners.items
   start = joined_links(first_partners)
@@ -218,6 +223,14 @@ internal fn swap_from(
   proof lists_the_links(kind, partners, as_joined(pairing.links, size))
   prove start == range_list(0, size).map(from => Link { from, to: size + pairing.start[from] })
   prove is_explained(pairing, points)
+  prove if untangled.stuck.is_empty() {
+    every i in 0..group_size {
+      every j in 0..group_size {
+        not in_contact(points, joined_link(partners.items, i), joined_link(partners.items, j))
+      }
+    }
+  }
+
   (pairing, untangled.stuck)
 }
 
@@ -236,7 +249,7 @@ internal fn joined_links(partners: [Size]) -> List<Link> {
 // The end that's in the first group, whichever way round the link is given.
 fn first_end(joined: Link) -> Size { min(joined.from, joined.to) }
 
-internal fn by_group(joined: [Link], group_size: Size) -> List<Link> {
+fn by_group(joined: [Link], group_size: Size) -> List<Link> {
   claim if go_across(joined, group_size) {
     are_within(result, group_size) and as_joined(result, group_size) == joined
   }
@@ -316,8 +329,9 @@ pub Pairs is Movable {
 
   fn relink(self, edit order: Permutation, link: Link, target: Size) -> Swap? {
     size = order.items.size
-    (i, j) =
-      (first_end(link), if target < size { target } else { order.position_of(target - size) })
+    i = first_end(link)
+    j = if target < size { target } else { order.position_of(target - size) }
+    if i >= size { panic("a link has an end in the first group") }
     removed: List<Link> = [joined_link(order.items, i), joined_link(order.items, j)]
     if @pins.has(removed[1]) { return none }
     order.swap(i, j)

@@ -1,15 +1,21 @@
 // Pairings that keep some pins.
 
-import ./contacts { links_in_contact }
+part proofs/pinned_pairings
+
+import ./contacts { all_that_touch, links_in_contact, touches_another }
 import ./detours
 import ./geometry { Point }
 import ./halving
-import ./links { Link }
-import ./pairings { Overlap, Pairing, Pairs, by_group, find_overlaps, joined_links, swap_from }
-import ./permutation { Permutation }
+import ./links { Link, are_untangled, links_touch }
+import ./pairings {
+  Overlap, Pairing, Pairs, find_overlaps, is_explained, joined_links, pairs_each_once, reports_all,
+  run_together, swap_from,
+}
+import ./permutation { Permutation, is_bad_start }
 import ./pins { Pins }
-import ./refusal { PinnedRefusal, find_repeat }
+import ./refusal { PinnedRefusal }
 import ./rerouting
+import ./swapping { is_settled }
 
 // Only `untangled` is a success. In `overlapping`, the only contacts are overlaps between unpinned
 // links. `blocked` has every link that's in contact with another, in the first group's order.
@@ -24,60 +30,180 @@ pub fn pairing_in(outcome: PinnedPairingOutcome) -> read Pairing {
   }
 }
 
+// True if the pairing and its start both have every pinned link, and no swap removes one.
+pub spec fn keeps_pins(pairing: Pairing, pins: [Link]) -> Bool {
+  every pin in pins {
+    pairing.links.has(pin)
+      and pin.from < pairing.start.size
+      and pairing.start[pin.from] == pin.to
+      and every swap in pairing.swaps { not swap.removed.has(pin) }
+  }
+}
+
+// True if the outcome is the right case for its contacts, and reports just those.
+pub spec fn is_reported(
+  first: [Point],
+  second: [Point],
+  pins: [Link],
+  outcome: PinnedPairingOutcome,
+) -> Bool {
+  all = pairing_in(outcome).links
+  has_pinned_contact = any link in all {
+    pins.has(link) and touches_another(first, second, all, link)
+  }
+
+  match outcome {
+    :untangled(_) => are_untangled(first, second, all)
+    :overlapping(_, overlaps) =>
+      not has_pinned_contact and reports_all(first, second, all, overlaps)
+    :blocked(_, listed) => has_pinned_contact
+      and listed == all_that_touch(first, second, all)
+      and unpinned_only_overlap(first, second, pins, all)
+  }
+}
+
+spec fn unpinned_only_overlap(first: [Point], second: [Point], pins: [Link], all: [Link]) -> Bool {
+  every a in all {
+    every b in all {
+      if links_touch(first, second, a, b) and not pins.has(a) and not pins.has(b) {
+        run_together(first, second, a, b)
+      }
+    }
+  }
+}
+
+// True if the point is twice in one group, or in both without a pin that joins the two.
+spec fn is_repeated(first: [Point], second: [Point], pins: [Link], point: Point) -> Bool {
+  first.count_of(point) > 1 or second.count_of(point) > 1 or any from, a in first {
+    any to, b in second {
+      a == point and b == point and not pins.has(Link { from, to })
+    }
+  }
+}
+
+// True if every pin is in range, and no point has two different ones.
+spec fn are_valid(pins: [Link], group_size: Int) -> Bool {
+  every a in pins {
+    a.from < group_size
+      and a.to < group_size
+      and every b in pins { (a.from == b.from) == (a.to == b.to) }
+  }
+}
+
+spec fn breaks_pins(start: [Int]?, pins: [Link]) -> Bool {
+  start is some(given) and any pin in pins { pin.from >= given.size or given[pin.from] != pin.to }
+}
+
+// True if the reason applies, and no earlier one does.
+pub spec fn is_refused_for(
+  reason: PinnedRefusal,
+  first: [Point],
+  second: [Point],
+  pins: [Link],
+  start: [Int]?,
+) -> Bool {
+  if first.size != second.size {
+    return reason is :unequal_groups(a, b) and a == first.size and b == second.size
+  }
+
+  if any point: Point { is_repeated(first, second, pins, point) } {
+    return reason is :repeated_point(named) and is_repeated(first, second, pins, named)
+  }
+
+  if not are_valid(pins, first.size) { return reason == :invalid_pins }
+  reason == :invalid_start and (is_bad_start(start, first.size) or breaks_pins(start, pins))
+}
+
+// True if none of the reasons for a refusal applies.
+pub spec fn is_accepted(first: [Point], second: [Point], pins: [Link], start: [Int]?) -> Bool {
+  first.size == second.size
+    and (every point: Point { not is_repeated(first, second, pins, point) })
+    and are_valid(pins, first.size)
+    and not is_bad_start(start, first.size)
+    and not breaks_pins(start, pins)
+}
+
 pub fn connect(first: [Point], second: [Point], pins: [Link], start: [Int]?) -> PinnedPairingOutcome
     fails PinnedRefusal {
+  claim if succeeds { is_answer(first, second, pins, result) }
+  claim if succeeds and start is some(given) {
+    pairing_in(result).start.map(partner => Int(partner)) == given
+  }
+
+  claim if succeeds { is_accepted(first, second, pins, start) }
+  claim if fails reason { is_refused_for(reason, first, second, pins, start) }
+
   if first.size != second.size { fail :unequal_groups(first.size, second.size) }
   if find_unpinned_repeat(first, second, pins) is some(point) { fail :repeated_point(point) }
   if not can_be_kept(pins, first.size) { fail :invalid_pins }
 
   points = first + second
-  kind = Pairs { pins: Pins.new(pins.map(pin => Link { from: pin.from, to: first.size + pin.to })) }
-  if start is some(given) {
-    partners = Permutation.of(given, first.size) else fail PinnedRefusal.invalid_start
-    if not keeps(partners, pins) { fail :invalid_start }
-    return untangle_from(kind, points, partners)
-  }
+  kind = Pairs { pins: joined_pins(pins, first.size) }
+  proof standing_is_pinned(kind, first, second, pins)
+  prove points[..first.size] == first and points[first.size..] == second
+  given = start else return untangle_built(kind, points, pins)
+  partners = Permutation.of(given, first.size) else fail PinnedRefusal.invalid_start
+  if not keeps(partners, pins) { fail :invalid_start }
+  untangle_from(kind, points, pins, partners)
+}
 
-  var outcome =
-    untangle_from(kind, points, built(partners_around(first, second, pins), first.size, pins))
+// The pins as links in the two groups' joined list.
+fn joined_pins(pins: [Link], group_size: Size) -> Pins {
+  proved require are_valid(pins, group_size), group_size <= 1 << 48
+  claim are_joined(result, pins, group_size)
+
+  Pins.new(pins.map(pin => Link { from: pin.from, to: group_size + pin.to }))
+}
+
+// Builds a start, and looks for a better one if that leaves a contact.
+fn untangle_built(kind: Pairs, points: [Point], pins: [Link]) -> PinnedPairingOutcome {
+  proved require is_prepared(kind, points, pins)
+  claim is_answer(points[..points.size / 2], points[points.size / 2..], pins, result)
+
+  size = points.size / 2
+  first_try = built(partners_around(points[..size], points[size..], pins), size, pins)
+  var outcome = untangle_from(kind, points, pins, first_try)
   if outcome is :untangled(_) { return outcome }
-
-  // The start was ours to choose, so look for a better one.
   if detours.avoid_overlaps(points, joined_links(partners_in(outcome)), kind.pins) is some(better) {
-    outcome = untangle_from(kind, points, built(better, first.size, pins))
+    outcome = untangle_from(kind, points, pins, built(better, size, pins))
   }
 
-  // Without pins, the answer has to be pair_up's. And that search misses nothing in a small
-  // pairing.
-  if outcome is :untangled(_) or pins.is_empty() or first.size <= detours.patch_size {
-    return outcome
-  }
-
-  stuck_at = built(partners_in(outcome).map(to => Int(to)), first.size, pins)
-  clear = rerouting.find_clear_order(
-    kind,
-    kind.pins,
-    points,
-    stuck_at,
-    joined_links(stuck_at.items),
-  ) else return outcome
-  untangle_from(kind, points, built(clear, first.size, pins))
+  // Without pins, the answer has to be pair_up's. In a small pairing, the detours missed nothing.
+  if outcome is :untangled(_) or pins.is_empty() or size <= detours.patch_size { return outcome }
+  partners = built(partners_in(outcome).map(to => Int(to)), size, pins)
+  stuck_at = joined_links(partners.items)
+  clear =
+    rerouting.find_clear_order(kind, kind.pins, points, partners, stuck_at) else return outcome
+  untangle_from(kind, points, pins, built(clear, size, pins))
 }
 
 fn partners_in(outcome: PinnedPairingOutcome) -> List<Size> {
   pairing_in(outcome).links.map(link => link.to)
 }
 
-// Returns a point that's twice in one group, or in both without a pin that joins the two.
 fn find_unpinned_repeat(first: [Point], second: [Point], pins: [Link]) -> Point? {
+  claim if result is some(point) { is_repeated(first, second, pins, point) }
+  claim if result is none {
+    every point: Point { not is_repeated(first, second, pins, point) }
+  }
+
   var in_first = Map<Point, Size>(), in_second = Set<Point>()
   for from, point in first {
+    invariant every other: Point { first[..from].count_of(other) == Int(in_first.has(other)) }
+    invariant every i in 0..from { in_first.get(first[i]) == i }
+    invariant every other, i in in_first { i < from and first[i] == other }
+
     if in_first.has(point) { return point }
     in_first[point] = from
   }
 
   pinned = Set.of(pins)
   for to, point in second {
+    invariant every other: Point { second[..to].count_of(other) == Int(in_second.has(other)) }
+    invariant every i, a in first {
+      every j in 0..to { a != second[j] or pins.has(Link { from: i, to: j }) }
+    }
+
     if in_second.has(point) { return point }
     if in_first.get(point) is some(from) and not pinned.has(Link { from, to }) { return point }
     in_second.add(point)
@@ -87,9 +213,27 @@ fn find_unpinned_repeat(first: [Point], second: [Point], pins: [Link]) -> Point?
 }
 
 fn can_be_kept(pins: [Link], group_size: Size) -> Bool {
+  claim result == are_valid(pins, group_size)
+
   var of_first = List<Link?>.filled(group_size, none)
   var of_second = List<Link?>.filled(group_size, none)
-  for pin in pins {
+  for at, pin in pins {
+    invariant of_first.size == group_size, of_second.size == group_size
+    invariant every each in pins[..at] {
+      each.from < group_size
+        and each.to < group_size
+        and of_first[each.from] == each
+        and of_second[each.to] == each
+    }
+
+    invariant every i, held in of_first {
+      if held is some(each) { each.from == i and pins.has(each) }
+    }
+
+    invariant every i, held in of_second {
+      if held is some(each) { each.to == i and pins.has(each) }
+    }
+
     if pin.from >= group_size or pin.to >= group_size { return false }
     if of_first[pin.from] is some(other) and other != pin { return false }
     if of_second[pin.to] is some(other) and other != pin { return false }
@@ -128,16 +272,43 @@ fn all_but(count: Size, taken: Set<Size>) -> List<Size> {
   List<Size>.filled_by(count, i => i).filter(i => not taken.has(i))
 }
 
-fn untangle_from(kind: Pairs, points: [Point], take partners: Permutation) -> PinnedPairingOutcome {
-  proved require kind.fits(points, partners)
+fn untangle_from(
+  kind: Pairs,
+  points: [Point],
+  pins: [Link],
+  take partners: Permutation,
+) -> PinnedPairingOutcome {
+  spec half = points.size / 2
+  proved require is_prepared(kind, points, pins), partners.items.size == half, keeps(partners, pins)
+  claim is_answer(points[..half], points[half..], pins, result)
+  claim pairing_in(result).start == old partners.items
 
+  size = partners.items.size
+  (first, second) = (points[..size], points[size..])
+  prove first + second == points
+  prove kind.fits(points, partners)
   (pairing, stuck) = swap_from(kind, points, edit partners)
-  if stuck.is_empty() { return :untangled(pairing) }
-
-  contacts = links_in_contact(points, joined_links(partners.items))
-  if contacts.any(link => kind.pins.has(link)) {
-    return :blocked(pairing, by_group(contacts, partners.items.size))
+  prove every pin in pins {
+    kind.pins.links.has(Link { from: pin.from, to: size + pin.to })
   }
 
-  :overlapping(pairing, find_overlaps(points, partners, stuck))
+  prove every pin in pins { pairing.links[pin.from] == pin }
+  prove keeps_pins(pairing, pins)
+  prove pairs_each_once(:untangled(pairing), size)
+  if stuck.is_empty() { return :untangled(pairing) }
+
+  listed = links_in_contact(first, second, pairing.links)
+  proof what_is_left(kind, points, pins, partners, stuck, pairing.links)
+  if listed.any(link => kind.pins.has(Link { from: link.from, to: size + link.to })) {
+    return :blocked(pairing, listed)
+  }
+
+  prove every link in pairing.links {
+    not (pins.has(link) and touches_another(first, second, pairing.links, link))
+  }
+
+  proof pairings.stuck_meet_others(kind, points, partners, stuck)
+  overlaps = find_overlaps(points, partners, stuck)
+  proof pairings.report_is_complete(kind, points, partners, stuck, pairing.links, overlaps)
+  :overlapping(pairing, overlaps)
 }

@@ -1,16 +1,20 @@
 // Closed tours and open paths that keep some pins.
 
+part proofs/pinned_routes
+
 import ./chains
-import ./contacts { links_in_contact }
-import ./geometry { Point }
+import ./contacts { all_that_touch, links_in_contact }
+import ./geometry { Point, are_all_in_line, has_repeat }
 import ./hilbert
-import ./links { Link }
-import ./permutation { Permutation }
+import ./lengths { are_opposed }
+import ./links { Link, are_untangled, drawn, in_contact, is_among, is_valid, links_touch }
+import ./permutation { Permutation, uses_each_once }
 import ./pins { Pins }
 import ./refusal { PinnedRefusal, find_repeat }
 import ./rerouting
-import ./routes { Route, Routes, Shape, are_collinear }
+import ./routes { Route, Routes, Shape, are_collinear, first_links, is_explained, visits_each_once }
 import ./small_routes
+import ./swapping { has, is_settled }
 
 // The links that a path has to have, in either direction, and the indexes of its ends.
 pub data PathPins { links: List<Link> = [], first: Int? = none, last: Int? = none }
@@ -19,39 +23,126 @@ pub data PathPins { links: List<Link> = [], first: Int? = none, last: Int? = non
 // route's order.
 pub type RouteOutcome = untangled(Route) | blocked(Route, List<Link>)
 
+pub spec fn route_in(outcome: RouteOutcome) -> Route {
+  match outcome {
+    :untangled(route) | :blocked(route, _) => route
+  }
+}
+
+// True if the route and its start both keep the pins, and no swap removes a pinned link.
+pub spec fn keeps_pins(shape: Shape, route: Route, pins: PathPins) -> Bool {
+  order_keeps(shape, route.order.map(point => Int(point)), pins)
+    and order_keeps(shape, route.start.map(point => Int(point)), pins)
+    and every swap in route.swaps {
+      every link in swap.removed { not is_among(pins.links, link) }
+    }
+}
+
+pub spec fn order_keeps(shape: Shape, order: [Int], pins: PathPins) -> Bool {
+  (every pin in pins.links {
+    leads_to(shape, order, pin) or leads_to(shape, order, pin.reversed())
+  })
+    and (pins.first is none or pins.first == order.first())
+    and (pins.last is none or pins.last == order.last())
+}
+
+spec fn leads_to(shape: Shape, order: [Int], link: Link) -> Bool {
+  any at, point in order {
+    point == link.from
+      and if at + 1 < order.size {
+        order[at + 1] == link.to
+      } else {
+        shape == :closed and order[0] == link.to
+      }
+  }
+}
+
+// True if a success has no contact. A blocked route has to list just the links that touch another,
+// and two unpinned ones may only touch by running opposite ways along one line.
+pub spec fn is_reported(points: [Point], pins: PathPins, outcome: RouteOutcome) -> Bool {
+  match outcome {
+    :untangled(route) => are_untangled(points, points, route.links)
+    :blocked(route, listed) => listed.size > 0
+      and listed == all_that_touch(points, points, route.links)
+      and unpinned_only_overlap(points, pins, route.links)
+  }
+}
+
+spec fn unpinned_only_overlap(points: [Point], pins: PathPins, all: [Link]) -> Bool {
+  every a in all {
+    every b in all {
+      if links_touch(points, points, a, b)
+          and not is_among(pins.links, a)
+          and not is_among(pins.links, b) {
+        is_valid(points, a)
+          and is_valid(points, b)
+          and are_opposed(drawn(points, a), drawn(points, b))
+      }
+    }
+  }
+}
+
+// True if the caller gave a start that has each point once and keeps the pins.
+pub spec fn is_good_start(shape: Shape, count: Int, pins: PathPins, start: [Int]?) -> Bool {
+  start is some(given) and uses_each_once(given, count) and order_keeps(shape, given, pins)
+}
+
+// True if the reason is the first that applies. It doesn't say which pins are invalid.
+pub spec fn is_refused_for(
+  reason: PinnedRefusal,
+  shape: Shape,
+  points: [Point],
+  pins: PathPins,
+  start: [Int]?,
+) -> Bool {
+  if has_repeat(points) {
+    return reason is :repeated_point(point) and points.count_of(point) > 1
+  }
+
+  if shape == :closed and are_all_in_line(points) { return reason == :collinear_tour }
+  not is_good_start(shape, points.size, pins, start)
+    and (reason == :invalid_pins or (reason == :invalid_start and start is not none))
+}
+
 pub fn connect(shape: Shape, points: [Point], pins: PathPins, start: [Int]?) -> RouteOutcome
     fails PinnedRefusal {
   require shape == :open or (pins.first is none and pins.last is none)
+  claim if succeeds { is_answer(shape, points, pins, result) }
+  claim if succeeds {
+    not has_repeat(points) and (shape == :open or not are_all_in_line(points))
+  }
+
+  claim if succeeds and start is some(given) {
+    route_in(result).start.map(point => Int(point)) == given
+  }
+
+  claim if fails reason { is_refused_for(reason, shape, points, pins, start) }
 
   if find_repeat(points) is some(point) { fail :repeated_point(point) }
   if shape == :closed and are_collinear(points) { fail :collinear_tour }
   kind = Routes { shape, pins: Pins.new(pins.links, pins.first, pins.last) }
-  if start is some(given)
-      and Permutation.of(given, points.size) is some(own)
-      and kind.is_kept_by(own) {
-    return untangle_from(kind, points, own)
+  if start is some(given) and Permutation.of(given, points.size) is some(own) {
+    proof keeping_agrees(kind, pins, own)
+    prove own.items.map(point => Int(point)) == given
+    if kind.is_kept_by(own) { return untangle_from(kind, points, pins, own) }
   }
 
   first_try = build_start(kind, points) else fail PinnedRefusal.invalid_pins
   if start is not none { fail :invalid_start }
-  outcome = untangle_from(kind, points, first_try)
+  outcome = untangle_from(kind, points, pins, first_try)
   :blocked(route, _) = outcome else return outcome
 
   // The start was ours to choose, so look for a better one.
-  found = if points.size <= small_routes.most_points {
-    small_routes.find_clear_order(kind, points)
-  } else {
-    rerouting.find_clear_order(
-      kind,
-      kind.pins,
-      points,
-      built(kind, route.order.map(point => Int(point)), points.size),
-      route.links,
-    )
-  }
+  better = find_clear_order(kind, points, route) else return outcome
+  untangle_from(kind, points, pins, built(kind, better, points.size))
+}
 
-  better = found else return outcome
-  untangle_from(kind, points, built(kind, better, points.size))
+fn find_clear_order(kind: Routes, points: [Point], blocked: Route) -> List<Int>? {
+  proved require every link in blocked.links { is_valid(points, link) }
+
+  if points.size <= small_routes.most_points { return small_routes.find_clear_order(kind, points) }
+  order = Permutation.built(blocked.order.map(point => Int(point)), points.size)
+  rerouting.find_clear_order(kind, kind.pins, points, order, blocked.links)
 }
 
 // Returns none if no order keeps the pins.
@@ -69,11 +160,24 @@ fn built(kind: Routes, list: [Int], count: Size) -> Permutation {
   order
 }
 
-fn untangle_from(kind: Routes, points: [Point], take order: Permutation) -> RouteOutcome {
-  proved require kind.fits(points, order)
+fn untangle_from(
+  kind: Routes,
+  points: [Point],
+  pins: PathPins,
+  take order: Permutation,
+) -> RouteOutcome {
+  proved require kind.fits(points, order), has_just(kind, pins)
+  claim route_in(result).start == old order.items
+  claim every link in route_in(result).links { is_valid(points, link) }
+  claim is_answer(kind.shape, points, pins, result)
 
+  proof keeping_agrees(kind, pins, order)
   (route, stuck) = routes.untangle_from(kind, points, edit order)
+  proof keeping_agrees(kind, pins, order)
+  prove keeps_pins(kind.shape, route, pins)
   if stuck.is_empty() { return :untangled(route) }
-  blocked = links_in_contact(points, route.links)
-  :blocked(route, blocked)
+
+  listed = links_in_contact(points, points, route.links)
+  proof what_is_left(kind, points, pins, order, stuck, route.links)
+  :blocked(route, listed)
 }

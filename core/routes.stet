@@ -14,7 +14,7 @@ import ./pins { Pins }
 import ./proofs/strands { Walk }
 import ./refusal { Refusal, names_a_repeat, refuse_repeats }
 import ./rerouting { Movable }
-import ./swapping { Kind, clash, has, is_stuck, stay_stuck }
+import ./swapping { Kind, clash, has, is_allowed, is_settled, is_stuck, stay_stuck }
 import ./touching { touch }
 
 pub type Shape = closed | open
@@ -48,7 +48,7 @@ pub spec fn is_explained(route: Route, points: [Point]) -> Bool {
     and swaps_lead(points, first_links(route.start, route.links.size), route.swaps, route.links)
 }
 
-spec fn first_links(order: [Size], count: Int) -> [Link] {
+pub spec fn first_links(order: [Size], count: Int) -> [Link] {
   require 0 <= count <= order.size
 
   range_list(0, count)
@@ -92,10 +92,6 @@ pub fn connect(shape: Shape, points: [Point], start: [Int]?) -> Route fails Refu
   kind = Routes { shape, pins: Pins.new() }
   (route, stuck) = untangle_from(kind, points, edit order)
   proof nothing_is_stuck(kind, points, order, stuck)
-  prove every a in route.links {
-    every b in route.links { not in_contact(points, a, b) }
-  }
-
   route
 }
 
@@ -107,19 +103,42 @@ internal fn untangle_from(
 ) -> (Route, List<Link>) {
   proved require kind.fits(points, order)
 
+  spec route = result.0
+  spec stuck = result.1
+  claim kind.fits(points, order), is_settled(kind, points, order, stuck)
+  claim route.order == order.items, route.start == old order.items
+  claim visits_each_once(route, points.size), is_explained(route, points)
+  claim route.links.size
+    == if kind.shape == :closed { points.size } else { max(points.size - 1, 0) }
+  claim every link in route.links { kind.runs(order, link) and is_valid(points, link) }
+  claim every link: Link { is_among(route.links, link) == has(kind, order, link) }
+  claim every link: Link {
+    is_among(first_links(route.start, route.links.size), link) == has(kind, old order, link)
+  }
+
+  claim every swap in route.swaps { is_allowed(kind, points, swap) }
+  claim if stuck.is_empty() { are_untangled(points, points, route.links) }
+
   first_order = copy order.items
   start_links = links_along(kind, order)
   prove uses_each_once(first_order.map(point => Int(point)), points.size)
   prove start_links == first_links(first_order, start_links.size)
   untangled = swapping.untangle(kind, points, edit order, start_links)
-  route = Route {
+  final_links = links_along(kind, order)
+  prove if untangled.stuck.is_empty() {
+    every a in final_links {
+      every b in final_links { not in_contact(points, a, b) }
+    }
+  }
+
+  made = Route {
     order: order.items,
-    links: links_along(kind, order),
+    links: final_links,
     start: first_order,
     swaps: untangled.swaps,
   }
 
-  (route, untangled.stuck)
+  (made, untangled.stuck)
 }
 
 internal fn are_collinear(points: [Point]) -> Bool {
@@ -150,7 +169,7 @@ fn link_at(order: [Size], at: Size) -> Link {
 
 // The position that the route enters the link from, whichever way round the link is given.
 fn position_of(order: Permutation, link: Link) -> Size {
-  proved require link.from < order.items.size, link.to < order.items.size
+  require link.from < order.items.size, link.to < order.items.size
 
   from = order.position_of(link.from)
   if link_at(order.items, from) == link { from } else { order.position_of(link.to) }
@@ -250,7 +269,9 @@ fn reverse_stretch(
   stretch: Stretch,
 ) -> Swap {
   proved require kind.fits(points, order), is_shortening(kind.shape, points, order, stretch)
+  proved require spares_pins(kind, order, stretch)
   claim order.items.size == old order.items.size, is_shorter(points, result)
+  claim kind.fits(points, order), is_allowed(kind, points, result)
   claim every link in result.removed { has(kind, old order, link) }
   claim every link in result.added { not has(kind, old order, link) }
   claim every link: Link {
@@ -271,7 +292,9 @@ fn reverse_stretch(
 fn find_stretch(kind: Routes, points: [Point], order: Permutation, a: Link, b: Link) -> Stretch? {
   proved require clash(kind, points, order, a, b)
   claim (result is none) == stay_stuck(kind, points, order, a, b)
-  claim if result is some(stretch) { is_shortening(kind.shape, points, order, stretch) }
+  claim if result is some(stretch) {
+    is_shortening(kind.shape, points, order, stretch) and spares_pins(kind, order, stretch)
+  }
 
   i = min(position_of(order, a), position_of(order, b))
   j = max(position_of(order, a), position_of(order, b))

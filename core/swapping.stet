@@ -107,14 +107,7 @@ internal fn untangle<K: Kind>(
   claim order.items.size == old order.items.size, kind.fits(points, order)
   claim terminates
   claim records(kind, points, start, result.swaps, order)
-  claim every link in result.stuck { is_stuck(kind, points, order, link) }
-  claim every a: Link {
-    every b: Link {
-      if has(kind, order, a) and has(kind, order, b) and in_contact(points, a, b) {
-        is_among(result.stuck, a) or is_among(result.stuck, b)
-      }
-    }
-  }
+  claim is_settled(kind, points, order, result.stuck)
 
   // Always taking the first contact tends to pick a link's nearest neighbor, and then takes as many
   // swaps as a bubble sort. The seed is fixed, so the same input gives the same answer.
@@ -214,6 +207,22 @@ internal spec fn is_stuck<K: Kind>(
 ) -> Bool {
   (any other: Link { clash(kind, points, order, link, other) }) and every other: Link {
     if clash(kind, points, order, link, other) { stay_stuck(kind, points, order, link, other) }
+  }
+}
+
+// True if the list has only stuck links, and at least one from every two that are in contact.
+internal spec fn is_settled<K: Kind>(
+  kind: K,
+  points: [Point],
+  order: Permutation,
+  stuck: [Link],
+) -> Bool {
+  (every link in stuck { is_stuck(kind, points, order, link) }) and every a: Link {
+    every b: Link {
+      if has(kind, order, a) and has(kind, order, b) and in_contact(points, a, b) {
+        is_among(stuck, a) or is_among(stuck, b)
+      }
+    }
   }
 }
 

@@ -11,7 +11,7 @@ proof fn lists_the_links(kind: Pairs, partners: Permutation, joined: [Link]) {
 }
 
 // True of a link from the first group to the second, whose ends are at one position.
-spec fn stands_still(points: [Point], link: Link) -> Bool {
+internal spec fn stands_still(points: [Point], link: Link) -> Bool {
   link.from < points.size / 2 <= link.to < points.size and points[link.from] == points[link.to]
 }
 
@@ -38,11 +38,19 @@ proof fn stuck_if_opposed(kind: Pairs, points: [Point], partners: Permutation, a
 
   spec forward = drawn(points, upward(a))
   spec backward = drawn(points, upward(b).reversed())
-  claim forward.from != forward.to, backward.from != backward.to, touch(forward, backward)
-  claim stay_stuck(kind, points, partners, a, b) == are_opposed(forward, backward)
+  claim touch(forward, backward)
+  claim kind.pins.holds(a) or forward.from != forward.to
+  claim kind.pins.holds(b) or backward.from != backward.to
+  claim stay_stuck(kind, points, partners, a, b)
+    == (kind.pins.holds(a) or kind.pins.holds(b) or are_opposed(forward, backward))
 
   links.contact_is_the_same(points, a, b, upward(a), upward(b).reversed())
-  touching.one_line_is_mutual(forward, drawn(points, upward(b)))
+  prove kind.pins.holds(a) or not stands_still(points, upward(a))
+  prove kind.pins.holds(b) or not stands_still(points, upward(b))
+  if not kind.pins.holds(a) and not kind.pins.holds(b) {
+    touching.one_line_is_mutual(forward, drawn(points, upward(b)))
+    touching.one_line_is_mutual(drawn(points, upward(b)), forward)
+  }
 }
 
 proof fn exchange_is_shorter(
@@ -63,14 +71,14 @@ proof fn exchange_is_shorter(
   lengths.rejoining_is_shorter(x, drawn(points, upward(b).reversed()))
 }
 
-spec fn link_of(partners: Permutation, from: Int) -> Link {
+internal spec fn link_of(partners: Permutation, from: Int) -> Link {
   require 0 <= from < partners.items.size
 
   Link { from, to: partners.items.size + partners.items[from] }
 }
 
 // True if the links of the first group's points i and j are in contact.
-spec fn meet(points: [Point], partners: Permutation, i: Int, j: Int) -> Bool {
+internal spec fn meet(points: [Point], partners: Permutation, i: Int, j: Int) -> Bool {
   opaque
 
   claim result
@@ -155,14 +163,15 @@ internal proof fn report_is_complete(
 ) {
   spec size = partners.items.size
 
-  require not has_repeat(points), points.size == 2 * size, chosen.size == size, overlaps.size > 0
+  require kind.fits(points, partners), chosen.size == size, overlaps.size > 0
   require every from, link in chosen { link.from == from and link.to == partners.items[from] }
   require every link in stuck { is_stuck(kind, points, partners, link) }
   require every overlap in overlaps { is_a_group(points, partners, overlap) }
   require every i in 0..size {
     every j in 0..size {
       if meet(points, partners, i, j) {
-        are_listed(overlaps, partners, i, j)
+        not kind.pins.holds(link_of(partners, i))
+          and are_listed(overlaps, partners, i, j)
           and (is_among(stuck, link_of(partners, i)) or is_among(stuck, link_of(partners, j)))
       }
     }

@@ -29,18 +29,26 @@ spec fn is_proper(shape: Shape, size: Int, stretch: Stretch) -> Bool {
   }
 }
 
+// True if reversing the stretch removes no pinned link, and moves no pinned end.
+spec fn spares_pins(kind: Routes, order: Permutation, stretch: Stretch) -> Bool {
+  require stretch.first < stretch.last < order.items.size
+
+  (if stretch.first == 0 {
+    kind.pins.first is none
+  } else {
+    not kind.pins.holds(link_from(order, stretch.first - 1))
+  })
+    and if kind.shape == :open and stretch.last == order.items.size - 1 {
+      kind.pins.last is none
+    } else {
+      not kind.pins.holds(link_from(order, stretch.last))
+    }
+}
+
 // The argument is in strands.stet, which goes by positions in the route.
 proof fn nothing_is_stuck(kind: Routes, points: [Point], order: Permutation, stuck: [Link]) {
   require kind.pins.are_none(), kind.shape == :open or not are_all_in_line(points)
-  require every link in stuck { is_stuck(kind, points, order, link) }
-  require every a: Link {
-    every b: Link {
-      if has(kind, order, a) and has(kind, order, b) and in_contact(points, a, b) {
-        is_among(stuck, a) or is_among(stuck, b)
-      }
-    }
-  }
-
+  require is_settled(kind, points, order, stuck)
   claim stuck.is_empty()
 
   if stuck.is_empty() { return }

@@ -71,6 +71,27 @@ pub proof fn end_inside_touches(a: Segment, b: Segment) {
   }
 }
 
+// A segment that's a single point touches those that it's on.
+pub proof fn a_point_touches(spot: Segment, other: Segment) {
+  spec point = spot.from
+  spec is_on = point == other.from or point == other.to or is_inside(other, point)
+  claim if spot.from == spot.to { touch(spot, other) == is_on and touch(other, spot) == is_on }
+
+  if spot.from != spot.to { return }
+  either_way(spot, other)
+  either_way(other, spot)
+  if point == other.from { witness(spot, other, Place { s: 1, t: 0, n: 2 }) }
+  if point == other.to { witness(spot, other, Place { s: 1, t: 2, n: 2 }) }
+  if is_inside(other, point) { end_inside_touches(other, spot) }
+  prove every place: Place {
+    if touch_at(spot, other, place) { is_on }
+  } by {
+    stays_between(other.from.x, other.to.x, place.t, place.n)
+    stays_between(other.from.y, other.to.y, place.t, place.n)
+    ends_straddle(other, place.t, spot, place.s, place.n)
+  }
+}
+
 // Each has its ends on different sides of the other's line, with the line itself as a third side.
 spec fn straddle(a: Segment, b: Segment) -> Bool {
   signed_area(a.from, a.to, b.from).sign() != signed_area(a.from, a.to, b.to).sign()

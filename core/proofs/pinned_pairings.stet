@@ -1,0 +1,98 @@
+part of pinned_pairings
+
+spec fn is_answer(
+  first: [Point],
+  second: [Point],
+  pins: [Link],
+  outcome: PinnedPairingOutcome,
+) -> Bool {
+  pairing = pairing_in(outcome)
+  pairs_each_once(:untangled(pairing), first.size)
+    and is_explained(pairing, first + second)
+    and keeps_pins(pairing, pins)
+    and is_reported(first, second, pins, outcome)
+}
+
+spec fn are_joined(joined: Pins, pins: [Link], size: Int) -> Bool {
+  0 <= size <= 1 << 48
+    and (every pin in pins {
+      pin.from < size
+        and pin.to < size
+        and joined.links.has(Link { from: pin.from, to: size + pin.to })
+    })
+    and every link: Link {
+      if joined.links.has(link) {
+        link.to >= size and pins.has(Link { from: link.from, to: link.to - size })
+      }
+    }
+}
+
+// True if the kind has the caller's pins, and they include every member who stands still.
+spec fn is_prepared(kind: Pairs, points: [Point], pins: [Link]) -> Bool {
+  points.size % 2 == 0 and are_joined(kind.pins, pins, points.size / 2) and every link: Link {
+    if pairings.stands_still(points, link) { kind.pins.links.has(link) }
+  }
+}
+
+proof fn standing_is_pinned(kind: Pairs, first: [Point], second: [Point], pins: [Link]) {
+  require first.size == second.size, are_joined(kind.pins, pins, first.size)
+  require every point: Point { not is_repeated(first, second, pins, point) }
+  claim is_prepared(kind, first + second, pins)
+
+  prove every link: Link {
+    if pairings.stands_still(first + second, link) { kind.pins.links.has(link) }
+  } by {
+    prove first[link.from] == second[link.to - first.size]
+    prove not is_repeated(first, second, pins, first[link.from])
+    prove pins.has(Link { from: link.from, to: link.to - first.size })
+  }
+}
+
+proof fn what_is_left(
+  kind: Pairs,
+  points: [Point],
+  pins: [Link],
+  partners: Permutation,
+  stuck: [Link],
+  all: [Link],
+) {
+  spec size = partners.items.size
+
+  require kind.fits(points, partners), are_joined(kind.pins, pins, size)
+  require is_settled(kind, points, partners, stuck), all.size == size
+  require every from, link in all { link.from == from and link.to == partners.items[from] }
+
+  claim unpinned_only_overlap(points[..size], points[size..], pins, all)
+  claim every i in 0..size {
+    pins.has(all[i]) == kind.pins.holds(pairings.link_of(partners, i))
+  }
+
+  claim every i in 0..size {
+    every j in 0..size {
+      pairings.meet(points, partners, j, i)
+        == links_touch(points[..size], points[size..], all[i], all[j])
+    }
+  }
+
+  prove every i in 0..size {
+    every j in 0..size {
+      if pairings.meet(points, partners, j, i) {
+        kind.are_stuck(
+          points,
+          partners,
+          pairings.link_of(partners, i),
+          pairings.link_of(partners, j),
+        )
+      }
+    }
+  } by {
+    swapping.both_are_stuck(
+      kind,
+      points,
+      partners,
+      stuck,
+      pairings.link_of(partners, i),
+      pairings.link_of(partners, j),
+    )
+  }
+}
