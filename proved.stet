@@ -1,15 +1,27 @@
 // Rules that are about more than one call, or that no single function is responsible for.
 
-import ./core/geometry { Point, Segment, contact }
+import ./core/geometry { Point, Segment, contact, is_inside }
 import ./core/history { each_shortens, replay, total_length }
 import ./core/links { Link, Swap }
-import ./core/touching { meet_at }
+import ./core/touching { meet_at, touch }
 
 // Segments are never called apart if a place strictly inside one of them is also on the other.
 pub proof fn no_contact_is_missed(a: Segment, s: Int, b: Segment, t: Int, n: Int) {
   require a.from != a.to, b.from != b.to
   require meet_at(a, s, b, t, n), 0 < s < n or 0 < t < n
   claim contact(a, b) != :apart
+}
+
+// Where the claims speak of touching, that covers a member who stands still. Its link touches just
+// those that pass through its position. No other link can have an end there.
+pub proof fn standing_still_is_an_obstacle(position: Point, link: Segment) {
+  require link.from != position, link.to != position
+
+  spec standing = Segment { from: position, to: position }
+  claim touch(standing, link) == is_inside(link, position)
+  claim touch(link, standing) == is_inside(link, position)
+
+  touching.a_point_touches(standing, link)
 }
 
 // Wherever swaps lead from a start to some links, as each call claims that they do, every one of

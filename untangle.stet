@@ -116,6 +116,21 @@ pub fn pair_up(first: [Point], second: [Point], start: [Int]? = none) -> Pairing
 pub fn pinned_tour(points: [Point], pins: [Link], start: [Int]? = none) -> RouteOutcome
     fails PinnedRefusal uses nothing {
   claim terminates
+  claim never panics except [
+    "deep recursion",
+    permutation.Permutation.built,
+    chains.order_around,
+    chains.follow,
+    pinned_routes.built,
+    pinned_routes.find_clear_order,
+    small_routes.complete,
+    small_routes.is_clear,
+    rerouting.find_clear_order,
+    rerouting.Drawing.obstacle,
+    rerouting.Drawing.loosen,
+    rerouting.Drawing.move,
+    routes.Routes.relink,
+  ]
   claim if succeeds {
     visits_each_once(route_in(result), points.size) and route_in(result).links.size == points.size
   }
@@ -145,6 +160,21 @@ pub fn pinned_tour(points: [Point], pins: [Link], start: [Int]? = none) -> Route
 pub fn pinned_path(points: [Point], pins: PathPins, start: [Int]? = none) -> RouteOutcome
     fails PinnedRefusal uses nothing {
   claim terminates
+  claim never panics except [
+    "deep recursion",
+    permutation.Permutation.built,
+    chains.order_around,
+    chains.follow,
+    pinned_routes.built,
+    pinned_routes.find_clear_order,
+    small_routes.complete,
+    small_routes.is_clear,
+    rerouting.find_clear_order,
+    rerouting.Drawing.obstacle,
+    rerouting.Drawing.loosen,
+    rerouting.Drawing.move,
+    routes.Routes.relink,
+  ]
   claim if succeeds {
     visits_each_once(route_in(result), points.size)
       and route_in(result).links.size == max(points.size - 1, 0)
@@ -174,6 +204,22 @@ pub fn pinned_pairing(
   start: [Int]? = none,
 ) -> PinnedPairingOutcome fails PinnedRefusal uses nothing {
   claim terminates
+  claim never panics except [
+    "deep recursion",
+    permutation.Permutation.built,
+    halving.partners,
+    halving.line_up,
+    detours.avoid_overlaps,
+    detours.is_clear,
+    detours.are_compatible,
+    pinned_pairings.built,
+    pinned_pairings.partners_around,
+    rerouting.find_clear_order,
+    rerouting.Drawing.obstacle,
+    rerouting.Drawing.loosen,
+    rerouting.Drawing.move,
+    pairings.Pairs.relink,
+  ]
   claim if succeeds {
     pairs_each_once(:untangled(pinned_pairings.pairing_in(result)), first.size)
   }

@@ -330,8 +330,8 @@ pub Pairs is Movable {
   fn relink(self, edit order: Permutation, link: Link, target: Size) -> Swap? {
     size = order.items.size
     i = first_end(link)
+    if i >= size or target >= 2 * size { panic("a move is among the pairing's points") }
     j = if target < size { target } else { order.position_of(target - size) }
-    if i >= size { panic("a link has an end in the first group") }
     removed: List<Link> = [joined_link(order.items, i), joined_link(order.items, j)]
     if @pins.has(removed[1]) { return none }
     order.swap(i, j)

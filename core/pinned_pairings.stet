@@ -24,7 +24,7 @@ pub type PinnedPairingOutcome =
   | overlapping(Pairing, List<Overlap>)
   | blocked(Pairing, List<Link>)
 
-pub fn pairing_in(outcome: PinnedPairingOutcome) -> read Pairing {
+pub spec fn pairing_in(outcome: PinnedPairingOutcome) -> Pairing {
   match outcome {
     :untangled(pairing) | :overlapping(pairing, _) | :blocked(pairing, _) => pairing
   }
@@ -178,7 +178,10 @@ fn untangle_built(kind: Pairs, points: [Point], pins: [Link]) -> PinnedPairingOu
 }
 
 fn partners_in(outcome: PinnedPairingOutcome) -> List<Size> {
-  pairing_in(outcome).links.map(link => link.to)
+  match outcome {
+    :untangled(pairing) | :overlapping(pairing, _) | :blocked(pairing, _) =>
+      pairing.links.map(link => link.to)
+  }
 }
 
 fn find_unpinned_repeat(first: [Point], second: [Point], pins: [Link]) -> Point? {

@@ -169,7 +169,7 @@ fn link_at(order: [Size], at: Size) -> Link {
 
 // The position that the route enters the link from, whichever way round the link is given.
 fn position_of(order: Permutation, link: Link) -> Size {
-  require link.from < order.items.size, link.to < order.items.size
+  proved require link.from < order.items.size, link.to < order.items.size
 
   from = order.position_of(link.from)
   if link_at(order.items, from) == link { from } else { order.position_of(link.to) }
@@ -349,6 +349,7 @@ pub Routes is Movable {
 
   fn relink(self, edit order: Permutation, link: Link, target: Size) -> Swap? {
     size = order.items.size
+    if max(max(link.from, link.to), target) >= size { panic("a move is among the route's points") }
     own = position_of(order, link)
     at = order.position_of(target)
 
