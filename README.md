@@ -1,5 +1,5 @@
 # untangle
-Connects distinct integer points with straight links that don't cross: as a simple polygon, as an open path, or as pairs between two equal groups. It builds a starting arrangement or takes yours, and then swaps links that cross or touch for shorter ones. The result is free of crossings, but isn't the shortest possible.
+Connects distinct integer points with straight links that don't cross: as a simple polygon, as an open path, or as pairs between two equal groups. It builds a starting arrangement or takes yours, and then swaps links that cross or touch for shorter ones. The result is free of crossings, but isn't the shortest possible. You can pin the parts that you already know, and have the rest untangled around them.
 
 Add it to a Stet project with `stet add PATH/TO/untangle shapes/untangle`.
 
@@ -34,8 +34,45 @@ demo/main.stet is a longer example, which `stet run demo/main.stet` runs.
 - A `Link { from, to }` holds two indexes. In a pairing, `from` is in `first` and `to` is in `second`.
 - Links may not cross, overlap or pass through another point. Neighbors in a tour or a path share their common point, and may continue in a straight line.
 - Each `Swap { removed, added }` makes the total length strictly shorter. Applied in order to `start`, they give `links`. In a tour or a path a swap reverses part of the route, so a link may be named in either direction.
-- Tours and paths always come out untangled. A pairing can be left with links that run the same way along one line, as when a row of points slides along itself. Each `Overlap { links }` lists the links on one such stretch. If you gave the start, or there are more than 10 pairs, another pairing of the same points may have no overlap.
+- Without pins, tours and paths always come out untangled. A pairing can be left with links that run the same way along one line, as when a row of points slides along itself. Each `Overlap { links }` lists the links on one such stretch. If you gave the start, or there are more than 10 pairs, another pairing of the same points may have no overlap.
 - A call fails with a `Refusal`: `:repeated_point(point)`, `:collinear_tour`, `:unequal_groups(first_size, second_size)` or `:invalid_start`.
+
+## Pins
+```stet
+import shapes/untangle { Link, PathPins, Point, pinned_pairing, pinned_path }
+
+fn at(x: Int, y: Int) -> Point { Point { x, y } }
+
+fn main() {
+  corners = [at(0, 0), at(4, 0), at(4, 4), at(0, 4)]
+  match pinned_path(corners, PathPins { first: 0, last: 1 }) {
+    :untangled(path) => Console.print("{path.order}")  // [0, 3, 2, 1]
+    :blocked(_, contacts) => Console.print("{contacts.size} links are in contact")
+  }
+
+  // The member at (2, 0) stands still, so nobody may go from (0, 0) to (4, 0).
+  before = [at(0, 0), at(2, 0), at(4, 9)]
+  after = [at(4, 0), at(2, 0), at(0, 9)]
+  match pinned_pairing(before, after, [Link { from: 1, to: 1 }]) {
+    :untangled(pairing) => Console.print("{pairing.links.map(link => link.to)}")  // [2, 1, 0]
+    :overlapping(_, overlaps) => Console.print("{overlaps.size} overlaps are left")
+    :blocked(_, contacts) => Console.print("{contacts.size} links are in contact")
+  }
+}
+```
+
+| Call | `pins` | Returns |
+|-|-|-|
+| `pinned_tour(points, pins, start)` | A list of links, in either direction | `:untangled(route)` or `:blocked(route, contacts)` |
+| `pinned_path(points, pins, start)` | `PathPins { links, first, last }`, each of which is optional | The same |
+| `pinned_pairing(first, second, pins, start)` | A list of links, from `first` to `second` | `:untangled(pairing)`, `:overlapping(pairing, overlaps)` or `:blocked(pairing, contacts)` |
+
+- The start and the answer keep every pin, and no swap undoes one. A pin that's given twice counts once. With no pins, you get the arrangement that the plain call gives.
+- In a pairing, a pinned link may join two points at one position. That member stands still, and is in contact with any link that passes through it. No other repeat is allowed.
+- Only `:untangled` is a success. A pairing is `:overlapping` if its only contacts are overlaps between unpinned links. Any other contact makes the answer `:blocked`, even one between two pins. `contacts` then has every link that's in contact with another, in the order of `links`. Two unpinned ones only ever overlap along a line.
+- Your own `start` is only changed by swaps that shorten it, so a pin that's in its way often blocks it. A built start works around the pins, even if that's longer.
+- With up to 9 points in a tour or a path, or up to 10 pairs, a built start succeeds whenever any arrangement that keeps the pins is clear. **A larger one may miss,** so `:blocked` doesn't mean that there's none. With 100 scattered points and five pins from an untangled arrangement, it missed once in 8,000 tries. Pairings are blocked much more often on crowded grids, and usually are if a pin runs far across both groups.
+- A call fails with a `PinnedRefusal`, which is the first of these that applies: `:unequal_groups(first_size, second_size)`, `:repeated_point(point)`, `:collinear_tour`, `:invalid_pins` or `:invalid_start`. Pins are invalid if no arrangement could keep them, even if links might cross. A start that doesn't keep the pins is invalid.
 
 ## Speed
 These are times for random points, on one core.
@@ -44,6 +81,8 @@ These are times for random points, on one core.
 |-|-|
 | A built tour or path of 100,000 points, or of a million | 0.2 s, or 4 s |
 | A built pairing of two mingled groups of 100,000, or of a million | 0.9 s, or 14 s |
+| A built tour or path of 100,000 points with a few pins, short or long | 0.2 s, or up to 5 s |
+| A built pairing of two mingled groups of 100,000 with a few pins, short or long | 3 s, or up to 8 s |
 | Your own shuffled tour of 10,000 points, or of 50,000 | 0.7 s, or 23 s |
 | A pairing of two groups of 10,000 that are far apart on a slant, built or shuffled | 1.2 s, or 4.5 s |
 
@@ -54,30 +93,43 @@ The last two grow with about the square of the size. So do these, where the poin
 | A route that doubles back along a line, as a built one may. A path along a line of 100,000 points, or of a million | 0.9 s, or 60 s |
 | Long links that pass close to many others. A tour of 100,000 points in line and one just beside them | 9 s |
 | The same in a pairing, of a row of 100,000 with a column beyond its end | 46 s |
+| Pins that are in the way of many long links. Two groups of 10,000 that are far apart, with two pins across the others | 23 s |
+| Many pins that cross each other. A shuffled tour of 10,000 points that's all pinned | 6 s |
 | Many links that overlap. A row of 10,000 that slides along itself, or of 100,000 | 3 s, or 4 minutes |
 
 ## What's proved
-These hold at any coordinates. The claims are on the three calls in untangle.stet.
+These hold at any coordinates. The claims are on the calls in untangle.stet. With pins or without:
 - A tour or a path has each point exactly once, and its links join each point to the next.
 - A pairing links each point of the first group to a different point of the second, and leaves none out.
-- No two links cross, touch or overlap in a tour, a path or an `:untangled` pairing. They can only share a point that's an end of both.
+- No two links cross, touch or overlap in a success, which a tour or a path without pins always is. They can only share a point that's an end of both, and none passes through a member who stands still.
 - A pairing is only `:overlapping` if some of its links do overlap. Any two that touch then run the same way along one line, and are listed in the same `Overlap`. Every link that's listed touches another in its list.
 - `start` uses each point once, and is yours if you gave one. Applied to it in order, the swaps give `links`. Each removes one or two links that are there, and adds as many that aren't.
 - Every swap makes the total length strictly shorter.
-- A call is refused exactly when the groups differ in size, a point is repeated, a tour's points are all on one line (as fewer than three always are), or your start doesn't use each point once. The reason is the first of those that applies, and a point that it names really is repeated.
+- A call without pins is refused exactly when the groups differ in size, a point is repeated, a tour's points are all on one line (as fewer than three always are), or your start doesn't use each point once. The reason is the first of those that applies, and a point that it names really is repeated.
 - Every call ends, and none overflows or panics, apart from what's listed under "Where the proofs stop".
+
+With pins:
+- Every answer and its `start` have every pinned link and end, and no swap removes a pinned link.
+- A `:blocked` answer lists exactly the links that touch another, in order, and there are some. Two unpinned links only touch by overlapping along a line.
+- A pairing is `:blocked` exactly when a pinned link touches another link.
+- A pairing is refused exactly when the groups differ in size, a point is repeated without a pin that joins it across the groups, a pin is out of range or shares a point with another, or your start doesn't use each point once and keep the pins. The reason is the first of those that applies.
+- A tour or a path is refused for a repeated point, and then a tour for collinear points, as without pins. Otherwise your own start is accepted exactly when it uses each point once and keeps the pins. Whether pins are rightly called invalid is only tested, and so is that a start gets built for valid ones.
 
 core/touching.stet defines touching, core/lengths.stet length and core/history.stet a list of swaps, each without calling the code that's judged.
 
 ## Where the proofs stop
 - They have only integers. So touching means meeting at some fraction of each link, and a swap is shorter if it saves more than rounding each length to 2^-1024 could account for. That these imply the same of real numbers is ordinary mathematics, which the prover doesn't check.
-- Nothing is proved about how good a built start is. That it uses each point once is checked on every call, which would otherwise panic. The same check covers the order in which the points are indexed, even with your own start.
-- The code that builds a pairing's start (core/halving.stet and core/detours.stet) isn't proved free of panics. Its indexes and arithmetic are checked as it runs.
+- Nothing is proved about how good a built start is. That it uses each point once and keeps the pins is checked on every call, which would otherwise panic, or refuse a route's pins. The first check also covers the order in which the points are indexed, even with your own start.
+- The code that builds a pairing's start (core/halving.stet and core/detours.stet), or any start around pins, isn't proved free of panics. Its indexes and arithmetic are checked as it runs. Each call's `never panics` claim lists those functions.
 - They rely on Stet's libraries, and say nothing of time, memory or stack depth.
 
 ## What's only tested
 - A built pairing of up to 10 pairs has an overlap only if every pairing of its points has one. That's compared with a search of them all.
+- With pins, a built start of up to 9 points or 10 pairs succeeds whenever any arrangement could. That's compared with a search of them all too.
+- A built start of 100 scattered points or pairs, with five pins from an untangled arrangement, succeeds at least 9 times in 10.
+- A route's pins are invalid exactly when no order keeps them. That's tried for every set of links and ends on up to 5 points.
+- No swap moves a pinned end, even for a while, and an empty set of pins gives the plain call's answer.
 - Each `Overlap` is exactly one stretch, no link is listed twice, and the lists are in the first group's order.
 - A start that's already untangled comes back with no swaps, and a tour begins where its start does.
 
-The tests also judge whole answers by a separate, plain model of the geometry, on crowded grids and at the limits of Int. Scripts run each call on 100,000 points, time routes through points on lines against scattered ones, and run the example above in a project of its own.
+The tests also judge whole answers by a separate, plain model of the geometry, on crowded grids and at the limits of Int. Scripts run each call on 100,000 points, with pins and without, time routes through points on lines against scattered ones, and run the examples above in a project of their own.

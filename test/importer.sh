@@ -1,5 +1,5 @@
 #!/bin/sh
-# Runs the README's example in a project of its own. That project mustn't be left with any of the
+# Runs the README's examples in a project of their own. That project mustn't be left with any of the
 # package's proofs to do, as it would be by a `proved require` on a `pub` function.
 set -eu
 package=$PWD
@@ -10,10 +10,33 @@ cd "$work"
 stet new user tool empty >/dev/null
 cd user
 stet add "$package" shapes/untangle >/dev/null
-sed -n '/^```stet/,/^```$/p' "$package/README.md" | grep -v '^```' >src/main.stet
 
+# Runs the README's nth example, and expects it to print the given lines.
+run_example() {
+  awk -v wanted="$1" '/^```/ { inside = /stet/ && ++seen == wanted; next } inside' \
+    "$package/README.md" >src/main.stet
+  stet run src/main.stet >../printed
+  printf "$2" | diff - ../printed
+
+  stet prove >../proved 2>&1 || { cat ../proved; exit 1; }
+  if grep '^Proved' ../proved; then exit 1; fi
+}
+
+run_example 1 '[0, 1, 2, 3] after 1 swap\n0 goes to 1\n1 goes to 0\n'
+run_example 2 '[0, 3, 2, 1]\n[2, 1, 0]\n'
+
+# A program without pins may name every refusal that there was before them, and has to build.
+cat >src/main.stet <<'END'
+import shapes/untangle { closed_tour }
+
+fn main() {
+  _ = closed_tour([]) catch e {
+    match e {
+      :collinear_tour => Console.print("collinear")
+      :repeated_point(_) | :unequal_groups(_, _) | :invalid_start => Console.print("other")
+    }
+  }
+}
+END
 stet run src/main.stet >../printed
-printf '[0, 1, 2, 3] after 1 swap\n0 goes to 1\n1 goes to 0\n' | diff - ../printed
-
-stet prove >../proved 2>&1 || { cat ../proved; exit 1; }
-if grep '^Proved' ../proved; then exit 1; fi
+echo collinear | diff - ../printed
