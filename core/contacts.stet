@@ -2,7 +2,7 @@
 
 import ./geometry { Point }
 import ./link_index { AnyLink, LinkIndex }
-import ./links { Link, in_contact, is_among, links_touch }
+import ./links { Link, links_touch }
 
 // The links that touch another, in the order that they're given.
 pub spec fn all_that_touch(starts: [Point], ends: [Point], all: [Link]) -> [Link] {

@@ -18,7 +18,7 @@ import ./permutation { Permutation, is_bad_start, uses_each_once }
 import ./pins { Pins }
 import ./refusal { Refusal, names_a_repeat, refuse_repeats }
 import ./rerouting { Movable }
-import ./swapping { Kind, clash, has, is_allowed, is_settled, is_stuck, stay_stuck }
+import ./swapping { Kind, clash, has, is_settled, is_stuck, stay_stuck }
 import ./touching { touch }
 
 // In every link here, `from` is an index in the first group and `to` is one in the second.

@@ -139,8 +139,6 @@ pub fn connect(first: [Point], second: [Point], pins: [Link], start: [Int]?) -> 
 
   points = first + second
   kind = Pairs { pins: joined_pins(pins, first.size) }
-  proof standing_is_pinned(kind, first, second, pins)
-  prove points[..first.size] == first and points[first.size..] == second
   given = start else return untangle_built(kind, points, pins)
   partners = Permutation.of(given, first.size) else fail PinnedRefusal.invalid_start
   if not keeps(partners, pins) { fail :invalid_start }
@@ -194,7 +192,6 @@ fn find_unpinned_repeat(first: [Point], second: [Point], pins: [Link]) -> Point?
   for from, point in first {
     invariant every other: Point { first[..from].count_of(other) == Int(in_first.has(other)) }
     invariant every i in 0..from { in_first.get(first[i]) == i }
-    invariant every other, i in in_first { i < from and first[i] == other }
 
     if in_first.has(point) { return point }
     in_first[point] = from
@@ -203,9 +200,6 @@ fn find_unpinned_repeat(first: [Point], second: [Point], pins: [Link]) -> Point?
   pinned = Set.of(pins)
   for to, point in second {
     invariant every other: Point { second[..to].count_of(other) == Int(in_second.has(other)) }
-    invariant every i, a in first {
-      every j in 0..to { a != second[j] or pins.has(Link { from: i, to: j }) }
-    }
 
     if in_second.has(point) { return point }
     if in_first.get(point) is some(from) and not pinned.has(Link { from, to }) { return point }
@@ -220,23 +214,7 @@ fn can_be_kept(pins: [Link], group_size: Size) -> Bool {
 
   var of_first = List<Link?>.filled(group_size, none)
   var of_second = List<Link?>.filled(group_size, none)
-  for at, pin in pins {
-    invariant of_first.size == group_size, of_second.size == group_size
-    invariant every each in pins[..at] {
-      each.from < group_size
-        and each.to < group_size
-        and of_first[each.from] == each
-        and of_second[each.to] == each
-    }
-
-    invariant every i, held in of_first {
-      if held is some(each) { each.from == i and pins.has(each) }
-    }
-
-    invariant every i, held in of_second {
-      if held is some(each) { each.to == i and pins.has(each) }
-    }
-
+  for pin in pins {
     if pin.from >= group_size or pin.to >= group_size { return false }
     if of_first[pin.from] is some(other) and other != pin { return false }
     if of_second[pin.to] is some(other) and other != pin { return false }
@@ -288,15 +266,9 @@ fn untangle_from(
 
   size = partners.items.size
   (first, second) = (points[..size], points[size..])
-  prove first + second == points
-  prove kind.fits(points, partners)
   (pairing, stuck) = swap_from(kind, points, edit partners)
-  prove every pin in pins {
-    kind.pins.links.has(Link { from: pin.from, to: size + pin.to })
-  }
 
   prove every pin in pins { pairing.links[pin.from] == pin }
-  prove keeps_pins(pairing, pins)
   prove pairs_each_once(:untangled(pairing), size)
   if stuck.is_empty() { return :untangled(pairing) }
 

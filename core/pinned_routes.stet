@@ -12,7 +12,7 @@ import ./permutation { Permutation, uses_each_once }
 import ./pins { Pins }
 import ./refusal { PinnedRefusal, find_repeat }
 import ./rerouting
-import ./routes { Route, Routes, Shape, are_collinear, first_links, is_explained, visits_each_once }
+import ./routes { Route, Routes, Shape, are_collinear, is_explained, visits_each_once }
 import ./small_routes
 import ./swapping { has, is_settled }
 
@@ -123,7 +123,6 @@ pub fn connect(shape: Shape, points: [Point], pins: PathPins, start: [Int]?) -> 
   kind = Routes { shape, pins: Pins.new(pins.links, pins.first, pins.last) }
   if start is some(given) and Permutation.of(given, points.size) is some(own) {
     proof keeping_agrees(kind, pins, own)
-    prove own.items.map(point => Int(point)) == given
     if kind.is_kept_by(own) { return untangle_from(kind, points, pins, own) }
   }
 
@@ -173,7 +172,6 @@ fn untangle_from(
 
   proof keeping_agrees(kind, pins, order)
   (route, stuck) = routes.untangle_from(kind, points, edit order)
-  proof keeping_agrees(kind, pins, order)
   prove keeps_pins(kind.shape, route, pins)
   if stuck.is_empty() { return :untangled(route) }
 

@@ -1,6 +1,6 @@
 // Finds a clear route through a few points, by trying every order.
 
-import ./geometry { Point, Segment, contact }
+import ./geometry { Point, contact }
 import ./links { Link, same_ends, segment_of }
 import ./permutation { Permutation }
 import ./routes { Routes }

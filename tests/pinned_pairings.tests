@@ -2,9 +2,7 @@ import random
 import ../core/geometry { Segment }
 import ../untangle { Link, Overlap, PinnedPairingOutcome, Point, pair_up, pinned_pairing }
 import ./model { at }
-import ./rules {
-  all_orders, can_be_paired_clearly, expect_good_pinned_pairing, indexes, pairing_in, scatter,
-}
+import ./rules { can_be_paired_clearly, expect_good_pinned_pairing, indexes, pairing_in, scatter }
 
 fn link(from: Size, to: Size) -> Link { Link { from, to } }
 

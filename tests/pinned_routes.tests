@@ -1,7 +1,6 @@
 import random
 import ../untangle {
-  Link, PathPins, PinnedRefusal, Point, RouteOutcome, closed_tour, open_path, pinned_path,
-  pinned_tour,
+  Link, PathPins, Point, RouteOutcome, closed_tour, open_path, pinned_path, pinned_tour,
 }
 import ./model { at }
 import ./rules {

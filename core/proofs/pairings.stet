@@ -45,11 +45,8 @@ proof fn stuck_if_opposed(kind: Pairs, points: [Point], partners: Permutation, a
     == (kind.pins.holds(a) or kind.pins.holds(b) or are_opposed(forward, backward))
 
   links.contact_is_the_same(points, a, b, upward(a), upward(b).reversed())
-  prove kind.pins.holds(a) or not stands_still(points, upward(a))
-  prove kind.pins.holds(b) or not stands_still(points, upward(b))
   if not kind.pins.holds(a) and not kind.pins.holds(b) {
     touching.one_line_is_mutual(forward, drawn(points, upward(b)))
-    touching.one_line_is_mutual(drawn(points, upward(b)), forward)
   }
 }
 

@@ -34,20 +34,6 @@ spec fn is_prepared(kind: Pairs, points: [Point], pins: [Link]) -> Bool {
   }
 }
 
-proof fn standing_is_pinned(kind: Pairs, first: [Point], second: [Point], pins: [Link]) {
-  require first.size == second.size, are_joined(kind.pins, pins, first.size)
-  require every point: Point { not is_repeated(first, second, pins, point) }
-  claim is_prepared(kind, first + second, pins)
-
-  prove every link: Link {
-    if pairings.stands_still(first + second, link) { kind.pins.links.has(link) }
-  } by {
-    prove first[link.from] == second[link.to - first.size]
-    prove not is_repeated(first, second, pins, first[link.from])
-    prove pins.has(Link { from: link.from, to: link.to - first.size })
-  }
-}
-
 proof fn what_is_left(
   kind: Pairs,
   points: [Point],

@@ -20,10 +20,6 @@ proof fn keeping_agrees(kind: Routes, pins: PathPins, order: Permutation) {
 
   spec listed = order.items.map(point => Int(point))
   claim kind.keeps_pins(order) == order_keeps(kind.shape, listed, pins)
-
-  prove every link: Link { kind.runs(order, link) == leads_to(kind.shape, listed, link) } by {
-    if link.from < order.items.size { prove listed[order.rank(link.from)] == link.from }
-  }
 }
 
 proof fn what_is_left(
@@ -55,7 +51,6 @@ proof fn what_is_left(
     swapping.both_are_stuck(kind, points, order, stuck, a, b)
   }
 
-  prove swapping.is_stuck(kind, points, order, stuck[0])
   prove every other: Link {
     if swapping.clash(kind, points, order, stuck[0], other) {
       any a in all { contacts.touches_another(points, points, all, a) }
@@ -65,6 +60,5 @@ proof fn what_is_left(
     spec y = if kind.runs(order, other) { other } else { other.reversed() }
     links.contact_is_the_same(points, stuck[0], other, x, y)
     prove all.has(x) and all.has(y)
-    prove contacts.touches_another(points, points, all, x)
   }
 }
