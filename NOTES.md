@@ -1,7 +1,7 @@
 # Notes
 
 ## Open questions
-- **May pins have calls of their own?** The ticket doesn't say how they're given. A new case in `PairingOutcome` or `Refusal` would break a caller's `match`, and programs without pins have to build unchanged. So there are three new calls, with their own outcomes and their own `PinnedRefusal`.
+None.
 
 ## Rules that must always hold
 1. A tour or a path visits every point exactly once.
@@ -13,6 +13,8 @@
 7. Any other answer with a contact is blocked. It lists every link that's in contact and no others, once each, in the arrangement's order. Two unpinned links in it are in contact only by overlapping along a line.
 8. These are refused, and nothing else is: unequal groups, a repeated point, a closed tour of collinear points, pins that no arrangement could keep even if links might cross, and a start that doesn't use every point once or doesn't keep the pins. The one repeat that's allowed is a point of each group at one position, joined by a pinned link.
 9. No answer is wrong because of rounding or overflow, however large the coordinates are.
+10. The length of an answer, and that of its start, is the total of just that arrangement's links, each counted once. It's rounded once, to the nearest thousandth.
+11. An answer's length is never more than its start's, and the two are equal if there were no swaps.
 
 ## Other rules
 - The same input always gives the same answer, and an empty set of pins gives the answer of the call without pins.
@@ -23,3 +25,4 @@
 - A pin from a point of a tour or a path to itself is invalid. A pin that passes through another point is valid, and gives a blocked answer.
 - If several refusals apply, the first of these is given: unequal groups, a repeated point, a collinear tour, invalid pins, an invalid start.
 - When a built start gets stuck and a better one is found, `start` is that better one, even if it's longer, and the swaps of the first attempt aren't listed.
+- Lengths are only worked out when they're asked for, from the answer and the points that it was made from. Passing a different number of points is a caller's mistake, and panics.
