@@ -1,6 +1,6 @@
 // Exact tests on points and straight segments. Nothing here rounds, and any Int is a coordinate.
 
-import big { Integer }
+import big { Integer, Nat }
 import ./lengths { are_opposed, distance }
 import ./touching { are_on_one_line, touch }
 
@@ -54,6 +54,12 @@ fn wide_side(a: Point, b: Point, c: Point) -> Int {
 }
 
 fn difference(a: Int, b: Int) -> Integer { Integer.from_int(a).sub(Integer.from_int(b)) }
+
+pub fn Segment.squared_length(self) -> Nat {
+  run = difference(@to.x, @from.x).magnitude
+  rise = difference(@to.y, @from.y).magnitude
+  run.mul(run).add(rise.mul(rise))
+}
 
 pub spec fn is_inside(segment: Segment, point: Point) -> Bool {
   (segment.from < point < segment.to or segment.to < point < segment.from)

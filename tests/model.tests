@@ -1,7 +1,7 @@
 // A slow, plain account of the spec's geometry, for small coordinates. It calls none of the
 // package's functions.
 
-import big { Nat }
+import big { Integer, Nat }
 import ../core/geometry { Contact, Point, Segment }
 
 pub fn at(x: Int, y: Int) -> Point { Point { x, y } }
@@ -59,4 +59,20 @@ fn length_rounded_down(segments: [Segment]) -> Int {
 // It allows for the rounding, so it's never true of equal lengths.
 pub fn is_shorter(new: [Segment], than: [Segment]) -> Bool {
   length_rounded_down(new) + new.size <= length_rounded_down(than)
+}
+
+// The total length to the nearest thousandth, read off its first 100 decimal places. This one works
+// at any coordinates.
+pub fn thousandths(segments: [Segment]) -> i128 {
+  ten = Integer.from_int(10)
+  shift = ten.pow(200)
+  var total = ten.pow(96).mul_int(5)
+  for segment in segments {
+    run = Integer.from_int(segment.to.x).sub_int(segment.from.x)
+    rise = Integer.from_int(segment.to.y).sub_int(segment.from.y)
+    total = total.add(run.pow(2).add(rise.pow(2)).mul(shift).magnitude.sqrt().to_integer())
+  }
+
+  division = total.div_rem_floor(ten.pow(97)) else panic("a power of ten isn't zero")
+  division.quotient.to_i128() else panic("the total fits")
 }

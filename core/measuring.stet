@@ -1,0 +1,42 @@
+// The total length of some links, as callers are told it.
+
+import big { Nat }
+import ./geometry { Point }
+import ./links { Link, segment_of }
+
+// Returns the total length, rounded to the nearest thousandth.
+//
+// Each link is measured in tiny units and rounded down, so the true total is less than a unit for
+// each link above their sum. If that leaves the thousandth in doubt, they're measured again in
+// smaller units. This ends, since a sum of square roots is either whole or irrational, and so is
+// never exactly halfway between two thousandths.
+internal fn total_in_thousandths(points: [Point], some_links: [Link]) -> i128 {
+  var units = Nat.from_u64(u64.max_value())
+  loop {
+    least = total_in_units(points, some_links, units)
+    most = least.add(Nat.from_u64(u64(some_links.size)))
+    rounded = to_thousandths(least, units)
+    if rounded.compare(to_thousandths(most, units)) == 0 {
+      return rounded.to_integer().to_i128() else panic("no list of links is that long")
+    }
+
+    units = units.mul(units)
+  }
+}
+
+// `units` is how many there are in a length of 1.
+fn total_in_units(points: [Point], some_links: [Link], units: Nat) -> Nat {
+  units_squared = units.mul(units)
+  var total = Nat.zero()
+  for link in some_links {
+    total = total.add(units_squared.mul(segment_of(link, points).squared_length()).sqrt())
+  }
+
+  total
+}
+
+fn to_thousandths(total: Nat, units: Nat) -> Nat {
+  division = total.mul(Nat.from_u64(2000)).add(units).div_rem(units.add(units))
+    else panic("a length of 1 has some units")
+  division.quotient
+}
