@@ -4,6 +4,7 @@ pub module
 
 import ./core/geometry { are_all_in_line, has_repeat }
 import ./core/links { are_untangled }
+import ./core/measuring
 import ./core/pairings { pairing_in, pairs_each_once, reports_all }
 import ./core/permutation { is_bad_start }
 import ./core/pinned_pairings
@@ -23,6 +24,7 @@ pub type PathPins = pinned_routes.PathPins
 pub type RouteOutcome = pinned_routes.RouteOutcome
 pub type PinnedPairingOutcome = pinned_pairings.PinnedPairingOutcome
 pub type PinnedRefusal = refusal.PinnedRefusal
+pub type Lengths = measuring.Lengths
 
 // Connects the points into a simple polygon. To untangle a tour of your own, pass the points'
 // indexes in visiting order as `start`.
@@ -243,4 +245,23 @@ pub fn pinned_pairing(
   }
 
   pinned_pairings.connect(first, second, pins, start)
+}
+
+// Returns the total length of a tour's or a path's links, and that of its start, each to the
+// nearest thousandth. Pass the points that it was made from.
+pub fn route_lengths(points: [Point], route: Route) -> Lengths uses nothing {
+  require route.start.size == points.size, route.links.size <= points.size
+  require every point in route.start { point < points.size }
+  require every link in route.links { link.from < points.size and link.to < points.size }
+
+  measuring.of_route(points, route)
+}
+
+// Like `route_lengths`, for a pairing and the two groups that it was made from.
+pub fn pairing_lengths(first: [Point], second: [Point], pairing: Pairing) -> Lengths uses nothing {
+  require pairing.start.size == first.size, pairing.start.size == second.size
+  require every partner in pairing.start { partner < second.size }
+  require every link in pairing.links { link.from < first.size and link.to < second.size }
+
+  measuring.of_pairing(first, second, pairing)
 }

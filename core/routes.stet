@@ -163,7 +163,7 @@ internal fn links_along(kind: Routes, order: Permutation) -> List<Link> {
   List.filled_by(count, at => link_at(order.items, at))
 }
 
-fn link_at(order: [Size], at: Size) -> Link {
+internal fn link_at(order: [Size], at: Size) -> Link {
   Link { from: order[at], to: order[if at + 1 == order.size { 0 } else { at + 1 }] }
 }
 

@@ -3,7 +3,7 @@
 import random
 import ../core/geometry { Segment }
 import ../untangle {
-  Link, Overlap, PairingOutcome, PathPins, PinnedPairingOutcome, Pairing, Point, Route,
+  Lengths, Link, Overlap, PairingOutcome, PathPins, PinnedPairingOutcome, Pairing, Point, Route,
   RouteOutcome, Swap,
 }
 import ./model
@@ -241,6 +241,24 @@ pub fn expect_good_pinned_pairing(
     } else {
       :overlapping(pairing, overlaps_among(first, second, pairing.links))
     }
+}
+
+fn expect_lengths(points: [Point], start: [Link], swaps: [Swap], finish: [Link], lengths: Lengths) {
+  expect lengths.answer == model.thousandths(segments(finish, points))
+  expect lengths.start == model.thousandths(segments(start, points))
+  expect lengths.answer <= lengths.start
+  expect not swaps.is_empty() or lengths.answer == lengths.start
+}
+
+pub fn expect_route_lengths(points: [Point], is_tour: Bool, route: Route, lengths: Lengths) {
+  finish = links_of(route.order, is_tour)
+  expect_lengths(points, links_of(route.start, is_tour), route.swaps, finish, lengths)
+}
+
+pub fn expect_pairing_lengths(first: [Point], second: [Point], pairing: Pairing, lengths: Lengths) {
+  count = first.size
+  start = joined(List.filled_by(count, from => Link { from, to: pairing.start[from] }), count)
+  expect_lengths(first + second, start, pairing.swaps, joined(pairing.links, count), lengths)
 }
 
 // Tries every pairing, and gives up on one as soon as two of its links meet.
