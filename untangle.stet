@@ -250,18 +250,18 @@ pub fn pinned_pairing(
 // Returns the total length of a tour's or a path's links, and that of its start, each to the
 // nearest thousandth. Pass the points that it was made from.
 pub fn route_lengths(points: [Point], route: Route) -> Lengths uses nothing {
-  require route.start.size == points.size, route.links.size <= points.size
-  require every point in route.start { point < points.size }
-  require every link in route.links { link.from < points.size and link.to < points.size }
+  require measuring.route_fits(points, route)
+  claim never panics except ["deep recursion", measuring.square_root]
+  claim measuring.are_of_route(result, points, route)
 
   measuring.of_route(points, route)
 }
 
 // Like `route_lengths`, for a pairing and the two groups that it was made from.
 pub fn pairing_lengths(first: [Point], second: [Point], pairing: Pairing) -> Lengths uses nothing {
-  require pairing.start.size == first.size, pairing.start.size == second.size
-  require every partner in pairing.start { partner < second.size }
-  require every link in pairing.links { link.from < first.size and link.to < second.size }
+  require measuring.pairing_fits(first, second, pairing)
+  claim never panics except ["deep recursion", measuring.square_root]
+  claim measuring.are_of_pairing(result, first + second, pairing)
 
   measuring.of_pairing(first, second, pairing)
 }

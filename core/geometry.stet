@@ -56,6 +56,8 @@ fn wide_side(a: Point, b: Point, c: Point) -> Int {
 fn difference(a: Int, b: Int) -> Integer { Integer.from_int(a).sub(Integer.from_int(b)) }
 
 pub fn Segment.squared_length(self) -> Nat {
+  claim result.value() == lengths.squared_length(@to.x - @from.x, @to.y - @from.y)
+
   run = difference(@to.x, @from.x).magnitude
   rise = difference(@to.y, @from.y).magnitude
   run.mul(run).add(rise.mul(rise))

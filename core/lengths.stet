@@ -18,7 +18,16 @@ pub spec fn distance(from: Point, to: Point) -> Int {
   root_rounded_down(scale() * scale() * squared_length(to.x - from.x, to.y - from.y))
 }
 
-spec fn squared_length(run: Int, rise: Int) -> Int { run * run + rise * rise }
+// The same, where a length of 1 has any number of units.
+pub spec fn distance_in(units: Int, from: Point, to: Point) -> Int {
+  opaque
+
+  claim result >= 0
+
+  root_rounded_down(units * units * squared_length(to.x - from.x, to.y - from.y))
+}
+
+pub spec fn squared_length(run: Int, rise: Int) -> Int { run * run + rise * rise }
 
 spec fn root_rounded_down(n: Int) -> Int {
   opaque

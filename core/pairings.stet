@@ -107,11 +107,11 @@ pub spec fn run_together(first: [Point], second: [Point], a: Link, b: Link) -> B
   )
 }
 
-spec fn are_within(some_links: [Link], size: Int) -> Bool {
+internal spec fn are_within(some_links: [Link], size: Int) -> Bool {
   every link in some_links { link.from < size and link.to < size }
 }
 
-spec fn as_joined(some_links: [Link], size: Int) -> [Link] {
+internal spec fn as_joined(some_links: [Link], size: Int) -> [Link] {
   require 0 <= size <= 1 << 48, are_within(some_links, size)
 
   some_links.map(link => Link { from: link.from, to: size + link.to })

@@ -48,7 +48,7 @@ pub spec fn is_explained(route: Route, points: [Point]) -> Bool {
     and swaps_lead(points, first_links(route.start, route.links.size), route.swaps, route.links)
 }
 
-spec fn first_links(order: [Size], count: Int) -> [Link] {
+internal spec fn first_links(order: [Size], count: Int) -> [Link] {
   require 0 <= count <= order.size
 
   range_list(0, count)

@@ -7,6 +7,35 @@ pub proof fn distance_is_mutual(from: Point, to: Point) {
   claim distance(from, to) == distance(to, from)
 }
 
+pub proof fn distance_is_the_root(units: Int, from: Point, to: Point, root: Int) {
+  spec square = units * units * squared_length(to.x - from.x, to.y - from.y)
+
+  require root >= 0, root * root <= square < (root + 1) * (root + 1)
+
+  claim distance_in(units, from, to) == root
+
+  squares_keep_order(root + 1, distance_in(units, from, to))
+  squares_keep_order(distance_in(units, from, to) + 1, root)
+}
+
+pub proof fn distance_is_limited(units: Int, from: Point, to: Point) {
+  require units > 0
+  claim distance_in(units, from, to) <= units << 65
+
+  spec square = squared_length(to.x - from.x, to.y - from.y)
+  squared_length_is_limited(to.x - from.x, to.y - from.y)
+  product_grows(units * units, square, units * units, 1 << 129)
+  squares_keep_order(units << 65, distance_in(units, from, to))
+}
+
+proof fn squared_length_is_limited(run: Int, rise: Int) {
+  require run.abs() <= 1 << 64, rise.abs() <= 1 << 64
+  claim 0 <= squared_length(run, rise) <= 1 << 129
+
+  product_grows(run.abs(), run.abs(), 1 << 64, 1 << 64)
+  product_grows(rise.abs(), rise.abs(), 1 << 64, 1 << 64)
+}
+
 // The way to a point inside a segment is shorter than the segment.
 pub proof fn stopping_early_is_shorter(from: Point, to: Point, point: Point) {
   require from < point < to or to < point < from, signed_area(from, to, point) == 0
