@@ -3,7 +3,16 @@
 import ./core/geometry { Point, Segment, contact, is_inside }
 import ./core/history { each_shortens, replay, total_length }
 import ./core/links { Link, Swap }
+import ./core/measuring { Lengths }
+import ./core/pairings { Pairing }
+import ./core/pinned_pairings
+import ./core/pinned_routes { PathPins, route_in }
+import ./core/routes { Route }
 import ./core/touching { meet_at, touch }
+import ./untangle {
+  closed_tour, open_path, pair_up, pairing_lengths, pinned_pairing, pinned_path, pinned_tour,
+  route_lengths,
+}
 
 // Segments are never called apart if a place strictly inside one of them is also on the other.
 pub proof fn no_contact_is_missed(a: Segment, s: Int, b: Segment, t: Int, n: Int) {
@@ -39,4 +48,49 @@ pub proof fn every_swap_shortens_the_total(points: [Point], start: [Link], swaps
   } else {
     history.total_falls(points, replay(start, earlier), swaps[at])
   }
+}
+
+// The lengths of any tour or path may be asked for, with pins or without, and whether it's blocked
+// or not. The answer's is never more than the start's, and is the same if there were no swaps.
+pub proof fn no_route_is_longer_than_its_start(
+  points: [Point],
+  pins: PathPins,
+  start: [Int]?,
+  route: Route,
+) {
+  require closed_tour(points, start) returns tour and route == tour
+    or open_path(points, start) returns path and route == path
+    or pinned_tour(points, pins.links, start) returns a and route == route_in(a)
+    or pinned_path(points, pins, start) returns b and route == route_in(b)
+  claim measuring.route_fits(points, route)
+  claim if route_lengths(points, route) returns found { is_no_longer(found, route.swaps) }
+
+  if route_lengths(points, route) returns found {
+    measuring.route_lengths_compare(points, route, found)
+  }
+}
+
+// The same of any pairing, whatever its outcome.
+pub proof fn no_pairing_is_longer_than_its_start(
+  first: [Point],
+  second: [Point],
+  pins: [Link],
+  start: [Int]?,
+  pairing: Pairing,
+) {
+  require pair_up(first, second, start) returns plain and pairing == pairings.pairing_in(plain)
+    or pinned_pairing(first, second, pins, start) returns pinned
+      and pairing == pinned_pairings.pairing_in(pinned)
+  claim measuring.pairing_fits(first, second, pairing)
+  claim if pairing_lengths(first, second, pairing) returns found {
+    is_no_longer(found, pairing.swaps)
+  }
+
+  if pairing_lengths(first, second, pairing) returns found {
+    measuring.pairing_lengths_compare(first + second, pairing, found)
+  }
+}
+
+spec fn is_no_longer(found: Lengths, swaps: [Swap]) -> Bool {
+  found.answer <= found.start and (swaps.size > 0 or found.answer == found.start)
 }

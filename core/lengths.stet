@@ -8,7 +8,7 @@ import ./geometry { Point, Segment, signed_area }
 import ./touching { Place, are_on_one_line, meet_at, part_way, touch }
 
 // The units in a length of 1. They're small enough to show the least that any swap can save.
-spec fn scale() -> Int { 1 << 1024 }
+pub spec fn scale() -> Int { 1 << 1024 }
 
 pub spec fn distance(from: Point, to: Point) -> Int {
   opaque

@@ -1,9 +1,13 @@
 // How long an answer and its start are.
 
+part proofs/measuring
+
 import big { Nat }
 import ./geometry { Point }
+import ./history
 import ./lengths
-import ./links { Link, segment_of }
+import ./permutation
+import ./links { Link, Swap, segment_of }
 import ./pairings { Pairing, are_within, as_joined }
 import ./routes { Route, first_links }
 import ./totals { rounds_to, total_in }

@@ -3,8 +3,9 @@
 part proofs/totals
 
 import ./geometry { Point }
-import ./lengths { distance_in }
-import ./links { Link }
+import ./history { applies_to, each_shortens, is_shorter, replay, swapped, swaps_lead }
+import ./lengths { distance_in, scale }
+import ./links { Link, Swap, are_same, is_among, is_valid }
 
 // How many units there are in a length of 1.
 spec data Precision { units: Int }

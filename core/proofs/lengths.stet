@@ -18,6 +18,44 @@ pub proof fn distance_is_the_root(units: Int, from: Point, to: Point, root: Int)
   squares_keep_order(distance_in(units, from, to) + 1, root)
 }
 
+pub proof fn distance_in_is_mutual(units: Int, from: Point, to: Point) {
+  claim distance_in(units, from, to) == distance_in(units, to, from)
+}
+
+pub proof fn distance_is_in_scale(from: Point, to: Point) {
+  claim distance(from, to) == distance_in(scale(), from, to)
+}
+
+// Cutting each unit into parts only narrows the range that a distance is known to be in.
+pub proof fn finer_units_agree(units: Int, parts: Int, from: Point, to: Point) {
+  require parts > 0
+
+  spec coarse = distance_in(units, from, to)
+  spec fine = distance_in(units * parts, from, to)
+  claim parts * coarse <= fine < parts * (coarse + 1)
+
+  spec square = squared_length(to.x - from.x, to.y - from.y)
+  squared_length_is_limited(to.x - from.x, to.y - from.y)
+  square_is_nonnegative(units)
+  square_is_nonnegative(units * parts)
+  roots_scale(units * units * square, parts, coarse, fine)
+}
+
+proof fn roots_scale(square: Int, factor: Int, root: Int, scaled_root: Int) {
+  spec scaled = factor * factor * square
+
+  require factor > 0, root >= 0, root * root <= square < (root + 1) * (root + 1)
+  require scaled_root >= 0,
+    scaled_root * scaled_root <= scaled < (scaled_root + 1) * (scaled_root + 1)
+
+  claim factor * root <= scaled_root < factor * (root + 1)
+
+  prove (factor * root) * (factor * root) <= scaled
+  prove scaled < (factor * (root + 1)) * (factor * (root + 1))
+  squares_keep_order(scaled_root + 1, factor * root)
+  squares_keep_order(factor * (root + 1), scaled_root)
+}
+
 pub proof fn distance_is_limited(units: Int, from: Point, to: Point) {
   require units > 0
   claim distance_in(units, from, to) <= units << 65

@@ -1,0 +1,58 @@
+part of measuring
+
+pub proof fn route_lengths_compare(points: [Point], route: Route, found: Lengths) {
+  require routes.visits_each_once(route, points.size), routes.is_explained(route, points)
+  require route.links.size < points.size or points.size != 2
+  require are_of_route(found, points, route)
+  claim found.answer <= found.start, route.swaps.size > 0 or found.answer == found.start
+
+  spec start = first_links(route.start, route.links.size)
+  prove route.links == first_links(route.order, route.links.size)
+  no_link_repeats(route.order, route.links.size)
+  no_link_repeats(route.start, route.links.size)
+  lengths_compare(points, start, route.swaps, route.links, found)
+}
+
+proof fn no_link_repeats(order: [Size], count: Int) {
+  require permutation.uses_each_once(order.map(point => Int(point)), order.size)
+  require 0 <= count <= order.size, count < order.size or order.size != 2
+  claim totals.are_distinct(first_links(order, count))
+}
+
+pub proof fn pairing_lengths_compare(points: [Point], pairing: Pairing, found: Lengths) {
+  spec size = pairing.start.size
+
+  require pairings.pairs_each_once(:untangled(pairing), size),
+    pairings.is_explained(pairing, points)
+  require are_of_pairing(found, points, pairing)
+
+  claim found.answer <= found.start, pairing.swaps.size > 0 or found.answer == found.start
+
+  spec start = range_list(0, size).map(from => Link { from, to: size + pairing.start[from] })
+  spec swaps = pairing.swaps.map(swap => Swap {
+    removed: as_joined(swap.removed, size),
+    added: as_joined(swap.added, size),
+  })
+
+  lengths_compare(points, start, swaps, as_joined(pairing.links, size), found)
+}
+
+proof fn lengths_compare(
+  points: [Point],
+  start: [Link],
+  swaps: [Swap],
+  finish: [Link],
+  found: Lengths,
+) {
+  require history.swaps_lead(points, start, swaps, finish)
+  require totals.are_distinct(start), totals.are_distinct(finish)
+  require rounds_to(points, start, found.start), rounds_to(points, finish, found.answer)
+  claim found.answer <= found.start, swaps.size > 0 or found.answer == found.start
+
+  totals.swaps_never_lengthen(points, start, swaps, finish, found.start, found.answer)
+
+  // With no swaps, the same holds the other way round.
+  if swaps.size == 0 {
+    totals.swaps_never_lengthen(points, finish, swaps, start, found.answer, found.start)
+  }
+}
