@@ -6,7 +6,6 @@ import big { Nat }
 import ./geometry { Point }
 import ./history
 import ./lengths
-import ./permutation
 import ./links { Link, Swap, segment_of }
 import ./pairings { Pairing, are_within, as_joined }
 import ./routes { Route, first_links }

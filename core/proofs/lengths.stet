@@ -13,17 +13,10 @@ pub proof fn distance_is_the_root(units: Int, from: Point, to: Point, root: Int)
   require root >= 0, root * root <= square < (root + 1) * (root + 1)
 
   claim distance_in(units, from, to) == root
-
-  squares_keep_order(root + 1, distance_in(units, from, to))
-  squares_keep_order(distance_in(units, from, to) + 1, root)
 }
 
 pub proof fn distance_in_is_mutual(units: Int, from: Point, to: Point) {
   claim distance_in(units, from, to) == distance_in(units, to, from)
-}
-
-pub proof fn distance_is_in_scale(from: Point, to: Point) {
-  claim distance(from, to) == distance_in(scale(), from, to)
 }
 
 // Cutting each unit into parts only narrows the range that a distance is known to be in.
@@ -35,9 +28,6 @@ pub proof fn finer_units_agree(units: Int, parts: Int, from: Point, to: Point) {
   claim parts * coarse <= fine < parts * (coarse + 1)
 
   spec square = squared_length(to.x - from.x, to.y - from.y)
-  squared_length_is_limited(to.x - from.x, to.y - from.y)
-  square_is_nonnegative(units)
-  square_is_nonnegative(units * parts)
   roots_scale(units * units * square, parts, coarse, fine)
 }
 
@@ -51,18 +41,13 @@ proof fn roots_scale(square: Int, factor: Int, root: Int, scaled_root: Int) {
   claim factor * root <= scaled_root < factor * (root + 1)
 
   prove (factor * root) * (factor * root) <= scaled
-  prove scaled < (factor * (root + 1)) * (factor * (root + 1))
-  squares_keep_order(scaled_root + 1, factor * root)
-  squares_keep_order(factor * (root + 1), scaled_root)
 }
 
 pub proof fn distance_is_limited(units: Int, from: Point, to: Point) {
   require units > 0
   claim distance_in(units, from, to) <= units << 65
 
-  spec square = squared_length(to.x - from.x, to.y - from.y)
   squared_length_is_limited(to.x - from.x, to.y - from.y)
-  product_grows(units * units, square, units * units, 1 << 129)
   squares_keep_order(units << 65, distance_in(units, from, to))
 }
 
@@ -70,6 +55,7 @@ proof fn squared_length_is_limited(run: Int, rise: Int) {
   require run.abs() <= 1 << 64, rise.abs() <= 1 << 64
   claim 0 <= squared_length(run, rise) <= 1 << 129
 
+  // Neither square is above 2^128.
   product_grows(run.abs(), run.abs(), 1 << 64, 1 << 64)
   product_grows(rise.abs(), rise.abs(), 1 << 64, 1 << 64)
 }

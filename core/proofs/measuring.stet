@@ -7,16 +7,7 @@ pub proof fn route_lengths_compare(points: [Point], route: Route, found: Lengths
   claim found.answer <= found.start, route.swaps.size > 0 or found.answer == found.start
 
   spec start = first_links(route.start, route.links.size)
-  prove route.links == first_links(route.order, route.links.size)
-  no_link_repeats(route.order, route.links.size)
-  no_link_repeats(route.start, route.links.size)
   lengths_compare(points, start, route.swaps, route.links, found)
-}
-
-proof fn no_link_repeats(order: [Size], count: Int) {
-  require permutation.uses_each_once(order.map(point => Int(point)), order.size)
-  require 0 <= count <= order.size, count < order.size or order.size != 2
-  claim totals.are_distinct(first_links(order, count))
 }
 
 pub proof fn pairing_lengths_compare(points: [Point], pairing: Pairing, found: Lengths) {

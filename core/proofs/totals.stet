@@ -3,9 +3,6 @@ part of totals
 pub proof fn one_precision_is_enough(units: Int, points: [Point], all: [Link], thousandths: Int) {
   require shows(units, points, all, thousandths)
   claim rounds_to(points, all, thousandths)
-
-  spec precision = Precision { units }
-  prove shows(precision.units, points, all, thousandths)
 }
 
 pub proof fn fits_in_an_i128(units: Int, points: [Point], all: [Link], thousandths: Int) {
@@ -19,7 +16,6 @@ pub proof fn fits_in_an_i128(units: Int, points: [Point], all: [Link], thousandt
   }
 
   sum_bounds(all, link => length_in(units, points, link), 0, units << 65)
-  product_grows(units << 65, all.size, units << 65, 1 << 48)
 }
 
 pub spec fn are_distinct(all: [Link]) -> Bool {
@@ -53,22 +49,9 @@ pub proof fn swaps_never_lengthen(
     spec units = scale() * parts
     finer_units_show(a.units, scale() * b.units, points, start, before)
     finer_units_show(b.units, scale() * a.units, points, finish, after)
-    prove a.units * (scale() * b.units) == units and b.units * (scale() * a.units) == units
     replay_never_lengthens(parts, points, start, swaps)
     a_part_is_no_longer(units, points, finish, replay(start, swaps))
-    nearest_keeps_order(
-      after,
-      total_in(units, points, finish),
-      before,
-      total_in(units, points, start),
-      units,
-    )
   }
-}
-
-proof fn nearest_keeps_order(a: Int, a_total: Int, b: Int, b_total: Int, units: Int) {
-  require is_nearest(a, a_total, units), is_nearest(b, b_total, units), a_total <= b_total
-  claim a <= b
 }
 
 proof fn finer_units_show(units: Int, parts: Int, points: [Point], all: [Link], thousandths: Int) {
@@ -76,28 +59,6 @@ proof fn finer_units_show(units: Int, parts: Int, points: [Point], all: [Link], 
   claim is_nearest(thousandths, total_in(units * parts, points, all), units * parts)
 
   finer_totals_agree(units, parts, points, all)
-  spec least = total_in(units, points, all)
-  nearest_scales(
-    thousandths,
-    least,
-    least + all.size,
-    units,
-    parts,
-    total_in(units * parts, points, all),
-  )
-}
-
-proof fn nearest_scales(
-  thousandths: Int,
-  least: Int,
-  most: Int,
-  units: Int,
-  parts: Int,
-  total: Int,
-) {
-  require is_nearest(thousandths, least, units), is_nearest(thousandths, most, units)
-  require parts > 0, parts * least <= total <= parts * most
-  claim is_nearest(thousandths, total, units * parts)
 }
 
 proof fn finer_totals_agree(units: Int, parts: Int, points: [Point], all: [Link]) {
@@ -134,6 +95,7 @@ proof fn one_swap_never_lengthens(parts: Int, points: [Point], present: [Link], 
   spec units = scale() * parts
   claim total_in(units, points, swapped(present, swap)) <= total_in(units, points, present)
 
+  // The swap saves a unit for each link at `scale`, which is more than finer units can add back.
   total_is_in_scale(points, swap.added)
   total_is_in_scale(points, swap.removed)
   finer_totals_agree(scale(), parts, points, swap.added)
@@ -152,12 +114,6 @@ proof fn one_swap_never_lengthens(parts: Int, points: [Point], present: [Link], 
 proof fn total_is_in_scale(points: [Point], all: [Link]) {
   require every link in all { is_valid(points, link) }
   claim total_in(scale(), points, all) == history.total_length(points, all)
-
-  prove every link in all {
-    length_in(scale(), points, link) == history.length(points, link)
-  } by {
-    lengths.distance_is_in_scale(points[link.from], points[link.to])
-  }
 }
 
 proof fn a_part_is_no_longer(units: Int, points: [Point], few: [Link], all: [Link]) {
@@ -167,7 +123,6 @@ proof fn a_part_is_no_longer(units: Int, points: [Point], few: [Link], all: [Lin
 
   if few.last() is some(last) and all.find_where(link => are_same(link, last)) is some(at) {
     a_part_is_no_longer(units, points, few[..few.size - 1], all.without(at))
-    sum_without(all, at, link => length_in(units, points, link))
     if last.from < points.size and last.to < points.size {
       lengths.distance_in_is_mutual(units, points[last.from], points[last.to])
     }
