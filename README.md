@@ -4,7 +4,7 @@ Connects distinct integer points with straight links that don't cross: as a simp
 Add it to a Stet project with `stet add PATH/TO/untangle shapes/untangle`.
 
 ```stet
-import shapes/untangle { Point, closed_tour, pair_up }
+import shapes/untangle { Point, closed_tour, pair_up, route_lengths }
 
 fn at(x: Int, y: Int) -> Point { Point { x, y } }
 
@@ -12,6 +12,9 @@ fn main() {
   corners = [at(0, 0), at(4, 0), at(4, 4), at(0, 4)]
   tour = closed_tour(corners, start: [0, 2, 1, 3])  // Leave out `start` to have one built.
   Console.print("{tour.order} after {tour.swaps.size} swap")  // [0, 1, 2, 3] after 1 swap
+
+  lengths = route_lengths(corners, tour)  // In thousandths of a unit.
+  Console.print("{lengths.answer} long, down from {lengths.start}")  // 16000 long, down from 19314
 
   match pair_up([at(0, 0), at(0, 2)], [at(5, 2), at(5, 0)]) {
     :untangled(pairing) => for link in pairing.links {
@@ -74,6 +77,17 @@ fn main() {
 - With up to 9 points in a tour or a path, or up to 10 pairs, a built start succeeds whenever any arrangement that keeps the pins is clear. **A larger one may miss,** so `:blocked` doesn't mean that there's none. With 100 scattered points and five pins from an untangled arrangement, it missed once in 8,000 tries. Pairings are blocked much more often on crowded grids, and usually are if a pin runs far across both groups.
 - A call fails with a `PinnedRefusal`, which is the first of these that applies: `:unequal_groups(first_size, second_size)`, `:repeated_point(point)`, `:collinear_tour`, `:invalid_pins` or `:invalid_start`. Pins are invalid if no arrangement could keep them, even if links might cross. A start that doesn't keep the pins is invalid.
 
+## Lengths
+| Call | For |
+|-|-|
+| `route_lengths(points, route)` | The `Route` of any tour or path, with pins or without, even if it's blocked |
+| `pairing_lengths(first, second, pairing)` | The `Pairing` of any outcome |
+
+- Both return `Lengths { answer, start }`, which are the total length of the answer's links and that of its start. Pass the points that the answer was made from. Another number of points panics, but other points of the same number are measured as they are.
+- Each is a whole count of thousandths of a unit. It's an `i128`, since one long link can overflow an Int. The exact total is rounded once, to the nearest thousandth.
+- A tour includes the link back to its first point, and a path doesn't. Links that overlap each count in full, and a member who stands still adds nothing.
+- `answer` is never more than `start`, and they're equal if there were no swaps. They can also be equal after swaps that saved less than a thousandth.
+
 ## Speed
 These are times for random points, on one core.
 
@@ -83,6 +97,7 @@ These are times for random points, on one core.
 | A built pairing of two mingled groups of 100,000, or of a million | 0.9 s, or 14 s |
 | A built tour or path of 100,000 points with a few pins, short or long | 0.2 s, or up to 5 s |
 | A built pairing of two mingled groups of 100,000 with a few pins, short or long | 3 s, or up to 8 s |
+| Both lengths of an answer with 100,000 links, or with a million | 0.1 s, or 1 s |
 | Your own shuffled tour of 10,000 points, or of 50,000 | 0.7 s, or 23 s |
 | A pairing of two groups of 10,000 that are far apart on a slant, built or shuffled | 1.2 s, or 4.5 s |
 
@@ -96,6 +111,8 @@ The last two grow with about the square of the size. So do these, where the poin
 | Pins that are in the way of many long links. Two groups of 10,000 that are far apart, with two pins across the others | 23 s |
 | Many pins that cross each other. A shuffled tour of 10,000 points that's all pinned | 6 s |
 | Many links that overlap. A row of 10,000 that slides along itself, or of 100,000 | 3 s, or 4 minutes |
+
+A total that's contrived to be almost exactly halfway between two thousandths is measured again, more finely. With 100,000 links and a total 2^-290 from halfway, both lengths take 0.4 s.
 
 ## What's proved
 These hold at any coordinates. The claims are on the calls in untangle.stet. With pins or without:
@@ -115,10 +132,15 @@ With pins:
 - A pairing is refused exactly when the groups differ in size, a point is repeated without a pin that joins it across the groups, a pin is out of range or shares a point with another, or your start doesn't use each point once and keep the pins. The reason is the first of those that applies.
 - A tour or a path is refused for a repeated point, and then a tour for collinear points, as without pins. Otherwise your own start is accepted exactly when it uses each point once and keeps the pins. Whether pins are rightly called invalid is only tested, and so is that a start gets built for valid ones.
 
-core/touching.stet defines touching, core/lengths.stet length and core/history.stet a list of swaps, each without calling the code that's judged.
+Of lengths, for the answer of any call:
+- Each is the total of just that arrangement's links, each counted once, rounded to the nearest thousandth.
+- The answer's is never more than its start's, and they're equal if there were no swaps. That's claimed in proved.stet.
+
+core/touching.stet defines touching, core/lengths.stet length, core/totals.stet a rounded total and core/history.stet a list of swaps, each without calling the code that's judged.
 
 ## Where the proofs stop
-- They have only integers. So touching means meeting at some fraction of each link, and a swap is shorter if it saves more than rounding each length to 2^-1024 could account for. That these imply the same of real numbers is ordinary mathematics, which the prover doesn't check.
+- They have only integers. So touching means meeting at some fraction of each link, and a swap is shorter if it saves more than rounding each length to 2^-1024 could account for. A total rounds to a thousandth if a bound below it and one above it both do. That these imply the same of real numbers is ordinary mathematics, which the prover doesn't check.
+- The two calls for lengths aren't proved to end. They do because a sum of square roots is never exactly halfway between two thousandths, which is ordinary mathematics too. Their square roots come from a library function that isn't proved, so each is checked as it's taken, and a wrong one would panic. So does passing the wrong number of points.
 - Nothing is proved about how good a built start is. That it uses each point once and keeps the pins is checked on every call, which would otherwise panic, or refuse a route's pins. The first check also covers the order in which the points are indexed, even with your own start.
 - The code that builds a pairing's start (core/halving.stet and core/detours.stet), or any start around pins, isn't proved free of panics. Its indexes and arithmetic are checked as it runs. Each call's `never panics` claim lists those functions.
 - They rely on Stet's libraries, and say nothing of time, memory or stack depth.
@@ -132,4 +154,4 @@ core/touching.stet defines touching, core/lengths.stet length and core/history.s
 - Each `Overlap` is exactly one stretch, no link is listed twice, and the lists are in the first group's order.
 - A start that's already untangled comes back with no swaps, and a tour begins where its start does.
 
-The tests also judge whole answers by a separate, plain model of the geometry, on crowded grids and at the limits of Int. Scripts run each call on 100,000 points, with pins and without, time routes through points on lines against scattered ones, and run the examples above in a project of their own.
+The tests also judge whole answers by a separate, plain model of the geometry, on crowded grids and at the limits of Int. Scripts run each call on 100,000 points, with pins and without, time asking for lengths, time routes through points on lines against scattered ones, and run the examples above in a project of their own.

@@ -22,7 +22,7 @@ run_example() {
   if grep '^Proved' ../proved; then exit 1; fi
 }
 
-run_example 1 '[0, 1, 2, 3] after 1 swap\n0 goes to 1\n1 goes to 0\n'
+run_example 1 '[0, 1, 2, 3] after 1 swap\n16000 long, down from 19314\n0 goes to 1\n1 goes to 0\n'
 run_example 2 '[0, 3, 2, 1]\n[2, 1, 0]\n'
 
 # A program without pins may name every refusal that there was before them, and has to build.
