@@ -118,19 +118,20 @@ A total that's contrived to be almost exactly halfway between two thousandths is
 These hold at any coordinates. The claims are on the calls in untangle.stet. With pins or without:
 - A tour or a path has each point exactly once, and its links join each point to the next.
 - A pairing links each point of the first group to a different point of the second, and leaves none out.
-- No two links cross, touch or overlap in a success, which a tour or a path without pins always is. They can only share a point that's an end of both, and none passes through a member who stands still.
+- In a success, no two links cross, touch or overlap, except at a point that's an end of both. None passes through a member who stands still.
+- Without pins, a tour or a path that isn't refused is always a success.
 - A pairing is only `:overlapping` if some of its links do overlap. Any two that touch then run the same way along one line, and are listed in the same `Overlap`. Every link that's listed touches another in its list.
-- `start` uses each point once, and is yours if you gave one. Applied to it in order, the swaps give `links`. Each removes one or two links that are there, and adds as many that aren't.
+- `start` uses each point once, and is yours if you gave one. Applied to it in order, the swaps give `links`. Each swap replaces one or two links with as many new ones.
 - Every swap makes the total length strictly shorter.
 - A call without pins is refused exactly when the groups differ in size, a point is repeated, a tour's points are all on one line (as fewer than three always are), or your start doesn't use each point once. The reason is the first of those that applies, and a point that it names really is repeated.
 - Every call ends, and none overflows or panics, apart from what's listed under "Where the proofs stop".
 
 With pins:
 - Every answer and its `start` have every pinned link and end, and no swap removes a pinned link.
-- A `:blocked` answer lists exactly the links that touch another, in order, and there are some. Two unpinned links only touch by overlapping along a line.
+- A `:blocked` answer has at least one contact, and lists exactly the links that touch another, in order. Two unpinned links only touch by overlapping along a line.
 - A pairing is `:blocked` exactly when a pinned link touches another link.
 - A pairing is refused exactly when the groups differ in size, a point is repeated without a pin that joins it across the groups, a pin is out of range or shares a point with another, or your start doesn't use each point once and keep the pins. The reason is the first of those that applies.
-- A tour or a path is refused for a repeated point, and then a tour for collinear points, as without pins. Otherwise your own start is accepted exactly when it uses each point once and keeps the pins. Whether pins are rightly called invalid is only tested, and so is that a start gets built for valid ones.
+- A tour or a path is refused for repeated or collinear points just as it is without pins. Otherwise your own start is accepted exactly when it uses each point once and keeps the pins. Without such a start, it's only tested that `:invalid_pins` is given for just the pins that no order could keep.
 
 Of lengths, for the answer of any call:
 - Each is the total of just that arrangement's links, each counted once, rounded to the nearest thousandth.
@@ -139,11 +140,12 @@ Of lengths, for the answer of any call:
 core/touching.stet defines touching, core/lengths.stet length, core/totals.stet a rounded total and core/history.stet a list of swaps, each without calling the code that's judged.
 
 ## Where the proofs stop
-- They have only integers. So touching means meeting at some fraction of each link, and a swap is shorter if it saves more than rounding each length to 2^-1024 could account for. A total rounds to a thousandth if a bound below it and one above it both do. That these imply the same of real numbers is ordinary mathematics, which the prover doesn't check.
+- The prover has only integers, so the claims use exact fractions for where links meet, and bounds above and below for lengths. That the rules then hold of real numbers is ordinary mathematics, which it doesn't check.
 - The two calls for lengths aren't proved to end. They do because a sum of square roots is never exactly halfway between two thousandths, which is ordinary mathematics too. Their square roots come from a library function that isn't proved, so each is checked as it's taken, and a wrong one would panic. So does passing the wrong number of points.
-- Nothing is proved about how good a built start is. That it uses each point once and keeps the pins is checked on every call, which would otherwise panic, or refuse a route's pins. The first check also covers the order in which the points are indexed, even with your own start.
+- It isn't proved that a clear arrangement is found whenever there is one. So `:overlapping` and `:blocked` are true of the answer that you got, but another might be clear.
+- That a built start uses each point once and keeps the pins is checked on every call. If it didn't, the call would panic, or a tour or a path would be refused with `:invalid_pins`. Even with your own start, the package sorts the points for its search, and would panic if that lost one.
 - The code that builds a pairing's start (core/halving.stet and core/detours.stet), or any start around pins, isn't proved free of panics. Its indexes and arithmetic are checked as it runs. Each call's `never panics` claim lists those functions.
-- They rely on Stet's libraries, and say nothing of time, memory or stack depth.
+- The proofs rely on Stet's libraries, and say nothing of time, memory or stack depth.
 
 ## What's only tested
 - A built pairing of up to 10 pairs has an overlap only if every pairing of its points has one. That's compared with a search of them all.
