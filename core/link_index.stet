@@ -79,7 +79,8 @@ internal fn LinkIndex.add(edit self, link: Link) {
 
   (leaf, stored) = @place_for(link)
   @leaves[leaf].push_unique(stored)
-  refit(edit @nodes, @leaves.size + leaf, bounds_of(@points, @leaves[leaf]))
+  node = @leaves.size + leaf
+  refit(edit @nodes, node, union(@nodes[node], Bounds.of(segment_of(stored, @points))))
 }
 
 // Returns false if the link wasn't there. Its direction doesn't matter.

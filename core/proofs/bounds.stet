@@ -13,6 +13,21 @@ proof fn touching_is_near(a: Segment, b: Segment) {
   }
 }
 
+// The line of any slope through the place where two segments touch has a height that both span.
+proof fn touching_shares_a_height(a: Segment, b: Segment, slope: Slope) {
+  spec a_from = height_at(slope, a.from)
+  spec a_to = height_at(slope, a.to)
+  spec b_from = height_at(slope, b.from)
+  spec b_to = height_at(slope, b.to)
+  claim if touch(a, b) { have_common_value(a_from, a_to, b_from, b_to) }
+
+  prove every place: Place {
+    if touch_at(a, b, place) { have_common_value(a_from, a_to, b_from, b_to) }
+  } by {
+    ranges_meet(a_from, a_to, place.s, b_from, b_to, place.t, place.n)
+  }
+}
+
 spec fn are_near(a: Segment, b: Segment) -> Bool {
   from = signed_area(a.from, a.to, b.from)
   to = signed_area(a.from, a.to, b.to)
