@@ -1,4 +1,5 @@
-import ../untangle { Link, Overlap, Pairing, Point, Swap, pair_up }
+import random
+import ../untangle { Link, Overlap, Pairing, Point, Swap, pair_up, pairing_lengths }
 import ./model { at }
 import ./rules { all_orders, can_be_paired_clearly, expect_good_pairing, indexes, scatter }
 
@@ -86,6 +87,23 @@ test "a formation that shifts aside keeps its shape" {
   for each in pairing.links {
     expect second[each.to] == at(first[each.from].x + 20, first[each.from].y + 7)
   }
+}
+
+// Each usual length is that of plain halving, with no cut turned and no link rerouted.
+test "a built pairing of mingled groups is within 5% of its usual length" {
+  (width, height, usual) = each(
+    (1_000_000, 1_000_000, 117_467_285_247),
+    (10_000_000, 100_000, 457_023_665_016),
+    (300, 300, 33_143_188),
+  )
+  var rng = random.new(1), points = Set<Point>()
+  while points.size < 10_000 { points.add(at(rng.below(width), rng.below(height))) }
+  (first, second) = (points.keys()[..5_000], points.keys()[5_000..])
+  length = match pair_up(first, second) {
+    :untangled(found) | :overlapping(found, _) => pairing_lengths(first, second, found).answer
+  }
+
+  expect 95 * usual <= 100 * length <= 105 * usual
 }
 
 test "a small pairing that's built has an overlap only if every pairing of its points has one" {
