@@ -2,8 +2,16 @@
 // direction, and pairing the halves on each side among themselves. It's only a start, and swaps
 // have the last word, so floats will do here.
 
+import math { pi }
 import sorted
 import ./geometry { Point }
+
+// By chance, the halfway lines of two groups of n that are spread alike have about √n points
+// between them. More than this many times that shows that the groups are spread differently.
+const chance_gaps = 4.0
+
+// Each turn is half as large as the last, so more would be lost in a float's rounding.
+const most_turns = 50
 
 data Spot { index: Size, x: F64, y: F64 }
 
@@ -34,13 +42,50 @@ fn line_up(edit first: [Spot], edit second: [Spot]) {
   if first.size < 2 { return }
 
   (run, rise) = cut_direction(first, second)
+  gap = cut(edit first, edit second, run, rise)
+
+  // Links would cross a wide gap, and take far more swaps than there are points. Closing a narrow
+  // one too would give mingled groups links that are twice as long.
+  if is_wide(gap, first.size) { close_gap(edit first, edit second, run, rise, gap) }
   half = first.size / 2
-  sorted.select_nth(edit first, half, (a, b) => place(a, run, rise) < place(b, run, rise))
-  sorted.select_nth(edit second, half, (a, b) => place(a, run, rise) < place(b, run, rise))
 
   // allow(deep-input): each call has half as many points.
   line_up(edit first[..half], edit second[..half])
   line_up(edit first[half..], edit second[half..])
+}
+
+// Cuts each group in half by a line in this direction. Returns how many points are in the gap
+// between the two lines, which is negative if the first group's line comes first.
+fn cut(edit first: [Spot], edit second: [Spot], run: F64, rise: F64) -> Int {
+  require 0 < first.size, first.size == second.size
+
+  half = first.size / 2
+  sorted.select_nth(edit first, half, (a, b) => place(a, run, rise) < place(b, run, rise))
+  sorted.select_nth(edit second, half, (a, b) => place(a, run, rise) < place(b, run, rise))
+  (first_line, second_line) = (across(first[half], run, rise), across(second[half], run, rise))
+  first[..half].count(spot => second_line < across(spot, run, rise))
+    - second[..half].count(spot => first_line < across(spot, run, rise))
+}
+
+fn is_wide(gap: Int, group_size: Size) -> Bool {
+  F64(gap).abs() > chance_gaps * F64(group_size).sqrt()
+}
+
+// Turns a cut until one line halves both groups. Half a turn would exchange the two lines, so they
+// meet somewhere on the way.
+fn close_gap(edit first: [Spot], edit second: [Spot], run: F64, rise: F64, first_gap: Int) {
+  require 0 < first.size, first.size == second.size
+
+  var angle = rise.atan2(run), turn = pi, gap = first_gap
+  for _ in 0..most_turns {
+    turn /= 2.0
+    angle += if (gap > 0) == (first_gap > 0) { turn } else { -turn }
+    gap = cut(edit first, edit second, angle.cos(), angle.sin())
+    if gap == 0 { return }
+  }
+
+  // Where many points are in line, the two lines can pass each other with the gap still wide.
+  if is_wide(gap, first.size) { _ = cut(edit first, edit second, run, rise) }
 }
 
 // Groups that are apart are cut along the line through their centers, which their links then don't
@@ -67,5 +112,7 @@ fn extent(group: [Spot], coordinate: fn(Spot) -> F64) -> F64 {
 // Orders spots across the given direction. Ties are broken by position, so that both groups are
 // divided the same way.
 fn place(spot: Spot, run: F64, rise: F64) -> (F64, F64, F64) {
-  (spot.y * run - spot.x * rise, spot.x, spot.y)
+  (across(spot, run, rise), spot.x, spot.y)
 }
+
+fn across(spot: Spot, run: F64, rise: F64) -> F64 { spot.y * run - spot.x * rise }

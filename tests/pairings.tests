@@ -89,6 +89,17 @@ test "a formation that shifts aside keeps its shape" {
   }
 }
 
+test "groups that are spread very differently are paired, even with many points in line" {
+  (width, height) = each((300, 1), (150, 2), (50, 6))
+  first = model.grid(width, height).map(point => at(2 * point.x, 2 * point.y))
+  second = each(
+    first.map(point => at(point.y + 1, point.x)),
+    first.map(point => at(point.x + 2 * width + 1, 2 * point.y)),
+    indexes(300).map(i => at(2 * i + 1, 0)),
+  )
+  expect_good_pairing(first, second, pair_up(first, second))
+}
+
 // Each usual length is that of plain halving, with no cut turned and no link rerouted.
 test "a built pairing of mingled groups is within 5% of its usual length" {
   (width, height, usual) = each(
