@@ -6,6 +6,10 @@ import ../core/geometry { Contact, Point, Segment }
 
 pub fn at(x: Int, y: Int) -> Point { Point { x, y } }
 
+pub fn points_at(xs: [Int], ys: [Int]) -> List<Point> {
+  List.filled_by(xs.size, i => at(xs[i], ys[i]))
+}
+
 pub fn grid(width: Size, height: Size) -> List<Point> {
   List.filled_by(width * height, i => at(i % width, i / width))
 }

@@ -1,6 +1,6 @@
 import random
 import ../untangle { Link, Overlap, Pairing, Point, Swap, pair_up, pairing_lengths }
-import ./model { at }
+import ./model { at, points_at }
 import ./rules { all_orders, can_be_paired_clearly, expect_good_pairing, indexes, scatter }
 
 fn link(from: Size, to: Size) -> Link { Link { from, to } }
@@ -146,6 +146,14 @@ test "a start without overlaps is found when that takes all 10 pairs at once" {
   points = scatter(seed, 20, width, height)
   outcome = pair_up(points[..10], points[10..])
   expect_good_pairing(points[..10], points[10..], outcome)
+  expect outcome is :untangled(_)
+}
+
+test "a start without overlaps is found when that takes more than 10 pairs at once" {
+  first = points_at([1, 3, 1, 5, 2, 5, 0, 4, 2, 5, 0], [2, 0, 3, 1, 2, 0, 2, 3, 1, 2, 3])
+  second = points_at([2, 3, 3, 5, 0, 1, 3, 0, 1, 4, 2], [0, 1, 2, 3, 0, 0, 3, 1, 1, 1, 3])
+  outcome = pair_up(first, second)
+  expect_good_pairing(first, second, outcome)
   expect outcome is :untangled(_)
 }
 
