@@ -1,0 +1,36 @@
+// Two groups from one grid have many points in line, and nearly always have a clear pairing too.
+// A built start has to find one at least 9 times in 10, at any size.
+
+import random
+import ../untangle { Point, pair_up }
+
+fn pixels(edit rng: random.Rng, count: Size, side: Int) -> List<Point> {
+  var points = Set<Point>()
+  while points.size < count { points.add(Point { x: rng.below(side), y: rng.below(side) }) }
+  points.keys()
+}
+
+fn run_trial(edit rng: random.Rng, pairs: Size, side: Int, calls: Int) {
+  var successes = 0
+  for _ in 0..calls {
+    points = pixels(edit rng, 2 * pairs, side)
+    successes += Int(pair_up(points[..pairs], points[pairs..]) is :untangled(_))
+  }
+
+  Console.print("{pairs} pairs on {side} x {side}: {successes} successes in {calls}")
+  if 10 * successes < 9 * calls { panic("too many were left with an overlap") }
+}
+
+fn main() {
+  var rng = random.new(1)
+  for _ in 0..10 {
+    pairs = 11 + rng.below(500)
+
+    // Between 5% and 20% of the grid is taken.
+    run_trial(edit rng, pairs, side: (pairs * (10 + rng.below(31))).isqrt(), calls: 100)
+  }
+
+  run_trial(edit rng, pairs: 100, side: 30, calls: 400)
+  run_trial(edit rng, pairs: 1_000, side: 100, calls: 100)
+  run_trial(edit rng, pairs: 10_000, side: 1_000, calls: 20)
+}
