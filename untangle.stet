@@ -127,11 +127,6 @@ pub fn pinned_tour(points: [Point], pins: [Link], start: [Int]? = none) -> Route
     pinned_routes.find_clear_order,
     small_routes.complete,
     small_routes.is_clear,
-    rerouting.find_clear_order,
-    rerouting.Drawing.obstacle,
-    rerouting.Drawing.loosen,
-    rerouting.Drawing.move,
-    routes.Routes.relink,
   ]
   claim if succeeds {
     visits_each_once(route_in(result), points.size) and route_in(result).links.size == points.size
@@ -171,11 +166,6 @@ pub fn pinned_path(points: [Point], pins: PathPins, start: [Int]? = none) -> Rou
     pinned_routes.find_clear_order,
     small_routes.complete,
     small_routes.is_clear,
-    rerouting.find_clear_order,
-    rerouting.Drawing.obstacle,
-    rerouting.Drawing.loosen,
-    rerouting.Drawing.move,
-    routes.Routes.relink,
   ]
   claim if succeeds {
     visits_each_once(route_in(result), points.size)
@@ -216,11 +206,6 @@ pub fn pinned_pairing(
     detours.are_compatible,
     pinned_pairings.built,
     pinned_pairings.partners_around,
-    rerouting.find_clear_order,
-    rerouting.Drawing.obstacle,
-    rerouting.Drawing.loosen,
-    rerouting.Drawing.move,
-    pairings.Pairs.relink,
   ]
   claim if succeeds {
     pairs_each_once(:untangled(pinned_pairings.pairing_in(result)), first.size)

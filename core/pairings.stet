@@ -323,6 +323,12 @@ pub Pairs is Kind {
 }
 
 pub Pairs is Movable {
+  spec fn point_count(self, order: Permutation) -> Int { 2 * order.items.size }
+
+  spec fn could_link(self, count: Int, from: Size, to: Size) -> Bool {
+    (from < count / 2) != (to < count / 2)
+  }
+
   fn can_link(self, order: Permutation, from: Size, to: Size) -> Bool {
     (from < order.items.size) != (to < order.items.size)
   }
@@ -330,7 +336,6 @@ pub Pairs is Movable {
   fn relink(self, edit order: Permutation, link: Link, target: Size) -> Swap? {
     size = order.items.size
     i = first_end(link)
-    if i >= size or target >= 2 * size { panic("a move is among the pairing's points") }
     j = if target < size { target } else { order.position_of(target - size) }
     removed: List<Link> = [joined_link(order.items, i), joined_link(order.items, j)]
     if @pins.has(removed[1]) { return none }

@@ -23,12 +23,31 @@ const spare_loose_links = 3
 
 // A kind of arrangement whose links can be moved, even if that's longer.
 internal trait Movable {
-  // True if some arrangement of this kind links the two points.
+  // How many points the order is an arrangement of.
+  spec point_count(self, order: Permutation) -> Int
+
+  // True if some arrangement of this kind links the two points, which are among `count`.
+  spec could_link(self, count: Int, from: Size, to: Size) -> Bool
+
   can_link(self, order: Permutation, from: Size, to: Size) -> Bool
+    claim result == @could_link(@point_count(order), from, to)
 
   // Replaces one of the order's links with one from its `from` to `target`, and mends the rest.
   // Returns none if that would undo a pin, or if those two are already linked.
   relink(self, edit order: Permutation, link: Link, target: Size) -> Swap?
+    proved require is_possible(self, @point_count(order), link), target < @point_count(order)
+    claim @point_count(order) == @point_count(old order)
+    claim if result is some(swap) {
+      every each in swap.removed + swap.added { is_possible(self, @point_count(order), each) }
+    }
+}
+
+internal spec fn is_possible<K: Movable>(kind: K, count: Int, link: Link) -> Bool {
+  link.from < count
+    and link.to < count
+    and link.from != link.to
+    and kind.could_link(count, link.from, link.to)
+    and kind.could_link(count, link.to, link.from)
 }
 
 // Returns an order in which only pins are in contact, and only with each other, or none if it
@@ -40,16 +59,21 @@ internal fn find_clear_order<K: Movable>(
   take order: Permutation,
   start: [Link],
 ) -> List<Int>? {
-  proved require every link in start { is_valid(points, link) }
+  proved require kind.point_count(order) == points.size
+  proved require every link in start { is_possible(kind, points.size, link) }
 
   var drawing = Drawing { clear: LinkIndex.new(points, start), loose: Set() }
   for link in start {
+    invariant drawing.is_of(kind, points)
+
     if not pins.has(link) and drawing.obstacle(link, 0) is not none { drawing.loosen(link) }
   }
 
   // The seed is fixed, so the same input gives the same answer.
   var rng = random.new(0), fewest = drawing.loose.size
   for _ in 0..most_moves(start.size) {
+    invariant drawing.is_of(kind, points), kind.point_count(order) == points.size
+
     if drawing.loose.is_empty() { break }
     fewest = min(fewest, drawing.loose.size)
     picked = drawing.loose.key_at(rng.below(drawing.loose.size))
@@ -59,6 +83,9 @@ internal fn find_clear_order<K: Movable>(
     var target = if rng.chance(0.5) { link.to } else { Size(rng.below(points.size)) }
     if not kind.can_link(order, link.from, target) { continue }
     for _ in 0..most_turns {
+      invariant drawing.is_of(kind, points), kind.point_count(order) == points.size
+      invariant target < points.size, target != link.from
+
       obstacle = drawing.obstacle(Link { from: link.from, to: target }, rng.next()) else {
         drawing.move(kind, edit order, link, target)
         break
@@ -85,17 +112,33 @@ fn most_moves(link_count: Size) -> Int { link_count + 1_000 * min(link_count, 10
 // one goes from its lower index to its higher.
 type Drawing { clear: LinkIndex, loose: Set<Link> }
 
+spec fn Drawing.is_of<K: Movable>(self, kind: K, points: [Point]) -> Bool {
+  @clear.points == points and every link: Link {
+    if @clear.holds(link) or @loose.has(link) { is_possible(kind, points.size, link) }
+  }
+}
+
 fn Drawing.obstacle(self, link: Link, shuffle: u64) -> Link? {
+  proved require is_valid(@clear.points, link)
+  claim if result is some(other) { @clear.holds(other) }
+
   if @clear.find_contact(link, shuffle, AnyLink {}) is :accepted(other) { other } else { none }
 }
 
 fn Drawing.loosen(edit self, link: Link) {
+  proved require is_valid(@clear.points, link)
+
   _ = @clear.remove(link)
   @loose.add(upward(link))
 }
 
 // Links a loose link's `from` to a point that it can see.
 fn Drawing.move<K: Movable>(edit self, kind: K, edit order: Permutation, link: Link, target: Size) {
+  spec points = old @clear.points
+  proved require @is_of(kind, points), kind.point_count(order) == points.size
+  proved require is_possible(kind, points.size, link), target < points.size
+  claim @is_of(kind, points), kind.point_count(order) == points.size
+
   change = if target == link.to {
     Swap { removed: [link], added: [link] }
   } else {
@@ -103,10 +146,14 @@ fn Drawing.move<K: Movable>(edit self, kind: K, edit order: Permutation, link: L
   }
 
   for each in change.removed {
+    invariant @is_of(kind, points)
+
     if not @clear.remove(each) { @loose.swap_remove(upward(each)) }
   }
 
   for each in change.added {
+    invariant @is_of(kind, points)
+
     if @obstacle(each, 0) is none { @clear.add(each) } else { @loose.add(upward(each)) }
   }
 }

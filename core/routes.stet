@@ -345,11 +345,12 @@ fn links_around(shape: Shape, order: Permutation, stretch: Stretch) -> List<Link
 }
 
 pub Routes is Movable {
+  spec fn point_count(self, order: Permutation) -> Int { order.items.size }
+  spec fn could_link(self, _count: Int, from: Size, to: Size) -> Bool { from != to }
   fn can_link(self, _order: Permutation, from: Size, to: Size) -> Bool { from != to }
 
   fn relink(self, edit order: Permutation, link: Link, target: Size) -> Swap? {
     size = order.items.size
-    if max(max(link.from, link.to), target) >= size { panic("a move is among the route's points") }
     own = position_of(order, link)
     at = order.position_of(target)
 
