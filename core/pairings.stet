@@ -21,6 +21,13 @@ import ./rerouting { Movable }
 import ./swapping { Kind, clash, has, is_settled, is_stuck, stay_stuck }
 import ./touching { touch }
 
+// Rerouting may make a pairing this much longer. Built pairings are to stay within 5% of their
+// usual length, and turning a start's cuts can add about 1%.
+const most_growth = 1.04
+
+// Rerouting is random, so an answer that's too long is usually followed by a shorter one.
+const rerouting_tries = 4
+
 // In every link here, `from` is an index in the first group and `to` is one in the second.
 pub data Pairing {
   // The link of each point in the first group, in that group's order.
@@ -152,13 +159,59 @@ pub fn connect(first: [Point], second: [Point], start: [Int]?) -> PairingOutcome
     return untangle_from(points, partners)
   }
 
-  outcome = untangle_from(points, Permutation.built(halving.partners(first, second), first.size))
-  :overlapping(pairing, _) = outcome else return outcome
+  size = first.size
+  var outcome = untangle_from(points, Permutation.built(halving.partners(first, second), size))
+  :overlapping(first_try, _) = outcome else return outcome
 
   // The start was ours to choose, so look for a better one.
-  stuck_at = joined_links(pairing.links.map(link => link.to))
-  better = detours.avoid_overlaps(points, stuck_at, Pins.new()) else return outcome
-  untangle_from(points, Permutation.built(better, first.size))
+  stuck_at = joined_links(first_try.links.map(link => link.to))
+  if detours.avoid_overlaps(points, stuck_at, Pins.new()) is some(better) {
+    outcome = untangle_from(points, Permutation.built(better, size))
+  }
+
+  // In a small pairing, the detours missed nothing.
+  if size <= detours.patch_size { return outcome }
+  :overlapping(pairing, _) = outcome else return outcome
+  stuck = Permutation.built(pairing.links.map(link => Int(link.to)), size)
+  untangle_from(points, reroute(points, stuck) else return outcome)
+}
+
+// Returns partners that leave no overlap and aren't much longer, or none if it finds none.
+fn reroute(points: [Point], stuck: Permutation) -> Permutation? {
+  proved require points.size == 2 * stuck.items.size
+  claim if result is some(clear) { clear.items.size == stuck.items.size }
+
+  kind = Pairs { pins: Pins.new() }
+  stuck_at = joined_links(stuck.items)
+  longest = rough_length(points, stuck_at) * most_growth
+  for seed in 0..rerouting_tries {
+    // Many formations can't be cleared, such as a block that marches along its rows.
+    found = try rerouting.find_clear_order(
+      kind,
+      kind.pins,
+      points,
+      copy stuck,
+      stuck_at,
+      seed,
+      gives_up_early: true,
+    )
+    clear = Permutation.built(found, stuck.items.size)
+    if rough_length(points, joined_links(clear.items)) <= longest { return clear }
+  }
+
+  none
+}
+
+fn rough_length(points: [Point], joined: [Link]) -> F64 {
+  proved require every link in joined { is_valid(points, link) }
+
+  var total = 0.0
+  for link in joined {
+    (from, to) = (points[link.from], points[link.to])
+    total += F64(i128(to.x) - from.x).hypot(F64(i128(to.y) - from.y))
+  }
+
+  total
 }
 
 fn untangle_from(points: [Point], take partners: Permutation) -> PairingOutcome {

@@ -8,8 +8,8 @@ import ./geometry { Point }
 import ./halving
 import ./links { Link, are_untangled, links_touch }
 import ./pairings {
-  Overlap, Pairing, Pairs, find_overlaps, is_explained, joined_links, pairs_each_once, reports_all,
-  run_together, swap_from,
+  Overlap, Pairing, PairingOutcome, Pairs, find_overlaps, is_explained, joined_links,
+  pairs_each_once, reports_all, run_together, swap_from,
 }
 import ./permutation { Permutation, is_bad_start }
 import ./pins { Pins }
@@ -159,6 +159,13 @@ fn untangle_built(kind: Pairs, points: [Point], pins: [Link]) -> PinnedPairingOu
   claim is_answer(points[..points.size / 2], points[points.size / 2..], pins, result)
 
   size = points.size / 2
+  if pins.is_empty() and without_pins(points[..size], points[size..]) is some(plain) {
+    return match plain {
+      :untangled(pairing) => :untangled(pairing)
+      :overlapping(pairing, overlaps) => :overlapping(pairing, overlaps)
+    }
+  }
+
   first_try = built(partners_around(points[..size], points[size..], pins), size, pins)
   var outcome = untangle_from(kind, points, pins, first_try)
   if outcome is :untangled(_) { return outcome }
@@ -166,13 +173,18 @@ fn untangle_built(kind: Pairs, points: [Point], pins: [Link]) -> PinnedPairingOu
     outcome = untangle_from(kind, points, pins, built(better, size, pins))
   }
 
-  // Without pins, the answer has to be pair_up's. In a small pairing, the detours missed nothing.
-  if outcome is :untangled(_) or pins.is_empty() or size <= detours.patch_size { return outcome }
+  // In a small pairing, the detours missed nothing.
+  if outcome is :untangled(_) or size <= detours.patch_size { return outcome }
   partners = built(partners_in(outcome).map(to => Int(to)), size, pins)
   stuck_at = joined_links(partners.items)
   clear =
     rerouting.find_clear_order(kind, kind.pins, points, partners, stuck_at) else return outcome
   untangle_from(kind, points, pins, built(clear, size, pins))
+}
+
+// Returns pair_up's answer with a built start, or none if it refuses because somebody stands still.
+fn without_pins(first: [Point], second: [Point]) -> PairingOutcome? {
+  pairings.connect(first, second, none) catch _ { return none }
 }
 
 fn partners_in(outcome: PinnedPairingOutcome) -> List<Size> {

@@ -1,5 +1,5 @@
-// Moves links out of the way of pinned ones, in an arrangement that's too large to search in full.
-// That may be longer, so it's only used to choose a start.
+// Moves links out of overlaps and out of the way of pinned ones, in an arrangement that's too large
+// to search in full. That may be longer, so it's only used to choose a start.
 //
 // Links that are in the way are set aside as loose, and the rest are clear of each other. A move
 // links one end of a loose link to a point that it can see. That point has to let go of a link, and
@@ -58,6 +58,8 @@ internal fn find_clear_order<K: Movable>(
   points: [Point],
   take order: Permutation,
   start: [Link],
+  seed: Int = 0,
+  gives_up_early: Bool = false,
 ) -> List<Int>? {
   proved require kind.point_count(order) == points.size
   proved require every link in start { is_possible(kind, points.size, link) }
@@ -69,13 +71,14 @@ internal fn find_clear_order<K: Movable>(
     if not pins.has(link) and drawing.obstacle(link, 0) is not none { drawing.loosen(link) }
   }
 
-  // The seed is fixed, so the same input gives the same answer.
-  var rng = random.new(0), fewest = drawing.loose.size
-  for _ in 0..most_moves(start.size) {
+  // No seed is left to chance, so the same input gives the same answer.
+  var rng = random.new(seed), fewest = drawing.loose.size, fewest_since = 0
+  for move in 0..most_moves(start.size) {
     invariant drawing.is_of(kind, points), kind.point_count(order) == points.size
 
     if drawing.loose.is_empty() { break }
-    fewest = min(fewest, drawing.loose.size)
+    if drawing.loose.size < fewest { (fewest, fewest_since) = (drawing.loose.size, move) }
+    if gives_up_early and move - fewest_since > most_idle_moves(fewest) { break }
     picked = drawing.loose.key_at(rng.below(drawing.loose.size))
     link = if rng.chance(0.5) { picked } else { picked.reversed() }
 
@@ -107,6 +110,13 @@ internal fn find_clear_order<K: Movable>(
 // There may be no clear arrangement, so the search gives up after this many. That's a fraction of a
 // second for 100 links, and a few seconds for 100,000.
 fn most_moves(link_count: Size) -> Int { link_count + 1_000 * min(link_count, 100) }
+
+// How long to go on without progress, if it's to give up early. The last loose link or two may just
+// be hard to clear, but when many are stuck, that's nearly always for good.
+fn most_idle_moves(loose_count: Size) -> Int {
+  count = max(loose_count, 1)
+  max(100_000 / count / count, 1_000)
+}
 
 // Every link of the arrangement is in one of these. Pinned ones are always in `clear`, and a loose
 // one goes from its lower index to its higher.

@@ -21,7 +21,23 @@ fn run_trial(edit rng: random.Rng, pairs: Size, side: Int, calls: Int) {
   if 10 * successes < 9 * calls { panic("too many were left with an overlap") }
 }
 
+// A block that marches along its rows has no clear pairing, and mustn't be searched for long. These
+// calls take under a second, and would take half a minute if each search ran to its end.
+fn time_marching() {
+  block = List.filled_by(100, i => Point { x: i % 10, y: i / 10 })
+  began = Clock.monotonic()
+  for distance in 10..110 {
+    moved = block.map(point => Point { x: point.x + distance, y: point.y })
+    if pair_up(block, moved) is :untangled(_) { panic("a marching block was cleared") }
+  }
+
+  taken = Clock.monotonic() - began
+  Console.print("100 marching blocks: {taken}")
+  if taken > 10s { panic("it took too long") }
+}
+
 fn main() {
+  time_marching()
   var rng = random.new(1)
   for _ in 0..10 {
     pairs = 11 + rng.below(500)
