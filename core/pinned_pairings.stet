@@ -40,6 +40,10 @@ pub spec fn keeps_pins(pairing: Pairing, pins: [Link]) -> Bool {
   }
 }
 
+pub spec fn has_all(pairing: Pairing, pins: [Link]) -> Bool {
+  every pin in pins { pairing.links.has(pin) }
+}
+
 // True if the outcome is the right case for its contacts, and reports just those.
 pub spec fn is_reported(
   first: [Point],
@@ -132,17 +136,21 @@ pub fn connect(first: [Point], second: [Point], pins: [Link], start: [Int]?) -> 
 
   claim if succeeds { is_accepted(first, second, pins, start) }
   claim if fails reason { is_refused_for(reason, first, second, pins, start) }
+  claim if start is none
+      and pairings.connect(first, second, none) returns :untangled(own)
+      and has_all(own, pins) {
+    succeeds and result is :untangled(_)
+  }
 
   if first.size != second.size { fail :unequal_groups(first.size, second.size) }
   if find_unpinned_repeat(first, second, pins) is some(point) { fail :repeated_point(point) }
   if not can_be_kept(pins, first.size) { fail :invalid_pins }
 
-  points = first + second
   kind = Pairs { pins: joined_pins(pins, first.size) }
-  given = start else return untangle_built(kind, points, pins)
+  given = start else return untangle_built(kind, first, second, pins)
   partners = Permutation.of(given, first.size) else fail PinnedRefusal.invalid_start
   if not keeps(partners, pins) { fail :invalid_start }
-  untangle_from(kind, points, pins, partners)
+  untangle_from(kind, first + second, pins, partners)
 }
 
 // The pins as links in the two groups' joined list.
@@ -153,19 +161,47 @@ fn joined_pins(pins: [Link], group_size: Size) -> Pins {
   Pins.new(pins.map(pin => Link { from: pin.from, to: group_size + pin.to }))
 }
 
-// Builds a start, and looks for a better one if that leaves a contact.
-fn untangle_built(kind: Pairs, points: [Point], pins: [Link]) -> PinnedPairingOutcome {
-  proved require is_prepared(kind, points, pins)
-  claim is_answer(points[..points.size / 2], points[points.size / 2..], pins, result)
+// Builds a start around the pins. If that fails, the answer without pins may still keep them all.
+fn untangle_built(
+  kind: Pairs,
+  first: [Point],
+  second: [Point],
+  pins: [Link],
+) -> PinnedPairingOutcome {
+  proved require first.size == second.size, is_prepared(kind, first + second, pins)
+  claim is_answer(first, second, pins, result)
+  claim if pairings.connect(first, second, none) returns :untangled(own) and has_all(own, pins) {
+    result is :untangled(_)
+  }
 
-  size = points.size / 2
-  if pins.is_empty() and without_pins(points[..size], points[size..]) is some(plain) {
+  if pins.is_empty() and without_pins(first, second) is some(plain) {
     return match plain {
       :untangled(pairing) => :untangled(pairing)
       :overlapping(pairing, overlaps) => :overlapping(pairing, overlaps)
     }
   }
 
+  outcome = untangle_around(kind, first + second, pins)
+  if outcome is not :untangled(_)
+      and without_pins(first, second) is some(:untangled(own))
+      and pins.all(pin => own.links.get(pin.from) == pin) {
+    // Its own start needn't have kept the pins, so it's given as a start that needs no swaps.
+    return :untangled(Pairing {
+      links: own.links,
+      start: own.links.map(link => link.to),
+      swaps: [],
+    })
+  }
+
+  outcome
+}
+
+// Builds a start, and looks for a better one if that leaves a contact.
+fn untangle_around(kind: Pairs, points: [Point], pins: [Link]) -> PinnedPairingOutcome {
+  proved require is_prepared(kind, points, pins)
+  claim is_answer(points[..points.size / 2], points[points.size / 2..], pins, result)
+
+  size = points.size / 2
   first_try = built(partners_around(points[..size], points[size..], pins), size, pins)
   var outcome = untangle_from(kind, points, pins, first_try)
   if outcome is :untangled(_) { return outcome }

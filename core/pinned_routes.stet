@@ -31,11 +31,15 @@ pub spec fn route_in(outcome: RouteOutcome) -> Route {
 
 // True if the route and its start both keep the pins, and no swap removes a pinned link.
 pub spec fn keeps_pins(shape: Shape, route: Route, pins: PathPins) -> Bool {
-  order_keeps(shape, route.order.map(point => Int(point)), pins)
+  has_all(shape, route, pins)
     and order_keeps(shape, route.start.map(point => Int(point)), pins)
     and every swap in route.swaps {
       every link in swap.removed { not is_among(pins.links, link) }
     }
+}
+
+pub spec fn has_all(shape: Shape, route: Route, pins: PathPins) -> Bool {
+  order_keeps(shape, route.order.map(point => Int(point)), pins)
 }
 
 pub spec fn order_keeps(shape: Shape, order: [Int], pins: PathPins) -> Bool {
@@ -117,6 +121,12 @@ pub fn connect(shape: Shape, points: [Point], pins: PathPins, start: [Int]?) -> 
   }
 
   claim if fails reason { is_refused_for(reason, shape, points, pins, start) }
+  claim if succeeds
+      and start is none
+      and routes.connect(shape, points, none) returns own
+      and has_all(shape, own, pins) {
+    result is :untangled(_)
+  }
 
   if find_repeat(points) is some(point) { fail :repeated_point(point) }
   if shape == :closed and are_collinear(points) { fail :collinear_tour }
@@ -128,12 +138,37 @@ pub fn connect(shape: Shape, points: [Point], pins: PathPins, start: [Int]?) -> 
 
   first_try = build_start(kind, points) else fail PinnedRefusal.invalid_pins
   if start is not none { fail :invalid_start }
-  outcome = untangle_from(kind, points, pins, first_try)
+  var outcome = untangle_from(kind, points, pins, first_try)
   :blocked(route, _) = outcome else return outcome
 
   // The start was ours to choose, so look for a better one.
-  better = find_clear_order(kind, points, route) else return outcome
-  untangle_from(kind, points, pins, built(kind, better, points.size))
+  if find_clear_order(kind, points, route) is some(better) {
+    outcome = untangle_from(kind, points, pins, built(kind, better, points.size))
+  }
+
+  if outcome is :blocked(_, _) and plain_route_with(kind, points, pins) is some(own) {
+    return :untangled(own)
+  }
+
+  outcome
+}
+
+// Returns the route that's built without pins, if it happens to keep them all.
+fn plain_route_with(kind: Routes, points: [Point], pins: PathPins) -> Route? {
+  proved require has_just(kind, pins)
+  claim if result is some(route) { is_answer(kind.shape, points, pins, :untangled(route)) }
+  claim if routes.connect(kind.shape, points, none) returns plain
+      and has_all(kind.shape, plain, pins) {
+    result is not none
+  }
+
+  own = routes.connect(kind.shape, points, none) catch _ { return none }
+  order = Permutation.built(own.order.map(point => Int(point)), points.size)
+  proof keeping_agrees(kind, pins, order)
+  if not kind.is_kept_by(order) { return none }
+
+  // Its own start needn't have kept the pins, so it's given as a start that needs no swaps.
+  Route { order: own.order, links: own.links, start: own.order, swaps: [] }
 }
 
 fn find_clear_order(kind: Routes, points: [Point], blocked: Route) -> List<Int>? {
