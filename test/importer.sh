@@ -11,12 +11,18 @@ stet new user tool empty >/dev/null
 cd user
 stet add "$package" shapes/untangle >/dev/null
 
+expect_no_warning() {
+  stet check >../checked 2>&1 || { cat ../checked; exit 1; }
+  if grep -i 'warning' ../checked; then exit 1; fi
+}
+
 # Runs the README's nth example, and expects it to print the given lines.
 run_example() {
   awk -v wanted="$1" '/^```/ { inside = /stet/ && ++seen == wanted; next } inside' \
     "$package/README.md" >src/main.stet
   stet run src/main.stet >../printed
   printf "$2" | diff - ../printed
+  expect_no_warning
 
   stet prove >../proved 2>&1 || { cat ../proved; exit 1; }
   if grep '^Proved' ../proved; then exit 1; fi
