@@ -46,3 +46,28 @@ fn main() {
 END
 stet run src/main.stet >../printed
 echo collinear | diff - ../printed
+
+# No call may leave its caller with a warning, so this program has to make every one.
+cat >src/main.stet <<'END'
+import shapes/untangle { PathPins, Point }
+
+fn main() {
+  first = List.filled_by(3 + Env.args().size, i => Point { x: i, y: i * i })
+  second = first.map(point => Point { x: point.x, y: -1 })
+  var routes = List<untangle.Route>(), pairings = List<untangle.Pairing>()
+  routes.push(untangle.closed_tour(first))
+  routes.push(untangle.open_path(first))
+  if untangle.pinned_tour(first, []) is :untangled(route) { routes.push(route) }
+  if untangle.pinned_path(first, PathPins {}) is :untangled(route) { routes.push(route) }
+  if untangle.pair_up(first, second) is :untangled(pairing) { pairings.push(pairing) }
+  if untangle.pinned_pairing(first, second, []) is :untangled(pairing) { pairings.push(pairing) }
+  for route in routes { Console.print("{untangle.route_lengths(first, route).answer}") }
+  for pairing in pairings {
+    Console.print("{untangle.pairing_lengths(first, second, pairing).answer}")
+  }
+}
+END
+for call in $(sed -n 's/^pub fn \([a-z_]*\).*/\1/p' "$package/untangle.stet"); do
+  grep -q "untangle\.$call(" src/main.stet || { echo "nothing calls $call"; exit 1; }
+done
+expect_no_warning
