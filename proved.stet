@@ -114,3 +114,18 @@ pub proof fn no_pairing_is_longer_than_its_start(
 spec fn is_no_longer(found: Lengths, swaps: [Swap]) -> Bool {
   found.answer <= found.start and (swaps.size > 0 or found.answer == found.start)
 }
+
+// Asking for lengths only panics over the points if the answer doesn't fit them.
+pub fn measure_fitting_route(points: [Point], route: Route) -> Lengths {
+  require measuring.route_fits(points, route)
+  claim never panics except ["deep recursion", measuring.square_root]
+
+  route_lengths(points, route)
+}
+
+pub fn measure_fitting_pairing(first: [Point], second: [Point], pairing: Pairing) -> Lengths {
+  require measuring.pairing_fits(first, second, pairing)
+  claim never panics except ["deep recursion", measuring.square_root]
+
+  pairing_lengths(first, second, pairing)
+}

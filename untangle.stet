@@ -235,18 +235,25 @@ pub fn pinned_pairing(
 // Returns the total length of a tour's or a path's links, and that of its start, each to the
 // nearest thousandth. Pass the points that it was made from.
 pub fn route_lengths(points: [Point], route: Route) -> Lengths uses nothing {
-  require measuring.route_fits(points, route)
-  claim never panics except ["deep recursion", measuring.square_root]
+  claim never panics except ["deep recursion", measuring.square_root, wrong_points]
+  claim measuring.route_fits(points, route)
   claim measuring.are_of_route(result, points, route)
 
+  if not measuring.route_fits(points, route) { wrong_points() }
   measuring.of_route(points, route)
 }
 
 // Like `route_lengths`, for a pairing and the two groups that it was made from.
 pub fn pairing_lengths(first: [Point], second: [Point], pairing: Pairing) -> Lengths uses nothing {
-  require measuring.pairing_fits(first, second, pairing)
-  claim never panics except ["deep recursion", measuring.square_root]
+  claim never panics except ["deep recursion", measuring.square_root, wrong_points]
+  claim measuring.pairing_fits(first, second, pairing)
   claim measuring.are_of_pairing(result, first + second, pairing)
 
+  if not measuring.pairing_fits(first, second, pairing) { wrong_points() }
   measuring.of_pairing(first, second, pairing)
+}
+
+// This stands in for a `require`, which would give every caller a slow-guard warning.
+fn wrong_points() -> never {
+  panic("these aren't the points that the answer was made from")
 }
