@@ -1,7 +1,7 @@
 # Notes
 
 ## Open questions
-None.
+- Should a built pairing be allowed to grow by more than 5% if that removes its overlaps? It's taken that it shouldn't, on any one call, so such a call stays overlapping. That's rare on square grids. But 100 pairs on a 100 × 5 strip succeed 14 times in 100, and would about half the time with no limit. The limit is `most_growth` in core/pairings.stet.
 
 ## Rules that must always hold
 1. A tour or a path visits every point exactly once.
@@ -15,6 +15,8 @@ None.
 9. No answer is wrong because of rounding or overflow, however large the coordinates are.
 10. The length of an answer, and that of its start, is the total of just that arrangement's links, each counted once. It's rounded once, to the nearest thousandth.
 11. An answer's length is never more than its start's, and the two are equal if there were no swaps.
+12. If the call with no pins and no start succeeds, and its answer keeps every pin, then the call with those pins and no start succeeds too, at any size.
+13. Making a built start quicker, or clearing more of its overlaps, leaves a pairing of mingled groups within 5% of the length that tests/pairings.tests records.
 
 ## Other rules
 - The same input always gives the same answer, and an empty set of pins gives the answer of the call without pins.
@@ -25,4 +27,7 @@ None.
 - A pin from a point of a tour or a path to itself is invalid. A pin that passes through another point is valid, and gives a blocked answer.
 - If several refusals apply, the first of these is given: unequal groups, a repeated point, a collinear tour, invalid pins, an invalid start.
 - When a built start gets stuck and a better one is found, `start` is that better one, even if it's longer, and the swaps of the first attempt aren't listed.
+- When a call with pins falls back on the answer without them, that answer is its `start`, and it has no swaps.
+- If a built pairing can't be cleared of all its overlaps, it may also list some that could have been removed.
+- No call gives the program that makes it a warning.
 - Lengths are only worked out when they're asked for, from the answer and the points that it was made from. Passing a different number of points is a caller's mistake, and panics.
