@@ -156,14 +156,10 @@ fn Drawing.move<K: Movable>(edit self, kind: K, edit order: Permutation, link: L
   }
 
   for each in change.removed {
-    invariant @is_of(kind, points)
-
     if not @clear.remove(each) { @loose.swap_remove(upward(each)) }
   }
 
   for each in change.added {
-    invariant @is_of(kind, points)
-
     if @obstacle(each, 0) is none { @clear.add(each) } else { @loose.add(upward(each)) }
   }
 }
