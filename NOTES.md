@@ -16,7 +16,7 @@
 10. The length of an answer, and that of its start, is the total of just that arrangement's links, each counted once. It's rounded once, to the nearest thousandth.
 11. An answer's length is never more than its start's, and the two are equal if there were no swaps.
 12. If the call with no pins and no start succeeds, and its answer keeps every pin, then the call with those pins and no start succeeds too, at any size.
-13. Making a built start quicker, or clearing more of its overlaps, leaves a pairing of mingled groups within 5% of the length that tests/pairings.tests records.
+13. A built pairing of mingled groups stays within 5% of its usual length, which is the one that it has if no cut is turned and no link is rerouted.
 
 ## Other rules
 - The same input always gives the same answer, and an empty set of pins gives the answer of the call without pins.

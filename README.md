@@ -40,7 +40,7 @@ demo/main.stet is a longer example, which `stet run demo/main.stet` runs.
 - Without pins, tours and paths always come out untangled. A pairing can be left with links that run the same way along one line, as when a row of points slides along itself. Each `Overlap { links }` lists the links on one such stretch. If you gave the start, or there are more than 10 pairs, another pairing of the same points may have no overlap.
 - A call fails with a `Refusal`: `:repeated_point(point)`, `:collinear_tour`, `:unequal_groups(first_size, second_size)` or `:invalid_start`.
 
-Above 10 pairs, a built pairing looks for a way around its overlaps that's at most 4% longer, and **may miss.** This is how often it succeeded with random points from a grid. Some of the other calls had no clear pairing at all.
+Above 10 pairs, a built pairing **may miss** a clear answer. It pairs a few points again around each overlap, and then reroutes the links that still overlap, unless that adds over 4% to the total length. This is how often it succeeded with random points from a grid. The other calls may have had no clear pairing at all.
 
 | Pairs | Grid | Successes |
 |-|-|-|
@@ -177,7 +177,7 @@ core/touching.stet defines touching, core/lengths.stet length, core/totals.stet 
 ## What's only tested
 - A built pairing of up to 10 pairs has an overlap only if every pairing of its points has one. That's compared with a search of them all.
 - A built pairing of random points succeeds at least 9 times in 10 on the first three grids above, and on others that are 5% to 20% full, with up to 510 pairs.
-- Built pairings of mingled groups are within 5% of the lengths that the tests record, and finding a way around overlaps never adds as much as 5%.
+- Built pairings of mingled groups are within 5% of the lengths that the tests record, and rerouting overlaps doesn't add as much as 5%.
 - With pins, a built start of up to 9 points or 10 pairs succeeds whenever any arrangement could. That's compared with a search of them all too.
 - A built start of 100 scattered points or pairs, with five pins from an untangled arrangement, succeeds at least 9 times in 10.
 - A route's pins are invalid exactly when no order keeps them. That's tried for every set of links and ends on up to 5 points.
