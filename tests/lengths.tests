@@ -83,6 +83,12 @@ test "a swap may save less than a thousandth" {
   expect pairing_lengths(first, second, pairing) == both(20_000_000)
 }
 
+test "other points of the same number are measured as they are" {
+  tour = closed_tour(square, [0, 2, 1, 3])
+  expect route_lengths([at(0, 0), at(8, 0), at(8, 6), at(0, 6)], tour)
+    == Lengths { answer: 28000, start: 32000 }
+}
+
 test "another number of points is a caller's mistake" {
   sim.allow_panics(2)
   tour = closed_tour(square)

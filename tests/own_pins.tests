@@ -2,7 +2,8 @@
 
 import random
 import ../untangle {
-  Link, PathPins, Point, closed_tour, open_path, pair_up, pinned_pairing, pinned_path, pinned_tour,
+  Link, Pairing, PathPins, Point, closed_tour, open_path, pair_up, pinned_pairing, pinned_path,
+  pinned_tour,
 }
 import ./model { at, points_at }
 import ./rules { expect_good_pinned_pairing, expect_good_route, scatter }
@@ -34,6 +35,22 @@ test "places with a ring of labels are still paired when any one of their links 
   outcome = pinned_pairing(places, labels, pins)
   expect_good_pinned_pairing(places, labels, pins, outcome)
   expect outcome is :untangled(_)
+}
+
+test "a pairing that falls back on the answer without pins has that as its start" {
+  places = points_at(
+    [69, 3, 1, 70, 33, 22, 60, 19, 67, 9, 50, 19, 28, 93, 44, 82],
+    [70, 86, 83, 17, 79, 45, 41, 48, 55, 59, 29, 89, 67, 53, 64, 47],
+  )
+  labels = points_at(
+    [130, 124, 107, 81, 50, 19, -7, -24, -30, -24, -7, 19, 50, 81, 107, 124],
+    [50, 81, 107, 124, 130, 124, 107, 81, 50, 19, -7, -24, -30, -24, -7, 19],
+  )
+  partners: List<Size> = [1, 6, 7, 13, 3, 9, 10, 8, 12, 4, 11, 5, 2, 15, 0, 14]
+  :untangled(own) = pair_up(places, labels) else panic("an overlap was left")
+  expect own.links.map(link => link.to) == partners and own.swaps.size == 1
+  expect pinned_pairing(places, labels, [Link { from: 8, to: 12 }])
+    == :untangled(Pairing { links: own.links, start: partners, swaps: [] })
 }
 
 test "1,000 scattered points or pairs still succeed when 300 of their links are pinned" {

@@ -1,5 +1,7 @@
 import random
-import ../untangle { Link, Overlap, Pairing, Point, Swap, pair_up, pairing_lengths }
+import ../untangle {
+  Lengths, Link, Overlap, Pairing, Point, Swap, pair_up, pairing_lengths, pinned_pairing,
+}
 import ./model { at, points_at }
 import ./rules { all_orders, can_be_paired_clearly, expect_good_pairing, indexes, scatter }
 
@@ -32,6 +34,26 @@ test "links that overlap in one direction are reported, and not swapped" {
   :overlapping(pairing, overlaps) = pair_up(first, second, [0, 1, 2]) else panic("no overlap")
   expect pairing.swaps.is_empty()
   expect overlaps == [Overlap { links: [link(0, 0), link(2, 2)] }]
+}
+
+test "links that a chain of overlaps joins are listed together, even if they don't touch" {
+  (first, second) = ([0, 10, 2, 11, 4].map(x => at(x, 0)), [3, 12, 5, 13, 7].map(x => at(x, 0)))
+  :overlapping(pairing, overlaps) = pair_up(first, second, indexes(5)) else panic("no overlap")
+  expect pairing.swaps.is_empty()
+  expect overlaps == [
+    Overlap { links: [link(0, 0), link(2, 2), link(4, 4)] },
+    Overlap { links: [link(1, 1), link(3, 3)] },
+  ]
+  expect pairing_lengths(first, second, pairing) == Lengths { answer: 13000, start: 13000 }
+}
+
+test "a row that slides along itself is one overlap, even with a built start" {
+  row = model.grid(24, 1)
+  (first, second) = (row[..12], row[12..])
+  :overlapping(pairing, overlaps) = pair_up(first, second) else panic("no overlap")
+  expect pairing.links.map(each => Int(each.from)) == indexes(12)
+  expect overlaps == [Overlap { links: pairing.links }]
+  expect pairing_lengths(first, second, pairing) == Lengths { answer: 144000, start: 144000 }
 }
 
 test "two empty groups need no links" {
@@ -154,7 +176,13 @@ test "a start without overlaps is found when that takes more than 10 pairs at on
   second = points_at([2, 3, 3, 5, 0, 1, 3, 0, 1, 4, 2], [0, 1, 2, 3, 0, 0, 3, 1, 1, 1, 3])
   outcome = pair_up(first, second)
   expect_good_pairing(first, second, outcome)
-  expect outcome is :untangled(_)
+  :untangled(pairing) = outcome else panic("an overlap was left")
+  expect pairing.links.map(each => each.to) == [4, 0, 10, 9, 8, 1, 7, 3, 5, 6, 2]
+  expect pairing.swaps.is_empty()
+
+  // That takes a random search, which has to go the same way every time.
+  expect pair_up(first, second) == outcome
+  expect pinned_pairing(first, second, []) == :untangled(pairing)
 }
 
 test "a pairing that's already untangled comes back unchanged" (seed: Int) {

@@ -56,6 +56,15 @@ test "a tour with a pinned diagonal is blocked" {
   expect connect(square(), true, pins) is :blocked(_, _)
 }
 
+test "a pin that passes through a point is blocked, and not refused" {
+  points = [at(0, 0), at(2, 0), at(4, 0), at(2, 3)]
+  pins = PathPins { links: [link(0, 2)] }
+  :blocked(tour, contacts) = connect(points, true, pins, [0, 2, 3, 1]) else panic("not blocked")
+  expect tour.swaps.is_empty()
+  expect contacts == [link(0, 2), link(3, 1), link(1, 0)]
+  expect connect(points, true, pins) is :blocked(_, _)
+}
+
 test "a built tour goes around its pins" {
   pins = PathPins { links: [link(4, 2), link(3, 4), link(2, 4)] }
   :untangled(tour) = connect(square() + [at(2, 1)], true, pins) else panic("it was blocked")
