@@ -4,6 +4,7 @@ import ./core/geometry { Point, Segment, contact, is_inside }
 import ./core/history { each_shortens, replay, total_length }
 import ./core/links { Link, Swap }
 import ./core/measuring { Lengths }
+import ./core/pairing_claims
 import ./core/pairings { Pairing }
 import ./core/pinned_pairings
 import ./core/pinned_routes { PathPins, route_in }
@@ -98,7 +99,8 @@ pub proof fn no_pairing_is_longer_than_its_start(
   start: [Int]?,
   pairing: Pairing,
 ) {
-  require pair_up(first, second, start) returns plain and pairing == pairings.pairing_in(plain)
+  require pair_up(first, second, start) returns plain
+      and pairing == pairing_claims.pairing_in(plain)
     or pinned_pairing(first, second, pins, start) returns pinned
       and pairing == pinned_pairings.pairing_in(pinned)
   claim measuring.pairing_fits(first, second, pairing)

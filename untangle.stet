@@ -5,7 +5,8 @@ pub module
 import ./core/geometry { are_all_in_line, has_repeat }
 import ./core/links { are_untangled }
 import ./core/measuring
-import ./core/pairings { pairing_in, pairs_each_once, reports_all }
+import ./core/pairing_claims { pairing_in, pairs_each_once, reports_all }
+import ./core/pairings
 import ./core/permutation { is_bad_start }
 import ./core/pinned_pairings
 import ./core/pinned_routes { route_in }
@@ -85,7 +86,10 @@ pub fn pair_up(first: [Point], second: [Point], start: [Int]? = none) -> Pairing
     detours.are_compatible,
   ]
   claim if succeeds { pairs_each_once(result, first.size) }
-  claim if succeeds { pairings.is_explained(pairing_in(result), first + second) }
+  claim if succeeds {
+    pairing_claims.is_explained(pairing_in(result), first + second)
+  }
+
   claim if succeeds and start is some(given) {
     pairing_in(result).start.map(partner => Int(partner)) == given
   }
@@ -217,7 +221,7 @@ pub fn pinned_pairing(
 
   claim if succeeds { pinned_pairings.is_reported(first, second, pins, result) }
   claim if succeeds {
-    pairings.is_explained(pinned_pairings.pairing_in(result), first + second)
+    pairing_claims.is_explained(pinned_pairings.pairing_in(result), first + second)
   }
 
   claim if succeeds and start is some(given) {

@@ -7,7 +7,8 @@ import ./geometry { Point }
 import ./history
 import ./lengths
 import ./links { Link, Swap, segment_of }
-import ./pairings { Pairing, are_within, as_joined }
+import ./pairing_claims { are_within, as_joined, is_group_size, start_as_joined, swaps_as_joined }
+import ./pairings { Pairing }
 import ./routes { Route, first_links }
 import ./totals { rounds_to, total_in }
 
@@ -25,15 +26,11 @@ pub spec fn are_of_route(found: Lengths, points: [Point], route: Route) -> Bool 
 pub spec fn are_of_pairing(found: Lengths, points: [Point], pairing: Pairing) -> Bool {
   size = pairing.start.size
   points.size == 2 * size
-    and size <= 1 << 48
+    and is_group_size(size)
     and are_within(pairing.links, size)
     and (every partner in pairing.start { partner < size })
     and rounds_to(points, as_joined(pairing.links, size), found.answer)
-    and rounds_to(
-      points,
-      range_list(0, size).map(from => Link { from, to: size + pairing.start[from] }),
-      found.start,
-    )
+    and rounds_to(points, start_as_joined(pairing.start), found.start)
 }
 
 // True if the route could have been made from this many points.
@@ -74,8 +71,7 @@ pub fn of_pairing(first: [Point], second: [Point], pairing: Pairing) -> Lengths 
   final_links = pairing.links.map(link => Link { from: link.from, to: first.size + link.to })
   start_links = pairings.joined_links(pairing.start)
   prove final_links == as_joined(pairing.links, size)
-  prove start_links
-    == range_list(0, size).map(from => Link { from, to: size + pairing.start[from] })
+  prove start_links == start_as_joined(pairing.start)
   Lengths {
     answer: total_in_thousandths(points, final_links),
     start: total_in_thousandths(points, start_links),

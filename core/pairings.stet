@@ -6,15 +6,16 @@
 part proofs/pairings
 
 import ./detours
-import ./geometry { Point, Segment, has_repeat, rejoining_shortens }
+import ./geometry { Point, has_repeat, rejoining_shortens }
 import ./halving
-import ./history { swaps_lead }
 import ./lengths { are_opposed, distance }
 import ./link_index { AnyLink, LinkIndex }
-import ./links {
-  Link, Swap, are_untangled, drawn, in_contact, is_among, is_valid, links_touch, segment_of,
+import ./links { Link, Swap, are_untangled, drawn, in_contact, is_among, is_valid, segment_of }
+import ./pairing_claims {
+  are_within, as_joined, is_explained, is_group_size, is_real, pairing_in, pairs_each_once,
+  reports_all, start_as_joined, swaps_are_within, swaps_as_joined,
 }
-import ./permutation { Permutation, is_bad_start, uses_each_once }
+import ./permutation { Permutation, is_bad_start }
 import ./pins { Pins }
 import ./refusal { Refusal, names_a_repeat, refuse_repeats }
 import ./rerouting { Movable }
@@ -43,86 +44,6 @@ pub data Overlap { links: List<Link> }
 
 // Only `untangled` is a success. Otherwise nothing crosses, but these overlaps are left.
 pub type PairingOutcome = untangled(Pairing) | overlapping(Pairing, List<Overlap>)
-
-// True if link i begins at point i of the first group, and each point of the second ends one link.
-pub spec fn pairs_each_once(outcome: PairingOutcome, group_size: Int) -> Bool {
-  chosen = pairing_in(outcome).links
-  uses_each_once(chosen.map(link => Int(link.to)), group_size)
-    and every i, link in chosen { link.from == i }
-}
-
-pub spec fn pairing_in(outcome: PairingOutcome) -> Pairing {
-  match outcome {
-    :untangled(pairing) | :overlapping(pairing, _) => pairing
-  }
-}
-
-// True if `start` has each partner once, and the swaps lead from its links to the pairing's.
-// `points` is the first group followed by the second.
-pub spec fn is_explained(pairing: Pairing, points: [Point]) -> Bool {
-  size = pairing.start.size
-  points.size == 2 * size
-    and size <= 1 << 48
-    and uses_each_once(pairing.start.map(partner => Int(partner)), size)
-    and are_within(pairing.links, size)
-    and (every swap in pairing.swaps {
-      are_within(swap.removed, size) and are_within(swap.added, size)
-    })
-    and swaps_lead(
-      points,
-      range_list(0, size).map(from => Link { from, to: size + pairing.start[from] }),
-      pairing.swaps.map(swap => Swap {
-        removed: as_joined(swap.removed, size),
-        added: as_joined(swap.added, size),
-      }),
-      as_joined(pairing.links, size),
-    )
-}
-
-// True if some links touch, any two that do are listed together and run the same way along one
-// line, and every link that's listed touches another in its list.
-pub spec fn reports_all(
-  first: [Point],
-  second: [Point],
-  chosen: [Link],
-  overlaps: [Overlap],
-) -> Bool {
-  overlaps.size > 0
-    and (every overlap in overlaps { is_real(first, second, chosen, overlap) })
-    and every a in chosen {
-      every b in chosen {
-        if links_touch(first, second, a, b) {
-          run_together(first, second, a, b)
-            and any overlap in overlaps { overlap.links.has(a) and overlap.links.has(b) }
-        }
-      }
-    }
-}
-
-spec fn is_real(first: [Point], second: [Point], chosen: [Link], overlap: Overlap) -> Bool {
-  overlap.links.size > 0 and every a in overlap.links {
-    chosen.has(a) and any b in overlap.links { links_touch(first, second, a, b) }
-  }
-}
-
-pub spec fn run_together(first: [Point], second: [Point], a: Link, b: Link) -> Bool {
-  require links_touch(first, second, a, b)
-
-  are_opposed(
-    Segment { from: first[a.from], to: second[a.to] },
-    Segment { from: second[b.to], to: first[b.from] },
-  )
-}
-
-internal spec fn are_within(some_links: [Link], size: Int) -> Bool {
-  every link in some_links { link.from < size and link.to < size }
-}
-
-internal spec fn as_joined(some_links: [Link], size: Int) -> [Link] {
-  require 0 <= size <= 1 << 48, are_within(some_links, size)
-
-  some_links.map(link => Link { from: link.from, to: size + link.to })
-}
 
 pub fn connect(first: [Point], second: [Point], start: [Int]?) -> PairingOutcome fails Refusal {
   claim if succeeds { pairs_each_once(result, first.size) }
@@ -274,7 +195,7 @@ internal fn swap_from(
   }
 
   proof lists_the_links(kind, partners, as_joined(pairing.links, size))
-  prove start == range_list(0, size).map(from => Link { from, to: size + pairing.start[from] })
+  prove start == start_as_joined(pairing.start)
   prove is_explained(pairing, points)
   prove if untangled.stuck.is_empty() {
     every i in 0..group_size {
@@ -315,14 +236,7 @@ fn swaps_by_group(swaps: [Swap], size: Size) -> List<Swap> {
     go_across(swap.removed, size) and go_across(swap.added, size)
   }
 
-  claim every swap in result {
-    are_within(swap.removed, size) and are_within(swap.added, size)
-  }
-
-  claim result.map(swap => Swap {
-    removed: as_joined(swap.removed, size),
-    added: as_joined(swap.added, size),
-  }) == swaps
+  claim swaps_are_within(result, size), swaps_as_joined(result, size) == swaps
 
   swaps.map(swap => Swap {
     removed: by_group(swap.removed, size),

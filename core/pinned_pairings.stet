@@ -7,9 +7,9 @@ import ./detours
 import ./geometry { Point }
 import ./halving
 import ./links { Link, are_untangled, links_touch }
+import ./pairing_claims { is_explained, is_group_size, pairs_each_once, reports_all, run_together }
 import ./pairings {
-  Overlap, Pairing, PairingOutcome, Pairs, find_overlaps, is_explained, joined_links,
-  pairs_each_once, reports_all, run_together, swap_from,
+  Overlap, Pairing, PairingOutcome, Pairs, find_overlaps, joined_links, swap_from,
 }
 import ./permutation { Permutation, is_bad_start }
 import ./pins { Pins }
@@ -155,7 +155,7 @@ pub fn connect(first: [Point], second: [Point], pins: [Link], start: [Int]?) -> 
 
 // The pins as links in the two groups' joined list.
 fn joined_pins(pins: [Link], group_size: Size) -> Pins {
-  proved require are_valid(pins, group_size), group_size <= 1 << 48
+  proved require are_valid(pins, group_size), is_group_size(group_size)
   claim are_joined(result, pins, group_size)
 
   Pins.new(pins.map(pin => Link { from: pin.from, to: group_size + pin.to }))

@@ -13,18 +13,14 @@ pub proof fn route_lengths_compare(points: [Point], route: Route, found: Lengths
 pub proof fn pairing_lengths_compare(points: [Point], pairing: Pairing, found: Lengths) {
   spec size = pairing.start.size
 
-  require pairings.pairs_each_once(:untangled(pairing), size),
-    pairings.is_explained(pairing, points)
+  require pairing_claims.pairs_each_once(:untangled(pairing), size),
+    pairing_claims.is_explained(pairing, points)
   require are_of_pairing(found, points, pairing)
 
   claim found.answer <= found.start, pairing.swaps.size > 0 or found.answer == found.start
 
-  spec start = range_list(0, size).map(from => Link { from, to: size + pairing.start[from] })
-  spec swaps = pairing.swaps.map(swap => Swap {
-    removed: as_joined(swap.removed, size),
-    added: as_joined(swap.added, size),
-  })
-
+  spec start = start_as_joined(pairing.start)
+  spec swaps = swaps_as_joined(pairing.swaps, size)
   lengths_compare(points, start, swaps, as_joined(pairing.links, size), found)
 }
 

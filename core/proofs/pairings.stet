@@ -16,7 +16,7 @@ internal spec fn stands_still(points: [Point], link: Link) -> Bool {
 }
 
 spec fn go_across(joined: [Link], size: Int) -> Bool {
-  size <= 1 << 48 and every link in joined { link.from < size <= link.to < 2 * size }
+  is_group_size(size) and every link in joined { link.from < size <= link.to < 2 * size }
 }
 
 // True if the pairing has the link, in either direction.

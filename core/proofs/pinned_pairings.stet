@@ -14,7 +14,7 @@ spec fn is_answer(
 }
 
 spec fn are_joined(joined: Pins, pins: [Link], size: Int) -> Bool {
-  0 <= size <= 1 << 48
+  is_group_size(size)
     and (every pin in pins {
       pin.from < size
         and pin.to < size
