@@ -1,6 +1,7 @@
 // The list of links that a blocked answer gives.
 
 import ./geometry { Point }
+import ./joining { join_all }
 import ./link_index { AnyLink, LinkIndex }
 import ./links { Link, links_touch }
 
@@ -13,14 +14,15 @@ pub spec fn touches_another(starts: [Point], ends: [Point], all: [Link], link: L
   any other in all { links_touch(starts, ends, link, other) }
 }
 
-// Each link goes from one of `starts`, which no other does, to one of `ends`.
+// Each link goes from one of `starts`, which no other does, to one of `ends`. A route's points are
+// passed as both.
 internal fn links_in_contact(starts: [Point], ends: [Point], all: [Link]) -> List<Link> {
   proved require every link in all { link.from < starts.size and link.to < ends.size }
   proved require all.all_distinct(link => link.from)
   claim result == all_that_touch(starts, ends, all)
 
   points = starts + ends
-  joined = all.map(link => Link { from: link.from, to: starts.size + link.to })
+  joined = join_all(all, starts.size)
   index = LinkIndex.new(points, joined)
   var found = List<Link>()
   for at, link in all {

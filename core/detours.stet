@@ -1,10 +1,11 @@
 // Removes overlaps from a pairing that no swap can shorten, by searching for another way to pair
 // a few points around each one. That may be longer, so it's only used to choose a start.
 //
-// As in pairings.stet, the second group's points come after the first's.
+// All links here are joined, as joining.stet describes.
 
 import ./geometry { Point, contact }
 import ./hilbert
+import ./joining { index_in_second }
 import ./link_index { AnyLink, LinkIndex }
 import ./links { Link, is_valid, segment_of }
 import ./pins { Pins }
@@ -32,7 +33,7 @@ internal fn avoid_overlaps(points: [Point], start: [Link], pins: Pins) -> List<I
     for link in patch { index.add(current[link.from]) }
   }
 
-  if has_changed { current.map(link => link.to - start.size) } else { none }
+  if has_changed { current.map(link => index_in_second(link.to, start.size)) } else { none }
 }
 
 fn is_clear(index: LinkIndex, link: Link) -> Bool {

@@ -5,6 +5,7 @@ part proofs/measuring
 import big { Nat }
 import ./geometry { Point }
 import ./history
+import ./joining { join_all, joined_links }
 import ./lengths
 import ./links { Link, Swap, segment_of }
 import ./pairing_claims { are_within, as_joined, is_group_size, start_as_joined, swaps_as_joined }
@@ -68,8 +69,8 @@ pub fn of_pairing(first: [Point], second: [Point], pairing: Pairing) -> Lengths 
   claim are_of_pairing(result, first + second, pairing)
 
   points = first + second
-  final_links = pairing.links.map(link => Link { from: link.from, to: first.size + link.to })
-  start_links = pairings.joined_links(pairing.start)
+  final_links = join_all(pairing.links, first.size)
+  start_links = joined_links(pairing.start)
   prove final_links == as_joined(pairing.links, size)
   prove start_links == start_as_joined(pairing.start)
   Lengths {

@@ -1,19 +1,16 @@
 // Pairings between two groups of points.
-//
-// While it's being untangled, a pairing's points are in one list, with the second group after the
-// first. The caller sees indexes into each group.
 
 part proofs/pairings
 
 import ./detours
 import ./geometry { Point, has_repeat, rejoining_shortens }
 import ./halving
+import ./joining { first_end, index_in_second, joined_link, joined_links, swaps_by_group }
 import ./lengths { are_opposed, distance }
 import ./link_index { AnyLink, LinkIndex }
 import ./links { Link, Swap, are_untangled, drawn, in_contact, is_among, is_valid, segment_of }
 import ./pairing_claims {
-  are_within, as_joined, is_explained, is_group_size, is_real, pairing_in, pairs_each_once,
-  reports_all, start_as_joined, swaps_are_within, swaps_as_joined,
+  as_joined, is_explained, is_real, pairing_in, pairs_each_once, reports_all, start_as_joined,
 }
 import ./permutation { Permutation, is_bad_start }
 import ./pins { Pins }
@@ -208,42 +205,6 @@ internal fn swap_from(
   (pairing, untangled.stuck)
 }
 
-fn joined_link(partners: [Size], from: Size) -> Link {
-  proved require from < partners.size, partners[from] < partners.size
-
-  Link { from, to: partners.size + partners[from] }
-}
-
-internal fn joined_links(partners: [Size]) -> List<Link> {
-  proved require every partner in partners { partner < partners.size }
-
-  List.filled_by(partners.size, from => joined_link(partners, from))
-}
-
-// The end that's in the first group, whichever way round the link is given.
-fn first_end(joined: Link) -> Size { min(joined.from, joined.to) }
-
-fn by_group(joined: [Link], group_size: Size) -> List<Link> {
-  claim if go_across(joined, group_size) {
-    are_within(result, group_size) and as_joined(result, group_size) == joined
-  }
-
-  joined.map(link => Link { from: link.from, to: link.to - group_size })
-}
-
-fn swaps_by_group(swaps: [Swap], size: Size) -> List<Swap> {
-  proved require every swap in swaps {
-    go_across(swap.removed, size) and go_across(swap.added, size)
-  }
-
-  claim swaps_are_within(result, size), swaps_as_joined(result, size) == swaps
-
-  swaps.map(swap => Swap {
-    removed: by_group(swap.removed, size),
-    added: by_group(swap.added, size),
-  })
-}
-
 // The pairings that keep some pins, which are links in the joined list. A swap lets two points of
 // the first group exchange partners.
 internal data Pairs { pins: Pins }
@@ -303,7 +264,7 @@ pub Pairs is Movable {
   fn relink(self, edit order: Permutation, link: Link, target: Size) -> Swap? {
     size = order.items.size
     i = first_end(link)
-    j = if target < size { target } else { order.position_of(target - size) }
+    j = if target < size { target } else { order.position_of(index_in_second(target, size)) }
     removed: List<Link> = [joined_link(order.items, i), joined_link(order.items, j)]
     if @pins.has(removed[1]) { return none }
     order.swap(i, j)

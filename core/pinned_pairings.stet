@@ -6,11 +6,10 @@ import ./contacts { all_that_touch, links_in_contact, touches_another }
 import ./detours
 import ./geometry { Point }
 import ./halving
+import ./joining { join, join_all, joined_links }
 import ./links { Link, are_untangled, links_touch }
 import ./pairing_claims { is_explained, is_group_size, pairs_each_once, reports_all, run_together }
-import ./pairings {
-  Overlap, Pairing, PairingOutcome, Pairs, find_overlaps, joined_links, swap_from,
-}
+import ./pairings { Overlap, Pairing, PairingOutcome, Pairs, find_overlaps, swap_from }
 import ./permutation { Permutation, is_bad_start }
 import ./pins { Pins }
 import ./refusal { PinnedRefusal }
@@ -158,7 +157,7 @@ fn joined_pins(pins: [Link], group_size: Size) -> Pins {
   proved require are_valid(pins, group_size), is_group_size(group_size)
   claim are_joined(result, pins, group_size)
 
-  Pins.new(pins.map(pin => Link { from: pin.from, to: group_size + pin.to }))
+  Pins.new(join_all(pins, group_size))
 }
 
 // Builds a start around the pins. If that fails, the answer without pins may still keep them all.
@@ -322,9 +321,7 @@ fn untangle_from(
 
   listed = links_in_contact(first, second, pairing.links)
   proof what_is_left(kind, points, pins, partners, stuck, pairing.links)
-  if listed.any(link => kind.pins.has(Link { from: link.from, to: size + link.to })) {
-    return :blocked(pairing, listed)
-  }
+  if listed.any(link => kind.pins.has(join(link, size))) { return :blocked(pairing, listed) }
 
   prove every link in pairing.links {
     not (pins.has(link) and touches_another(first, second, pairing.links, link))

@@ -15,10 +15,6 @@ internal spec fn stands_still(points: [Point], link: Link) -> Bool {
   link.from < points.size / 2 <= link.to < points.size and points[link.from] == points[link.to]
 }
 
-spec fn go_across(joined: [Link], size: Int) -> Bool {
-  is_group_size(size) and every link in joined { link.from < size <= link.to < 2 * size }
-}
-
 // True if the pairing has the link, in either direction.
 spec fn is_linked(partners: Permutation, link: Link) -> Bool {
   upward(link).from < partners.items.size and upward(link) == link_of(partners, upward(link).from)
