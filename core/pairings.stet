@@ -7,16 +7,16 @@ import ./geometry { Point, has_repeat, rejoining_shortens }
 import ./halving
 import ./joining { first_end, index_in_second, joined_link, joined_links, swaps_by_group }
 import ./lengths { are_opposed, distance }
-import ./link_index { AnyLink, LinkIndex }
 import ./links { Link, Swap, are_untangled, drawn, in_contact, is_among, is_valid, segment_of }
+import ./overlaps { find_overlaps, report_is_complete, stuck_meet_others }
 import ./pairing_claims {
-  as_joined, is_explained, is_real, pairing_in, pairs_each_once, reports_all, start_as_joined,
+  as_joined, is_explained, pairing_in, pairs_each_once, reports_all, start_as_joined,
 }
 import ./permutation { Permutation, is_bad_start }
 import ./pins { Pins }
 import ./refusal { Refusal, names_a_repeat, refuse_repeats }
 import ./rerouting { Movable }
-import ./swapping { Kind, clash, has, is_settled, is_stuck, stay_stuck }
+import ./swapping { Kind, clash, has, is_settled, stay_stuck }
 import ./touching { touch }
 
 // Rerouting may make a pairing this much longer. Built pairings are to stay within 5% of their
@@ -287,112 +287,4 @@ fn exchange_shortens(
   backward = joined_link(partners.items, first_end(b)).reversed()
   proof stuck_if_opposed(kind, points, partners, a, b)
   rejoining_shortens(segment_of(forward, points), segment_of(backward, points))
-}
-
-// Gathers all the links that a chain of contacts joins to each stuck one. Listing the contacts
-// themselves could take the square of the number of links.
-internal fn find_overlaps(points: [Point], partners: Permutation, stuck: [Link]) -> List<Overlap> {
-  spec size = partners.items.size
-  proved require points.size == 2 * size
-  proved require every link in stuck { meets_another(points, partners, link) }
-  claim every overlap in result { is_a_group(points, partners, overlap) }
-  claim if stuck.size > 0 { result.size > 0 }
-  claim every i in 0..size {
-    every j in 0..size {
-      if meet(points, partners, i, j) and is_among(stuck, link_of(partners, i)) {
-        are_listed(result, partners, i, j) and are_listed(result, partners, j, i)
-      }
-    }
-  }
-
-  all = joined_links(partners.items)
-  var unreported = LinkIndex.new(points, all), overlaps = List<Overlap>()
-  for at, link in stuck {
-    invariant is_part_of(unreported, points, partners)
-    invariant every done in stuck[..at] { not unreported.holds(done) }
-    invariant every overlap in overlaps { is_a_group(points, partners, overlap) }
-    invariant every i in 0..size {
-      every j in 0..size {
-        if meet(points, partners, i, j) {
-          (unreported.holds(link_of(partners, i)) and unreported.holds(link_of(partners, j)))
-            or are_listed(overlaps, partners, i, j)
-        }
-      }
-    }
-
-    invariant every i in 0..size {
-      every j in 0..size {
-        if meet(points, partners, i, j) {
-          unreported.holds(link_of(partners, i)) == unreported.holds(link_of(partners, j))
-        }
-      }
-    }
-
-    if not unreported.has(link) { continue }
-    gathered = gather(edit unreported, partners, first_end(link))
-    prove every from in gathered { from < partners.items.size }
-    overlap = Overlap { links: gathered.map(from => Link { from, to: partners.items[from] }) }
-    prove every from in gathered { overlap.links.has(Link { from, to: partners.items[from] }) }
-    prove is_a_group(points, partners, overlap)
-    overlaps.push(overlap)
-  }
-
-  prove every i in 0..size {
-    if is_among(stuck, link_of(partners, i)) { not unreported.holds(link_of(partners, i)) }
-  }
-
-  overlaps.sort_by_int(overlap => overlap.links[0].from)
-  overlaps
-}
-
-// Takes out the link of the first group's point `seed`, and all that a chain of contacts joins to
-// it. Returns their points in the first group, in order.
-fn gather(edit unreported: LinkIndex, partners: Permutation, seed: Size) -> List<Size> {
-  spec was = old unreported
-  spec size = partners.items.size
-  proved require is_part_of(was, was.points, partners),
-    seed < size,
-    was.holds(link_of(partners, seed))
-  claim is_part_of(unreported, was.points, partners), result.has(seed)
-  claim is_taken_out(was, unreported, partners, result)
-  claim every i in result {
-    i == seed or any j in result { meet(was.points, partners, i, j) }
-  }
-
-  claim every i in result {
-    every j in 0..size {
-      not (meet(was.points, partners, i, j) and unreported.holds(link_of(partners, j)))
-    }
-  }
-
-  _ = unreported.remove(joined_link(partners.items, seed))
-  var gathered: List<Size> = [seed], at = 0
-  while at < gathered.size {
-    invariant is_part_of(unreported, was.points, partners),
-      gathered.has(seed),
-      0 <= at <= gathered.size
-    invariant is_taken_out(was, unreported, partners, gathered)
-
-    invariant every i in gathered[..at] {
-      every j in 0..size {
-        not (meet(was.points, partners, i, j) and unreported.holds(link_of(partners, j)))
-      }
-    }
-
-    decreases 2 * size - gathered.size - at
-
-    proof pigeonhole_in_range(gathered, i => i, 0, size)
-    link = joined_link(partners.items, gathered[at])
-    if unreported.find_contact(link, 0, AnyLink {}) is :accepted(other) {
-      proof links.contact_is_the_same(was.points, link, other, upward(other), link)
-      prove meet(was.points, partners, first_end(other), gathered[at])
-      _ = unreported.remove(other)
-      gathered.push(first_end(other))
-    } else {
-      at += 1
-    }
-  }
-
-  gathered.sort()
-  gathered
 }

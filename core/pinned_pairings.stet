@@ -8,8 +8,9 @@ import ./geometry { Point }
 import ./halving
 import ./joining { join, join_all, joined_links }
 import ./links { Link, are_untangled, links_touch }
+import ./overlaps { find_overlaps, meet, report_is_complete, stuck_meet_others }
 import ./pairing_claims { is_explained, is_group_size, pairs_each_once, reports_all, run_together }
-import ./pairings { Overlap, Pairing, PairingOutcome, Pairs, find_overlaps, swap_from }
+import ./pairings { Overlap, Pairing, PairingOutcome, Pairs, swap_from }
 import ./permutation { Permutation, is_bad_start }
 import ./pins { Pins }
 import ./refusal { PinnedRefusal }
@@ -327,8 +328,8 @@ fn untangle_from(
     not (pins.has(link) and touches_another(first, second, pairing.links, link))
   }
 
-  proof pairings.stuck_meet_others(kind, points, partners, stuck)
+  proof stuck_meet_others(kind, points, partners, stuck)
   overlaps = find_overlaps(points, partners, stuck)
-  proof pairings.report_is_complete(kind, points, partners, stuck, pairing.links, overlaps)
+  proof report_is_complete(kind, points, partners, stuck, pairing.links, overlaps)
   :overlapping(pairing, overlaps)
 }

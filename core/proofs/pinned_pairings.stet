@@ -55,14 +55,13 @@ proof fn what_is_left(
 
   claim every i in 0..size {
     every j in 0..size {
-      pairings.meet(points, partners, j, i)
-        == links_touch(points[..size], points[size..], all[i], all[j])
+      meet(points, partners, j, i) == links_touch(points[..size], points[size..], all[i], all[j])
     }
   }
 
   prove every i in 0..size {
     every j in 0..size {
-      if pairings.meet(points, partners, j, i) {
+      if meet(points, partners, j, i) {
         kind.are_stuck(
           points,
           partners,
