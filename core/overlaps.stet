@@ -2,12 +2,13 @@
 
 part proofs/overlaps
 
+import ./exchanges { Pairs, link_of, upward }
 import ./geometry { Point }
 import ./joining { first_end, joined_link, joined_links }
 import ./link_index { AnyLink, LinkIndex }
 import ./links { Link, in_contact, is_among }
 import ./pairing_claims { is_real, reports_all }
-import ./pairings { Overlap, Pairs, link_of, upward }
+import ./pairings { Overlap }
 import ./permutation { Permutation }
 import ./swapping { clash, has, is_stuck }
 

@@ -1,5 +1,6 @@
 import ../tests/model
 import ../tests/rules { is_clear, scatter }
+import ./links { segment_of }
 
 fn length_of(points: [Point], partners: Permutation) -> i128 {
   model.thousandths(joined_links(partners.items).map(link => segment_of(link, points)))

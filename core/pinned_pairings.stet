@@ -4,13 +4,14 @@ part proofs/pinned_pairings
 
 import ./contacts { all_that_touch, links_in_contact, touches_another }
 import ./detours
+import ./exchanges { Pairs, link_of, stands_still, swap_from }
 import ./geometry { Point }
 import ./halving
 import ./joining { join, join_all, joined_links }
 import ./links { Link, are_untangled, links_touch }
 import ./overlaps { find_overlaps, meet, report_is_complete, stuck_meet_others }
 import ./pairing_claims { is_explained, is_group_size, pairs_each_once, reports_all, run_together }
-import ./pairings { Overlap, Pairing, PairingOutcome, Pairs, swap_from }
+import ./pairings { Overlap, Pairing, PairingOutcome }
 import ./permutation { Permutation, is_bad_start }
 import ./pins { Pins }
 import ./refusal { PinnedRefusal }

@@ -30,7 +30,7 @@ spec fn are_joined(joined: Pins, pins: [Link], size: Int) -> Bool {
 // True if the kind has the caller's pins, and they include every member who stands still.
 spec fn is_prepared(kind: Pairs, points: [Point], pins: [Link]) -> Bool {
   points.size % 2 == 0 and are_joined(kind.pins, pins, points.size / 2) and every link: Link {
-    if pairings.stands_still(points, link) { kind.pins.links.has(link) }
+    if stands_still(points, link) { kind.pins.links.has(link) }
   }
 }
 
@@ -49,9 +49,7 @@ proof fn what_is_left(
   require every from, link in all { link.from == from and link.to == partners.items[from] }
 
   claim unpinned_only_overlap(points[..size], points[size..], pins, all)
-  claim every i in 0..size {
-    pins.has(all[i]) == kind.pins.holds(pairings.link_of(partners, i))
-  }
+  claim every i in 0..size { pins.has(all[i]) == kind.pins.holds(link_of(partners, i)) }
 
   claim every i in 0..size {
     every j in 0..size {
@@ -62,12 +60,7 @@ proof fn what_is_left(
   prove every i in 0..size {
     every j in 0..size {
       if meet(points, partners, j, i) {
-        kind.are_stuck(
-          points,
-          partners,
-          pairings.link_of(partners, i),
-          pairings.link_of(partners, j),
-        )
+        kind.are_stuck(points, partners, link_of(partners, i), link_of(partners, j))
       }
     }
   } by {
@@ -76,8 +69,8 @@ proof fn what_is_left(
       points,
       partners,
       stuck,
-      pairings.link_of(partners, i),
-      pairings.link_of(partners, j),
+      link_of(partners, i),
+      link_of(partners, j),
     )
   }
 }

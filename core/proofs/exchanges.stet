@@ -1,4 +1,4 @@
-part of pairings
+part of exchanges
 
 proof fn lists_the_links(kind: Pairs, partners: Permutation, joined: [Link]) {
   require joined.size == partners.items.size
