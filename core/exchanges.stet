@@ -115,6 +115,8 @@ pub Pairs is Movable {
     (from < count / 2) != (to < count / 2)
   }
 
+  fn is_pinned(self, link: Link) -> Bool { @pins.has(link) }
+
   fn can_link(self, order: Permutation, from: Size, to: Size) -> Bool {
     (from < order.items.size) != (to < order.items.size)
   }

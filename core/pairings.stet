@@ -11,7 +11,7 @@ import ./pairing_claims { is_explained, pairing_in, pairs_each_once, reports_all
 import ./permutation { Permutation, is_bad_start }
 import ./pins { Pins }
 import ./refusal { Refusal, names_a_repeat, refuse_repeats }
-import ./rerouting
+import ./rerouting { Search }
 
 // Rerouting may make a pairing this much longer. Built pairings are to stay within 5% of their
 // usual length, and turning a start's cuts can add about 1%.
@@ -98,15 +98,8 @@ fn reroute(points: [Point], stuck: Permutation) -> Permutation? {
   longest = rough_length(points, stuck_at) * most_growth
   for seed in 0..rerouting_tries {
     // Many formations can't be cleared, such as a block that marches along its rows.
-    found = try rerouting.find_clear_order(
-      kind,
-      kind.pins,
-      points,
-      copy stuck,
-      stuck_at,
-      seed,
-      gives_up_early: true,
-    )
+    search = Search { seed, gives_up_early: true }
+    found = try rerouting.reroute(kind, points, copy stuck, stuck_at, search)
     clear = Permutation.built(found, stuck.items.size)
     if rough_length(points, joined_links(clear.items)) <= longest { return clear }
   }

@@ -214,8 +214,7 @@ fn untangle_around(kind: Pairs, points: [Point], pins: [Link]) -> PinnedPairingO
   if outcome is :untangled(_) or size <= detours.patch_size { return outcome }
   partners = built(partners_in(outcome).map(to => Int(to)), size, pins)
   stuck_at = joined_links(partners.items)
-  clear =
-    rerouting.find_clear_order(kind, kind.pins, points, partners, stuck_at) else return outcome
+  clear = rerouting.reroute(kind, points, partners, stuck_at) else return outcome
   untangle_from(kind, points, pins, built(clear, size, pins))
 }
 

@@ -176,7 +176,7 @@ fn find_clear_order(kind: Routes, points: [Point], blocked: Route) -> List<Int>?
 
   if points.size <= small_routes.most_points { return small_routes.find_clear_order(kind, points) }
   order = Permutation.built(blocked.order.map(point => Int(point)), points.size)
-  rerouting.find_clear_order(kind, kind.pins, points, order, blocked.links)
+  rerouting.reroute(kind, points, order, blocked.links)
 }
 
 // Returns none if no order keeps the pins.

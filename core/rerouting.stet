@@ -11,7 +11,6 @@ import ./geometry { Point }
 import ./link_index { AnyLink, LinkIndex }
 import ./links { Link, Swap, is_valid }
 import ./permutation { Permutation }
-import ./pins { Pins }
 
 // How many links a move looks past, to find a point that it can see.
 const most_turns = 20
@@ -21,6 +20,13 @@ const most_turns = 20
 const loosening_chance = 0.05
 const spare_loose_links = 3
 
+internal data Search {
+  // Another seed makes other random moves. The same one always gives the same answer.
+  seed: Int = 0,
+  // Whether to stop once the moves have long made no progress, and not only after `most_moves`.
+  gives_up_early: Bool = false,
+}
+
 // A kind of arrangement whose links can be moved, even if that's longer.
 internal trait Movable {
   // How many points the order is an arrangement of.
@@ -28,6 +34,8 @@ internal trait Movable {
 
   // True if some arrangement of this kind links the two points, which are among `count`.
   spec could_link(self, count: Int, from: Size, to: Size) -> Bool
+
+  is_pinned(self, link: Link) -> Bool
 
   can_link(self, order: Permutation, from: Size, to: Size) -> Bool
     claim result == @could_link(@point_count(order), from, to)
@@ -52,14 +60,12 @@ internal spec fn is_possible<K: Movable>(kind: K, count: Int, link: Link) -> Boo
 
 // Returns an order in which only pins are in contact, and only with each other, or none if it
 // doesn't find one. `start` has the order's links.
-internal fn find_clear_order<K: Movable>(
+internal fn reroute<K: Movable>(
   kind: K,
-  pins: Pins,
   points: [Point],
   take order: Permutation,
   start: [Link],
-  seed: Int = 0,
-  gives_up_early: Bool = false,
+  search: Search = Search {},
 ) -> List<Int>? {
   proved require kind.point_count(order) == points.size
   proved require every link in start { is_possible(kind, points.size, link) }
@@ -68,17 +74,16 @@ internal fn find_clear_order<K: Movable>(
   for link in start {
     invariant drawing.is_of(kind, points)
 
-    if not pins.has(link) and drawing.obstacle(link, 0) is not none { drawing.loosen(link) }
+    if not kind.is_pinned(link) and drawing.obstacle(link, 0) is not none { drawing.loosen(link) }
   }
 
-  // No seed is left to chance, so the same input gives the same answer.
-  var rng = random.new(seed), fewest = drawing.loose.size, fewest_since = 0
+  var rng = random.new(search.seed), fewest = drawing.loose.size, fewest_since = 0
   for move in 0..most_moves(start.size) {
     invariant drawing.is_of(kind, points), kind.point_count(order) == points.size
 
     if drawing.loose.is_empty() { break }
     if drawing.loose.size < fewest { (fewest, fewest_since) = (drawing.loose.size, move) }
-    if gives_up_early and move - fewest_since > most_idle_moves(fewest) { break }
+    if search.gives_up_early and move - fewest_since > most_idle_moves(fewest) { break }
     picked = drawing.loose.key_at(rng.below(drawing.loose.size))
     link = if rng.chance(0.5) { picked } else { picked.reversed() }
 
@@ -95,7 +100,7 @@ internal fn find_clear_order<K: Movable>(
       }
 
       has_room = drawing.loose.size < fewest + spare_loose_links
-      if has_room and not pins.has(obstacle) and rng.chance(loosening_chance) {
+      if has_room and not kind.is_pinned(obstacle) and rng.chance(loosening_chance) {
         drawing.loosen(obstacle)
       } else {
         ends = [obstacle.from, obstacle.to].filter(end => kind.can_link(order, link.from, end))

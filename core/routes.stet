@@ -347,6 +347,7 @@ fn links_around(shape: Shape, order: Permutation, stretch: Stretch) -> List<Link
 pub Routes is Movable {
   spec fn point_count(self, order: Permutation) -> Int { order.items.size }
   spec fn could_link(self, _count: Int, from: Size, to: Size) -> Bool { from != to }
+  fn is_pinned(self, link: Link) -> Bool { @pins.has(link) }
   fn can_link(self, _order: Permutation, from: Size, to: Size) -> Bool { from != to }
 
   fn relink(self, edit order: Permutation, link: Link, target: Size) -> Swap? {
