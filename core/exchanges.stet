@@ -6,7 +6,7 @@ import ./geometry { Point, rejoining_shortens }
 import ./joining { first_end, index_in_second, joined_link, joined_links, swaps_by_group }
 import ./lengths { are_opposed, distance }
 import ./links { Link, Swap, are_untangled, drawn, in_contact, is_among, is_valid, segment_of }
-import ./pairing_claims { as_joined, is_explained, start_as_joined }
+import ./pairing_claims { as_joined, is_explained, pairs_each_once, start_as_joined }
 import ./pairings { Pairing }
 import ./permutation { Permutation }
 import ./pins { Pins }
@@ -17,29 +17,19 @@ import ./touching { touch }
 // The pairings that keep some pins, which are joined links.
 internal data Pairs { pins: Pins }
 
-// Also returns at least one link from every two that are left in contact.
-internal fn swap_from(
-  kind: Pairs,
-  points: [Point],
-  edit partners: Permutation,
-) -> (Pairing, List<Link>) {
+// A pairing that no swap can shorten.
+internal data Settled {
+  // As the caller sees it, by group.
+  pairing: Pairing,
+  partners: Permutation,
+  // At least one joined link from every two that are left in contact.
+  stuck: List<Link>,
+}
+
+internal fn swap_from(kind: Pairs, points: [Point], take partners: Permutation) -> Settled {
   spec size = old partners.items.size
   proved require kind.fits(points, partners)
-
-  spec made = result.0
-  spec stuck = result.1
-  claim partners.items.size == size, kind.fits(points, partners)
-  claim is_settled(kind, points, partners, stuck)
-  claim made.links.size == size
-  claim every from, link in made.links { link.from == from and link.to == partners.items[from] }
-  claim is_explained(made, points), made.start == old partners.items
-  claim every swap in made.swaps {
-    every link in swap.removed {
-      not kind.pins.holds(Link { from: link.from, to: size + link.to })
-    }
-  }
-
-  claim if stuck.is_empty() { are_untangled(points[..size], points[size..], made.links) }
+  claim result.is_of(kind, points), result.pairing.start == old partners.items
 
   group_size = partners.items.size
   first_partners = copy partners.items
@@ -64,7 +54,7 @@ internal fn swap_from(
     }
   }
 
-  (pairing, untangled.stuck)
+  Settled { pairing, partners, stuck: untangled.stuck }
 }
 
 pub Pairs is Kind {

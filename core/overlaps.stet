@@ -2,7 +2,7 @@
 
 part proofs/overlaps
 
-import ./exchanges { Pairs, link_of, upward }
+import ./exchanges { Pairs, Settled, link_of, upward }
 import ./geometry { Point }
 import ./joining { first_end, joined_link, joined_links }
 import ./link_index { AnyLink, LinkIndex }
@@ -12,9 +12,28 @@ import ./pairings { Overlap }
 import ./permutation { Permutation }
 import ./swapping { clash, has, is_stuck }
 
+// For a pairing that's stuck, but has no pinned link in contact.
+internal fn overlaps_in(kind: Pairs, points: [Point], settled: Settled) -> List<Overlap> {
+  spec size = settled.partners.items.size
+  proved require settled.is_of(kind, points), settled.stuck.size > 0
+  proved require every i in 0..size {
+    every j in 0..size {
+      if meet(points, settled.partners, i, j) { not kind.pins.holds(link_of(settled.partners, i)) }
+    }
+  }
+
+  claim reports_all(points[..size], points[size..], settled.pairing.links, result)
+
+  Settled { pairing, partners, stuck } = settled
+  proof stuck_meet_others(kind, points, partners, stuck)
+  overlaps = find_overlaps(points, partners, stuck)
+  proof report_is_complete(kind, points, partners, stuck, pairing.links, overlaps)
+  overlaps
+}
+
 // Gathers all the links that a chain of contacts joins to each stuck one. Listing the contacts
 // themselves could take the square of the number of links.
-internal fn find_overlaps(points: [Point], partners: Permutation, stuck: [Link]) -> List<Overlap> {
+fn find_overlaps(points: [Point], partners: Permutation, stuck: [Link]) -> List<Overlap> {
   spec size = partners.items.size
   proved require points.size == 2 * size
   proved require every link in stuck { meets_another(points, partners, link) }

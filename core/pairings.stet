@@ -1,12 +1,12 @@
 // Pairings between two groups of points.
 
 import ./detours
-import ./exchanges { Pairs, swap_from }
+import ./exchanges { Pairs, Settled, swap_from }
 import ./geometry { Point, has_repeat }
 import ./halving
 import ./joining { joined_links }
 import ./links { Link, Swap, are_untangled, is_valid }
-import ./overlaps { find_overlaps, report_is_complete, stuck_meet_others }
+import ./overlaps { overlaps_in }
 import ./pairing_claims { is_explained, pairing_in, pairs_each_once, reports_all }
 import ./permutation { Permutation, is_bad_start }
 import ./pins { Pins }
@@ -133,11 +133,22 @@ fn untangle_from(points: [Point], take partners: Permutation) -> PairingOutcome 
   }
 
   kind = Pairs { pins: Pins.new() }
-  (pairing, stuck) = swap_from(kind, points, edit partners)
-  if stuck.is_empty() { return :untangled(pairing) }
+  report(kind, points, swap_from(kind, points, partners))
+}
 
-  proof stuck_meet_others(kind, points, partners, stuck)
-  overlaps = find_overlaps(points, partners, stuck)
-  proof report_is_complete(kind, points, partners, stuck, pairing.links, overlaps)
-  :overlapping(pairing, overlaps)
+fn report(kind: Pairs, points: [Point], take settled: Settled) -> PairingOutcome {
+  spec size = points.size / 2
+  proved require kind.pins.are_none(), settled.is_of(kind, points)
+  claim pairing_in(result) == old settled.pairing
+  claim if result is :untangled(pairing) {
+    are_untangled(points[..size], points[size..], pairing.links)
+  }
+
+  claim if result is :overlapping(pairing, overlaps) {
+    reports_all(points[..size], points[size..], pairing.links, overlaps)
+  }
+
+  if settled.stuck.is_empty() { return :untangled(settled.pairing) }
+  overlaps = overlaps_in(kind, points, settled)
+  :overlapping(settled.pairing, overlaps)
 }

@@ -4,12 +4,12 @@ part proofs/pinned_pairings
 
 import ./contacts { all_that_touch, links_in_contact, touches_another }
 import ./detours
-import ./exchanges { Pairs, link_of, stands_still, swap_from }
+import ./exchanges { Pairs, Settled, link_of, stands_still, swap_from }
 import ./geometry { Point }
 import ./halving
 import ./joining { join, join_all, joined_links }
 import ./links { Link, are_untangled, links_touch }
-import ./overlaps { find_overlaps, meet, report_is_complete, stuck_meet_others }
+import ./overlaps { meet, overlaps_in }
 import ./pairing_claims { is_explained, is_group_size, pairs_each_once, reports_all, run_together }
 import ./pairings { Overlap, Pairing, PairingOutcome }
 import ./permutation { Permutation, is_bad_start }
@@ -312,24 +312,36 @@ fn untangle_from(
   claim is_answer(points[..half], points[half..], pins, result)
   claim pairing_in(result).start == old partners.items
 
-  size = partners.items.size
+  report(kind, points, pins, swap_from(kind, points, partners))
+}
+
+fn report(
+  kind: Pairs,
+  points: [Point],
+  pins: [Link],
+  take settled: Settled,
+) -> PinnedPairingOutcome {
+  spec half = points.size / 2
+  proved require are_joined(kind.pins, pins, half), settled.is_of(kind, points)
+  claim is_answer(points[..half], points[half..], pins, result)
+  claim pairing_in(result) == old settled.pairing
+
+  prove every pin in pins { settled.pairing.links[pin.from] == pin }
+  if settled.stuck.is_empty() { return :untangled(settled.pairing) }
+
+  size = settled.partners.items.size
   (first, second) = (points[..size], points[size..])
-  (pairing, stuck) = swap_from(kind, points, edit partners)
-
-  prove every pin in pins { pairing.links[pin.from] == pin }
-  prove pairs_each_once(:untangled(pairing), size)
-  if stuck.is_empty() { return :untangled(pairing) }
-
-  listed = links_in_contact(first, second, pairing.links)
-  proof what_is_left(kind, points, pins, partners, stuck, pairing.links)
-  if listed.any(link => kind.pins.has(join(link, size))) { return :blocked(pairing, listed) }
-
-  prove every link in pairing.links {
-    not (pins.has(link) and touches_another(first, second, pairing.links, link))
+  spec all = settled.pairing.links
+  listed = links_in_contact(first, second, settled.pairing.links)
+  proof what_is_left(kind, points, pins, settled.partners, settled.stuck, all)
+  if listed.any(link => kind.pins.has(join(link, size))) {
+    return :blocked(settled.pairing, listed)
   }
 
-  proof stuck_meet_others(kind, points, partners, stuck)
-  overlaps = find_overlaps(points, partners, stuck)
-  proof report_is_complete(kind, points, partners, stuck, pairing.links, overlaps)
-  :overlapping(pairing, overlaps)
+  prove every link in all {
+    not (pins.has(link) and touches_another(first, second, all, link))
+  }
+
+  overlaps = overlaps_in(kind, points, settled)
+  :overlapping(settled.pairing, overlaps)
 }

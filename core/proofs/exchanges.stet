@@ -1,5 +1,31 @@
 part of exchanges
 
+// True if swaps that undo no pin have led to the pairing, from a start that keeps the pins too.
+internal spec fn Settled.is_of(self, kind: Pairs, points: [Point]) -> Bool {
+  size = @partners.items.size
+  kind.fits(points, @partners)
+    and is_settled(kind, points, @partners, @stuck)
+    and @pairing.links.size == size
+    and (every from, link in @pairing.links {
+      link.from == from and link.to == @partners.items[from]
+    })
+    and pairs_each_once(:untangled(@pairing), size)
+    and is_explained(@pairing, points)
+    and (every pin: Link {
+      if kind.pins.links.has(pin) {
+        pin.from < size and pin.to == size + @pairing.start[pin.from]
+      }
+    })
+    and (every swap in @pairing.swaps {
+      every link in swap.removed {
+        not kind.pins.holds(Link { from: link.from, to: size + link.to })
+      }
+    })
+    and if @stuck.is_empty() {
+      are_untangled(points[..size], points[size..], @pairing.links)
+    }
+}
+
 proof fn lists_the_links(kind: Pairs, partners: Permutation, joined: [Link]) {
   require joined.size == partners.items.size
   require every from, link in joined { link.from == from and kind.runs(partners, link) }

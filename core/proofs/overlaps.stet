@@ -59,12 +59,7 @@ spec fn are_listed(overlaps: [Overlap], partners: Permutation, i: Int, j: Int) -
   }
 }
 
-internal proof fn stuck_meet_others(
-  kind: Pairs,
-  points: [Point],
-  partners: Permutation,
-  stuck: [Link],
-) {
+proof fn stuck_meet_others(kind: Pairs, points: [Point], partners: Permutation, stuck: [Link]) {
   require every link in stuck { is_stuck(kind, points, partners, link) }
   claim every link in stuck { meets_another(points, partners, link) } by {
     stuck_meets_another(kind, points, partners, link)
@@ -86,7 +81,7 @@ proof fn stuck_meets_another(kind: Pairs, points: [Point], partners: Permutation
 }
 
 // From the joined list to the caller's two groups.
-internal proof fn report_is_complete(
+proof fn report_is_complete(
   kind: Pairs,
   points: [Point],
   partners: Permutation,
