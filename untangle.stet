@@ -208,8 +208,8 @@ pub fn pinned_pairing(
     detours.avoid_overlaps,
     detours.is_clear,
     detours.are_compatible,
-    pinned_pairings.built,
-    pinned_pairings.partners_around,
+    pairing_starts.checked,
+    pairing_starts.halve_around,
   ]
   claim if succeeds {
     pairs_each_once(:untangled(pinned_pairings.pairing_in(result)), first.size)

@@ -17,6 +17,17 @@ import ./touching { touch }
 // The pairings that keep some pins, which are joined links.
 internal data Pairs { pins: Pins }
 
+// True if the partners have every pinned link.
+internal fn Pairs.finds_pins_in(self, partners: Permutation) -> Bool {
+  claim result == every pin: Link {
+    if @pins.links.has(pin) { @runs(partners, pin) }
+  }
+
+  @pins.links.all(
+    pin => pin.from < partners.items.size and pin == joined_link(partners.items, pin.from)
+  )
+}
+
 // A pairing that no swap can shorten.
 internal data Settled {
   // As the caller sees it, by group.

@@ -3,19 +3,17 @@
 part proofs/pinned_pairings
 
 import ./contacts { all_that_touch, links_in_contact, touches_another }
-import ./detours
-import ./exchanges { Pairs, Settled, link_of, stands_still, swap_from }
+import ./exchanges { Pairs, Settled, link_of, swap_from }
 import ./geometry { Point }
-import ./halving
-import ./joining { join, join_all, joined_links }
+import ./joining { join, join_all }
 import ./links { Link, are_untangled, links_touch }
 import ./overlaps { meet, overlaps_in }
 import ./pairing_claims { is_explained, is_group_size, pairs_each_once, reports_all, run_together }
+import ./pairing_starts
 import ./pairings { Overlap, Pairing, PairingOutcome }
 import ./permutation { Permutation, is_bad_start }
 import ./pins { Pins }
 import ./refusal { PinnedRefusal }
-import ./rerouting
 import ./swapping { is_settled }
 
 // Only `untangled` is a success. In `overlapping`, the only contacts are overlaps between unpinned
@@ -150,8 +148,9 @@ pub fn connect(first: [Point], second: [Point], pins: [Link], start: [Int]?) -> 
   kind = Pairs { pins: joined_pins(pins, first.size) }
   given = start else return untangle_built(kind, first, second, pins)
   partners = Permutation.of(given, first.size) else fail PinnedRefusal.invalid_start
-  if not keeps(partners, pins) { fail :invalid_start }
-  untangle_from(kind, first + second, pins, partners)
+  if not kind.finds_pins_in(partners) { fail :invalid_start }
+  points = first + second
+  report(kind, points, pins, swap_from(kind, points, partners))
 }
 
 // The pins as links in the two groups' joined list.
@@ -182,7 +181,8 @@ fn untangle_built(
     }
   }
 
-  outcome = untangle_around(kind, first + second, pins)
+  points = first + second
+  outcome = report(kind, points, pins, pairing_starts.build(kind, points, :pinned))
   if outcome is not :untangled(_)
       and without_pins(first, second) is some(:untangled(own))
       and pins.all(pin => own.links.get(pin.from) == pin) {
@@ -197,37 +197,9 @@ fn untangle_built(
   outcome
 }
 
-// Builds a start, and looks for a better one if that leaves a contact.
-fn untangle_around(kind: Pairs, points: [Point], pins: [Link]) -> PinnedPairingOutcome {
-  proved require is_prepared(kind, points, pins)
-  claim is_answer(points[..points.size / 2], points[points.size / 2..], pins, result)
-
-  size = points.size / 2
-  first_try = built(partners_around(points[..size], points[size..], pins), size, pins)
-  var outcome = untangle_from(kind, points, pins, first_try)
-  if outcome is :untangled(_) { return outcome }
-  if detours.avoid_overlaps(points, joined_links(partners_in(outcome)), kind.pins) is some(better) {
-    outcome = untangle_from(kind, points, pins, built(better, size, pins))
-  }
-
-  // In a small pairing, the detours missed nothing.
-  if outcome is :untangled(_) or size <= detours.patch_size { return outcome }
-  partners = built(partners_in(outcome).map(to => Int(to)), size, pins)
-  stuck_at = joined_links(partners.items)
-  clear = rerouting.reroute(kind, points, partners, stuck_at) else return outcome
-  untangle_from(kind, points, pins, built(clear, size, pins))
-}
-
 // Returns pair_up's answer with a built start, or none if it refuses because somebody stands still.
 fn without_pins(first: [Point], second: [Point]) -> PairingOutcome? {
   pairings.connect(first, second, none) catch _ { return none }
-}
-
-fn partners_in(outcome: PinnedPairingOutcome) -> List<Size> {
-  match outcome {
-    :untangled(pairing) | :overlapping(pairing, _) | :blocked(pairing, _) =>
-      pairing.links.map(link => link.to)
-  }
 }
 
 fn find_unpinned_repeat(first: [Point], second: [Point], pins: [Link]) -> Point? {
@@ -271,48 +243,6 @@ fn can_be_kept(pins: [Link], group_size: Size) -> Bool {
   }
 
   true
-}
-
-fn keeps(partners: Permutation, pins: [Link]) -> Bool {
-  pins.all(pin => partners.items.get(pin.from) == pin.to)
-}
-
-// For partners that the package worked out itself.
-fn built(list: [Int], group_size: Size, pins: [Link]) -> Permutation {
-  partners = Permutation.built(list, group_size)
-  if not keeps(partners, pins) { panic("a start that's built keeps the pins") }
-  partners
-}
-
-// Pairs the points that have no pin as if they were the only ones.
-fn partners_around(first: [Point], second: [Point], pins: [Link]) -> List<Int> {
-  firsts = all_but(first.size, Set.of(pins.map(pin => pin.from)))
-  seconds = all_but(second.size, Set.of(pins.map(pin => pin.to)))
-  var chosen = List.filled(first.size, 0)
-  for pin in pins { chosen[pin.from] = pin.to }
-  for at, partner in halving.partners(firsts.map(i => first[i]), seconds.map(i => second[i])) {
-    chosen[firsts[at]] = seconds[partner]
-  }
-
-  chosen
-}
-
-fn all_but(count: Size, taken: Set<Size>) -> List<Size> {
-  List<Size>.filled_by(count, i => i).filter(i => not taken.has(i))
-}
-
-fn untangle_from(
-  kind: Pairs,
-  points: [Point],
-  pins: [Link],
-  take partners: Permutation,
-) -> PinnedPairingOutcome {
-  spec half = points.size / 2
-  proved require is_prepared(kind, points, pins), partners.items.size == half, keeps(partners, pins)
-  claim is_answer(points[..half], points[half..], pins, result)
-  claim pairing_in(result).start == old partners.items
-
-  report(kind, points, pins, swap_from(kind, points, partners))
 }
 
 fn report(

@@ -36,8 +36,15 @@ proof fn lists_the_links(kind: Pairs, partners: Permutation, joined: [Link]) {
   }
 }
 
+// True if the points are two equal groups, and every member who stands still is pinned.
+internal spec fn Pairs.suits(self, points: [Point]) -> Bool {
+  points.size % 2 == 0 and every link: Link {
+    if stands_still(points, link) { @pins.links.has(link) }
+  }
+}
+
 // True of a link from the first group to the second, whose ends are at one position.
-internal spec fn stands_still(points: [Point], link: Link) -> Bool {
+spec fn stands_still(points: [Point], link: Link) -> Bool {
   link.from < points.size / 2 <= link.to < points.size and points[link.from] == points[link.to]
 }
 

@@ -29,9 +29,7 @@ spec fn are_joined(joined: Pins, pins: [Link], size: Int) -> Bool {
 
 // True if the kind has the caller's pins, and they include every member who stands still.
 spec fn is_prepared(kind: Pairs, points: [Point], pins: [Link]) -> Bool {
-  points.size % 2 == 0 and are_joined(kind.pins, pins, points.size / 2) and every link: Link {
-    if stands_still(points, link) { kind.pins.links.has(link) }
-  }
+  kind.suits(points) and are_joined(kind.pins, pins, points.size / 2)
 }
 
 proof fn what_is_left(

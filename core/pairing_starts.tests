@@ -1,6 +1,7 @@
 import ../tests/model
 import ../tests/rules { is_clear, scatter }
 import ./links { segment_of }
+import ./pairings
 
 fn length_of(points: [Point], partners: Permutation) -> i128 {
   model.thousandths(joined_links(partners.items).map(link => segment_of(link, points)))
@@ -12,9 +13,10 @@ test "rerouting leaves no contact, and never makes a pairing 5% longer" {
   for seed in 0..30 {
     points = scatter(seed, 60, 40, 5)
     (first, second) = (points[..30], points[30..])
-    :overlapping(pairing, _) = connect(first, second, halving.partners(first, second)) else continue
+    halved = halving.partners(first, second)
+    :overlapping(pairing, _) = pairings.connect(first, second, halved) else continue
     stuck = Permutation.built(pairing.links.map(link => Int(link.to)), 30)
-    clear = reroute(points, stuck) else continue
+    clear = reroute_within_limits(Pairs { pins: Pins.new() }, points, stuck, :plain) else continue
     expect is_clear(points, joined_links(clear.items))
     expect 100 * length_of(points, clear) < 105 * length_of(points, stuck)
     cleared += 1
