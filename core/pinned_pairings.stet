@@ -174,7 +174,9 @@ fn untangle_built(
     result is :untangled(_)
   }
 
-  if pins.is_empty() and without_pins(first, second) is some(plain) {
+  // No pins have to give pair_up's answer, which a pinned start wouldn't, as it reroutes
+  // differently.
+  if pins.is_empty() and plain_outcome(first, second) is some(plain) {
     return match plain {
       :untangled(pairing) => :untangled(pairing)
       :overlapping(pairing, overlaps) => :overlapping(pairing, overlaps)
@@ -183,22 +185,30 @@ fn untangle_built(
 
   points = first + second
   outcome = report(kind, points, pins, pairing_starts.build(kind, points, :pinned))
-  if outcome is not :untangled(_)
-      and without_pins(first, second) is some(:untangled(own))
-      and pins.all(pin => own.links.get(pin.from) == pin) {
-    // Its own start needn't have kept the pins, so it's given as a start that needs no swaps.
-    return :untangled(Pairing {
-      links: own.links,
-      start: own.links.map(link => link.to),
-      swaps: [],
-    })
+  if outcome is not :untangled(_) and plain_pairing_with(first, second, pins) is some(own) {
+    return :untangled(own)
   }
 
   outcome
 }
 
+// Returns the success that's built without pins, if it happens to keep them all.
+fn plain_pairing_with(first: [Point], second: [Point], pins: [Link]) -> Pairing? {
+  claim if result is some(pairing) { is_answer(first, second, pins, :untangled(pairing)) }
+  claim if pairings.connect(first, second, none) returns :untangled(plain)
+      and has_all(plain, pins) {
+    result is not none
+  }
+
+  :untangled(own) = try plain_outcome(first, second) else return none
+  if not pins.all(pin => own.links.get(pin.from) == pin) { return none }
+
+  // Its own start needn't have kept the pins, so it's given as a start that needs no swaps.
+  Pairing { links: own.links, start: own.links.map(link => link.to), swaps: [] }
+}
+
 // Returns pair_up's answer with a built start, or none if it refuses because somebody stands still.
-fn without_pins(first: [Point], second: [Point]) -> PairingOutcome? {
+fn plain_outcome(first: [Point], second: [Point]) -> PairingOutcome? {
   pairings.connect(first, second, none) catch _ { return none }
 }
 
