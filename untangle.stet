@@ -127,8 +127,8 @@ pub fn pinned_tour(points: [Point], pins: [Link], start: [Int]? = none) -> Route
     permutation.Permutation.built,
     chains.order_around,
     chains.follow,
-    pinned_routes.built,
-    pinned_routes.find_clear_order,
+    route_starts.checked,
+    route_starts.find_better,
     small_routes.complete,
     small_routes.is_clear,
   ]
@@ -166,8 +166,8 @@ pub fn pinned_path(points: [Point], pins: PathPins, start: [Int]? = none) -> Rou
     permutation.Permutation.built,
     chains.order_around,
     chains.follow,
-    pinned_routes.built,
-    pinned_routes.find_clear_order,
+    route_starts.checked,
+    route_starts.find_better,
     small_routes.complete,
     small_routes.is_clear,
   ]

@@ -2,18 +2,15 @@
 
 part proofs/pinned_routes
 
-import ./chains
 import ./contacts { all_that_touch, links_in_contact }
 import ./geometry { Point, are_all_in_line, has_repeat }
-import ./hilbert
 import ./lengths { are_opposed }
 import ./links { Link, are_untangled, drawn, in_contact, is_among, is_valid, links_touch }
 import ./permutation { Permutation, uses_each_once }
 import ./pins { Pins }
 import ./refusal { PinnedRefusal, find_repeat }
-import ./rerouting
+import ./route_starts
 import ./routes { Route, Routes, Shape, are_collinear, is_explained, visits_each_once }
-import ./small_routes
 import ./swapping { has, is_settled }
 
 // The links that a path has to have, in either direction, and the indexes of its ends.
@@ -131,19 +128,44 @@ pub fn connect(shape: Shape, points: [Point], pins: PathPins, start: [Int]?) -> 
   if find_repeat(points) is some(point) { fail :repeated_point(point) }
   if shape == :closed and are_collinear(points) { fail :collinear_tour }
   kind = Routes { shape, pins: Pins.new(pins.links, pins.first, pins.last) }
-  if start is some(given) and Permutation.of(given, points.size) is some(own) {
+  given = start else {
+    first_try = route_starts.first_try(kind, points) else fail PinnedRefusal.invalid_pins
+    return untangle_built(kind, points, pins, first_try)
+  }
+
+  if Permutation.of(given, points.size) is some(own) {
     proof keeping_agrees(kind, pins, own)
     if kind.is_kept_by(own) { return untangle_from(kind, points, pins, own) }
   }
 
-  first_try = build_start(kind, points) else fail PinnedRefusal.invalid_pins
-  if start is not none { fail :invalid_start }
+  // Invalid pins are the earlier reason, and would have made any start fail.
+  if not can_be_kept(kind, points) { fail :invalid_pins }
+  fail :invalid_start
+}
+
+// A built start keeps the pins whenever any order does, so building one tells if they're valid.
+fn can_be_kept(kind: Routes, points: [Point]) -> Bool {
+  route_starts.first_try(kind, points) is not none
+}
+
+// Looks for a better start if the first is blocked. If that fails, the answer without pins may
+// still keep them all.
+fn untangle_built(
+  kind: Routes,
+  points: [Point],
+  pins: PathPins,
+  take first_try: Permutation,
+) -> RouteOutcome {
+  proved require kind.fits(points, first_try), has_just(kind, pins)
+  claim is_answer(kind.shape, points, pins, result)
+  claim if routes.connect(kind.shape, points, none) returns own and has_all(kind.shape, own, pins) {
+    result is :untangled(_)
+  }
+
   var outcome = untangle_from(kind, points, pins, first_try)
   :blocked(route, _) = outcome else return outcome
-
-  // The start was ours to choose, so look for a better one.
-  if find_clear_order(kind, points, route) is some(better) {
-    outcome = untangle_from(kind, points, pins, built(kind, better, points.size))
+  if route_starts.find_better(kind, points, route) is some(better) {
+    outcome = untangle_from(kind, points, pins, better)
   }
 
   if outcome is :blocked(_, _) and plain_route_with(kind, points, pins) is some(own) {
@@ -169,29 +191,6 @@ fn plain_route_with(kind: Routes, points: [Point], pins: PathPins) -> Route? {
 
   // Its own start needn't have kept the pins, so it's given as a start that needs no swaps.
   Route { order: own.order, links: own.links, start: own.order, swaps: [] }
-}
-
-fn find_clear_order(kind: Routes, points: [Point], blocked: Route) -> List<Int>? {
-  proved require every link in blocked.links { is_valid(points, link) }
-
-  if points.size <= small_routes.most_points { return small_routes.find_clear_order(kind, points) }
-  order = Permutation.built(blocked.order.map(point => Int(point)), points.size)
-  rerouting.reroute(kind, points, order, blocked.links)
-}
-
-// Returns none if no order keeps the pins.
-fn build_start(kind: Routes, points: [Point]) -> Permutation? {
-  if not kind.pins.are_within(points.size) { return none }
-  order =
-    Permutation.built(chains.order_around(kind.pins, hilbert.curve_order(points)), points.size)
-  if kind.is_kept_by(order) { order } else { none }
-}
-
-// For an order that a search found.
-fn built(kind: Routes, list: [Int], count: Size) -> Permutation {
-  order = Permutation.built(list, count)
-  if not kind.is_kept_by(order) { panic("a start that's built keeps the pins") }
-  order
 }
 
 fn untangle_from(

@@ -9,7 +9,7 @@ import ./routes { Routes }
 internal const most_points = 9
 
 // Returns an order that keeps the pins and has no contacts, or none if there isn't one.
-internal fn find_clear_order(kind: Routes, points: [Point]) -> List<Int>? {
+internal fn try_every_order(kind: Routes, points: [Point]) -> List<Int>? {
   require 0 < points.size <= most_points
 
   // It makes no difference where a tour begins.
