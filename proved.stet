@@ -54,19 +54,20 @@ pub proof fn every_swap_shortens_the_total(points: [Point], start: [Link], swaps
 // A caller may pin any part of the tour that's built without pins, and isn't then blocked.
 pub proof fn own_pins_never_block_a_tour(points: [Point], pins: [Link]) {
   require closed_tour(points) returns own
-    and pinned_routes.has_all(:closed, own, PathPins { links: pins })
+    and pinned_routes.answer_has_pins(:closed, own, PathPins { links: pins })
   claim if pinned_tour(points, pins) returns outcome { outcome is :untangled(_) }
 }
 
 // The same of a path's links and ends.
 pub proof fn own_pins_never_block_a_path(points: [Point], pins: PathPins) {
-  require open_path(points) returns own and pinned_routes.has_all(:open, own, pins)
+  require open_path(points) returns own and pinned_routes.answer_has_pins(:open, own, pins)
   claim if pinned_path(points, pins) returns outcome { outcome is :untangled(_) }
 }
 
 // The same of a pairing, if it was a success. The caller is never refused or left with an overlap.
 pub proof fn own_pins_never_block_a_pairing(first: [Point], second: [Point], pins: [Link]) {
-  require pair_up(first, second) returns :untangled(own) and pinned_pairings.has_all(own, pins)
+  require pair_up(first, second) returns :untangled(own)
+    and pinned_pairings.answer_has_pins(own, pins)
   claim pinned_pairings.is_accepted(first, second, pins, none)
   claim if pinned_pairing(first, second, pins) returns outcome { outcome is :untangled(_) }
 }

@@ -81,7 +81,7 @@ pub fn pair_up(first: [Point], second: [Point], start: [Int]? = none) -> Pairing
     permutation.Permutation.built,
     halving.partners,
     halving.line_up,
-    detours.avoid_overlaps,
+    detours.avoid_contacts,
     detours.is_clear,
     detours.are_compatible,
   ]
@@ -137,7 +137,7 @@ pub fn pinned_tour(points: [Point], pins: [Link], start: [Int]? = none) -> Route
   }
 
   claim if succeeds {
-    pinned_routes.keeps_pins(:closed, route_in(result), PathPins { links: pins })
+    pinned_routes.keeps_pins_throughout(:closed, route_in(result), PathPins { links: pins })
   }
 
   claim if succeeds {
@@ -176,7 +176,10 @@ pub fn pinned_path(points: [Point], pins: PathPins, start: [Int]? = none) -> Rou
       and route_in(result).links.size == max(points.size - 1, 0)
   }
 
-  claim if succeeds { pinned_routes.keeps_pins(:open, route_in(result), pins) }
+  claim if succeeds {
+    pinned_routes.keeps_pins_throughout(:open, route_in(result), pins)
+  }
+
   claim if succeeds { pinned_routes.is_reported(points, pins, result) }
   claim if succeeds { routes.is_explained(route_in(result), points) }
   claim if succeeds and start is some(given) {
@@ -205,7 +208,7 @@ pub fn pinned_pairing(
     permutation.Permutation.built,
     halving.partners,
     halving.line_up,
-    detours.avoid_overlaps,
+    detours.avoid_contacts,
     detours.is_clear,
     detours.are_compatible,
     pairing_starts.checked,
@@ -216,7 +219,7 @@ pub fn pinned_pairing(
   }
 
   claim if succeeds {
-    pinned_pairings.keeps_pins(pinned_pairings.pairing_in(result), pins)
+    pinned_pairings.keeps_pins_throughout(pinned_pairings.pairing_in(result), pins)
   }
 
   claim if succeeds { pinned_pairings.is_reported(first, second, pins, result) }

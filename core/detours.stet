@@ -1,5 +1,6 @@
-// Removes overlaps from a pairing that no swap can shorten, by searching for another way to pair
-// a few points around each one. That may be longer, so it's only used to choose a start.
+// Removes the contacts that swaps have left in a pairing, which are overlaps or contacts with pins.
+// It searches for another way to pair a few points around each one. That may be longer, so it's
+// only used to choose a start.
 //
 // All links here are joined, as joining.stet describes.
 
@@ -15,7 +16,7 @@ internal const patch_size = 10
 
 // Returns new partners with fewer contacts, or none if it finds none. `start[i]` is point i's link.
 // Pinned links are left out of every patch.
-internal fn avoid_overlaps(points: [Point], start: [Link], pins: Pins) -> List<Int>? {
+internal fn avoid_contacts(points: [Point], start: [Link], pins: Pins) -> List<Int>? {
   proved require every link in start { is_valid(points, link) }
 
   var index = LinkIndex.new(points, start), current = copy start, has_changed = false

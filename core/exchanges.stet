@@ -17,15 +17,20 @@ import ./touching { touch }
 // The pairings that keep some pins, which are joined links.
 internal data Pairs { pins: Pins }
 
-// True if the partners have every pinned link.
+// The test that runs, for what `pins_are_in` says.
 internal fn Pairs.finds_pins_in(self, partners: Permutation) -> Bool {
-  claim result == every pin: Link {
-    if @pins.links.has(pin) { @runs(partners, pin) }
-  }
+  claim result == @pins_are_in(partners)
 
   @pins.links.all(
     pin => pin.from < partners.items.size and pin == joined_link(partners.items, pin.from)
   )
+}
+
+// True if the partners have every pinned link.
+internal spec fn Pairs.pins_are_in(self, partners: Permutation) -> Bool {
+  every pin: Link {
+    if @pins.links.has(pin) { @runs(partners, pin) }
+  }
 }
 
 // A pairing that no swap can shorten.

@@ -44,7 +44,7 @@ internal fn build(kind: Pairs, points: [Point], call: Call) -> Settled {
   if settled.stuck.is_empty() { return settled }
 
   stuck_at = joined_links(settled.partners.items)
-  if detours.avoid_overlaps(points, stuck_at, kind.pins) is some(better) {
+  if detours.avoid_contacts(points, stuck_at, kind.pins) is some(better) {
     settled = swap_from(kind, points, checked(kind, better, size))
   }
 
@@ -82,7 +82,7 @@ fn reroute_within_limits(
 ) -> Permutation? {
   proved require points.size == 2 * stuck.items.size
   claim if result is some(clear) {
-    clear.items.size == stuck.items.size and kind.finds_pins_in(clear)
+    clear.items.size == stuck.items.size and kind.pins_are_in(clear)
   }
 
   stuck_at = joined_links(stuck.items)

@@ -30,7 +30,7 @@ pub spec fn pairing_in(outcome: PinnedPairingOutcome) -> Pairing {
 }
 
 // True if the pairing and its start both have every pinned link, and no swap removes one.
-pub spec fn keeps_pins(pairing: Pairing, pins: [Link]) -> Bool {
+pub spec fn keeps_pins_throughout(pairing: Pairing, pins: [Link]) -> Bool {
   every pin in pins {
     pairing.links.has(pin)
       and pin.from < pairing.start.size
@@ -39,7 +39,8 @@ pub spec fn keeps_pins(pairing: Pairing, pins: [Link]) -> Bool {
   }
 }
 
-pub spec fn has_all(pairing: Pairing, pins: [Link]) -> Bool {
+// True if the pairing ends up with every pin, whatever its start and its swaps were.
+pub spec fn answer_has_pins(pairing: Pairing, pins: [Link]) -> Bool {
   every pin in pins { pairing.links.has(pin) }
 }
 
@@ -137,7 +138,7 @@ pub fn connect(first: [Point], second: [Point], pins: [Link], start: [Int]?) -> 
   claim if fails reason { is_refused_for(reason, first, second, pins, start) }
   claim if start is none
       and pairings.connect(first, second, none) returns :untangled(own)
-      and has_all(own, pins) {
+      and answer_has_pins(own, pins) {
     succeeds and result is :untangled(_)
   }
 
@@ -170,7 +171,8 @@ fn untangle_built(
 ) -> PinnedPairingOutcome {
   proved require first.size == second.size, is_prepared(kind, first + second, pins)
   claim is_answer(first, second, pins, result)
-  claim if pairings.connect(first, second, none) returns :untangled(own) and has_all(own, pins) {
+  claim if pairings.connect(first, second, none) returns :untangled(own)
+      and answer_has_pins(own, pins) {
     result is :untangled(_)
   }
 
@@ -196,7 +198,7 @@ fn untangle_built(
 fn plain_pairing_with(first: [Point], second: [Point], pins: [Link]) -> Pairing? {
   claim if result is some(pairing) { is_answer(first, second, pins, :untangled(pairing)) }
   claim if pairings.connect(first, second, none) returns :untangled(plain)
-      and has_all(plain, pins) {
+      and answer_has_pins(plain, pins) {
     result is not none
   }
 

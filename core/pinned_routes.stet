@@ -27,19 +27,21 @@ pub spec fn route_in(outcome: RouteOutcome) -> Route {
 }
 
 // True if the route and its start both keep the pins, and no swap removes a pinned link.
-pub spec fn keeps_pins(shape: Shape, route: Route, pins: PathPins) -> Bool {
-  has_all(shape, route, pins)
-    and order_keeps(shape, route.start.map(point => Int(point)), pins)
+pub spec fn keeps_pins_throughout(shape: Shape, route: Route, pins: PathPins) -> Bool {
+  answer_has_pins(shape, route, pins)
+    and list_has_pins(shape, route.start.map(point => Int(point)), pins)
     and every swap in route.swaps {
       every link in swap.removed { not is_among(pins.links, link) }
     }
 }
 
-pub spec fn has_all(shape: Shape, route: Route, pins: PathPins) -> Bool {
-  order_keeps(shape, route.order.map(point => Int(point)), pins)
+// True if the route ends up with every pin, whatever its start and its swaps were.
+pub spec fn answer_has_pins(shape: Shape, route: Route, pins: PathPins) -> Bool {
+  list_has_pins(shape, route.order.map(point => Int(point)), pins)
 }
 
-pub spec fn order_keeps(shape: Shape, order: [Int], pins: PathPins) -> Bool {
+// True if visiting the points in this order has every pin. It may be any list that a caller gives.
+pub spec fn list_has_pins(shape: Shape, order: [Int], pins: PathPins) -> Bool {
   (every pin in pins.links {
     leads_to(shape, order, pin) or leads_to(shape, order, pin.reversed())
   })
@@ -85,7 +87,7 @@ spec fn unpinned_only_overlap(points: [Point], pins: PathPins, all: [Link]) -> B
 
 // True if the caller gave a start that has each point once and keeps the pins.
 pub spec fn is_good_start(shape: Shape, count: Int, pins: PathPins, start: [Int]?) -> Bool {
-  start is some(given) and uses_each_once(given, count) and order_keeps(shape, given, pins)
+  start is some(given) and uses_each_once(given, count) and list_has_pins(shape, given, pins)
 }
 
 // True if the reason is the first that applies. It doesn't say which pins are invalid.
@@ -121,7 +123,7 @@ pub fn connect(shape: Shape, points: [Point], pins: PathPins, start: [Int]?) -> 
   claim if succeeds
       and start is none
       and routes.connect(shape, points, none) returns own
-      and has_all(shape, own, pins) {
+      and answer_has_pins(shape, own, pins) {
     result is :untangled(_)
   }
 
@@ -135,7 +137,7 @@ pub fn connect(shape: Shape, points: [Point], pins: PathPins, start: [Int]?) -> 
 
   if Permutation.of(given, points.size) is some(own) {
     proof keeping_agrees(kind, pins, own)
-    if kind.is_kept_by(own) { return untangle_from(kind, points, pins, own) }
+    if kind.finds_pins_in(own) { return untangle_from(kind, points, pins, own) }
   }
 
   // Invalid pins are the earlier reason, and would have made any start fail.
@@ -158,7 +160,8 @@ fn untangle_built(
 ) -> RouteOutcome {
   proved require kind.fits(points, first_try), has_just(kind, pins)
   claim is_answer(kind.shape, points, pins, result)
-  claim if routes.connect(kind.shape, points, none) returns own and has_all(kind.shape, own, pins) {
+  claim if routes.connect(kind.shape, points, none) returns own
+      and answer_has_pins(kind.shape, own, pins) {
     result is :untangled(_)
   }
 
@@ -180,14 +183,14 @@ fn plain_route_with(kind: Routes, points: [Point], pins: PathPins) -> Route? {
   proved require has_just(kind, pins)
   claim if result is some(route) { is_answer(kind.shape, points, pins, :untangled(route)) }
   claim if routes.connect(kind.shape, points, none) returns plain
-      and has_all(kind.shape, plain, pins) {
+      and answer_has_pins(kind.shape, plain, pins) {
     result is not none
   }
 
   own = routes.connect(kind.shape, points, none) catch _ { return none }
   order = Permutation.built(own.order.map(point => Int(point)), points.size)
   proof keeping_agrees(kind, pins, order)
-  if not kind.is_kept_by(order) { return none }
+  if not kind.finds_pins_in(order) { return none }
 
   // Its own start needn't have kept the pins, so it's given as a start that needs no swaps.
   Route { order: own.order, links: own.links, start: own.order, swaps: [] }
@@ -205,8 +208,8 @@ fn untangle_from(
   claim is_answer(kind.shape, points, pins, result)
 
   proof keeping_agrees(kind, pins, order)
-  (route, stuck) = routes.untangle_from(kind, points, edit order)
-  prove keeps_pins(kind.shape, route, pins)
+  (route, stuck) = routes.swap_from(kind, points, edit order)
+  prove keeps_pins_throughout(kind.shape, route, pins)
   if stuck.is_empty() { return :untangled(route) }
 
   listed = links_in_contact(points, points, route.links)

@@ -21,7 +21,7 @@ internal fn first_try(kind: Routes, points: [Point]) -> Permutation? {
   if not kind.pins.are_within(points.size) { return none }
   order =
     Permutation.built(chains.order_around(kind.pins, hilbert.curve_order(points)), points.size)
-  if kind.is_kept_by(order) { order } else { none }
+  if kind.finds_pins_in(order) { order } else { none }
 }
 
 // Returns an order that leaves only pins in contact, or none if it finds none.
@@ -41,6 +41,6 @@ internal fn find_better(kind: Routes, points: [Point], blocked: Route) -> Permut
 // The searches aren't proved, so what each finds is checked.
 fn checked(kind: Routes, found: [Int], count: Size) -> Permutation {
   order = Permutation.built(found, count)
-  if not kind.is_kept_by(order) { panic("a start that's built keeps the pins") }
+  if not kind.finds_pins_in(order) { panic("a start that's built keeps the pins") }
   order
 }

@@ -90,13 +90,14 @@ pub fn connect(shape: Shape, points: [Point], start: [Int]?) -> Route fails Refu
   }
 
   kind = Routes { shape, pins: Pins.new() }
-  (route, stuck) = untangle_from(kind, points, edit order)
+  (route, stuck) = swap_from(kind, points, edit order)
   proof nothing_is_stuck(kind, points, order, stuck)
   route
 }
 
-// Also returns at least one link from every two that are left in contact.
-internal fn untangle_from(
+// Makes every swap that it can. Also returns at least one link from every two that are left in
+// contact.
+internal fn swap_from(
   kind: Routes,
   points: [Point],
   edit order: Permutation,
@@ -175,8 +176,9 @@ fn position_of(order: Permutation, link: Link) -> Size {
   if link_at(order.items, from) == link { from } else { order.position_of(link.to) }
 }
 
-internal fn Routes.is_kept_by(self, order: Permutation) -> Bool {
-  claim result == @keeps_pins(order)
+// The test that runs, for what `pins_are_in` says.
+internal fn Routes.finds_pins_in(self, order: Permutation) -> Bool {
+  claim result == @pins_are_in(order)
 
   @pins.are_within(order.items.size)
     and @pins.links.all(link => @joins(order, link) or @joins(order, link.reversed()))
@@ -188,7 +190,8 @@ internal fn Routes.is_kept_by(self, order: Permutation) -> Bool {
     }
 }
 
-internal spec fn Routes.keeps_pins(self, order: Permutation) -> Bool {
+// True if the order has every pinned link and end.
+internal spec fn Routes.pins_are_in(self, order: Permutation) -> Bool {
   (every link: Link {
     if @pins.links.has(link) { has(self, order, link) }
   })
@@ -214,7 +217,7 @@ pub Routes is Kind {
     not has_repeat(points)
       and order.items.size == points.size
       and (@shape == :open or (points.size >= 3 and @pins.first is none and @pins.last is none))
-      and @keeps_pins(order)
+      and @pins_are_in(order)
   }
 
   spec fn runs(self, order: Permutation, link: Link) -> Bool {

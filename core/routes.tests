@@ -3,8 +3,8 @@ import ../tests/model { at }
 fn untangled_order(shape: Shape, points: [Point], take pins: Pins, start: [Int]) -> List<Size> {
   kind = Routes { shape, pins }
   var order = Permutation.built(start, points.size)
-  expect kind.is_kept_by(order)
-  (route, _) = untangle_from(kind, points, edit order)
+  expect kind.finds_pins_in(order)
+  (route, _) = swap_from(kind, points, edit order)
   route.order
 }
 

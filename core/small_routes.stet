@@ -31,7 +31,7 @@ fn complete(kind: Routes, points: [Point], order: [Int], drawn: [Link]) -> List<
       return none
     }
 
-    return if kind.is_kept_by(Permutation.built(order, points.size)) { order } else { none }
+    return if kind.finds_pins_in(Permutation.built(order, points.size)) { order } else { none }
   }
 
   for to in 0..points.size {

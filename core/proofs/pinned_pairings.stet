@@ -9,7 +9,7 @@ spec fn is_answer(
   pairing = pairing_in(outcome)
   pairs_each_once(:untangled(pairing), first.size)
     and is_explained(pairing, first + second)
-    and keeps_pins(pairing, pins)
+    and keeps_pins_throughout(pairing, pins)
     and is_reported(first, second, pins, outcome)
 }
 

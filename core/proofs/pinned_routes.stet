@@ -5,7 +5,7 @@ spec fn is_answer(shape: Shape, points: [Point], pins: PathPins, outcome: RouteO
   visits_each_once(route, points.size)
     and route.links.size == (if shape == :closed { points.size } else { max(points.size - 1, 0) })
     and is_explained(route, points)
-    and keeps_pins(shape, route, pins)
+    and keeps_pins_throughout(shape, route, pins)
     and is_reported(points, pins, outcome)
 }
 
@@ -19,7 +19,7 @@ proof fn keeping_agrees(kind: Routes, pins: PathPins, order: Permutation) {
   require has_just(kind, pins)
 
   spec listed = order.items.map(point => Int(point))
-  claim kind.keeps_pins(order) == order_keeps(kind.shape, listed, pins)
+  claim kind.pins_are_in(order) == list_has_pins(kind.shape, listed, pins)
 }
 
 proof fn what_is_left(
