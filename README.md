@@ -164,7 +164,7 @@ Of lengths, for the answer of any call:
 - Each is the total of just that arrangement's links, each counted once, rounded to the nearest thousandth.
 - The answer's is never more than its start's, and they're equal if there were no swaps. That's claimed in proved.stet.
 
-core/touching.stet defines touching, core/lengths.stet length, core/totals.stet a rounded total and core/history.stet a list of swaps, each without calling the code that's judged.
+core/touching.stet defines touching, core/distances.stet length, core/totals.stet a rounded total and core/history.stet a list of swaps, each without calling the code that's judged.
 
 ## Where the proofs stop
 - The prover has only integers, so the claims use exact fractions for where links meet, and bounds above and below for lengths. That the rules then hold of real numbers is ordinary mathematics, which it doesn't check.

@@ -2,9 +2,9 @@
 
 part proofs/exchanges
 
+import ./distances { distance }
 import ./geometry { Point, rejoining_shortens }
 import ./joining { first_end, index_in_second, joined_link, joined_links, swaps_by_group }
-import ./lengths { are_opposed, distance }
 import ./links { Link, Swap, are_untangled, drawn, in_contact, is_among, is_valid, segment_of }
 import ./pairing_claims { as_joined, is_explained, pairs_each_once, start_as_joined }
 import ./pairings { Pairing }
@@ -12,7 +12,7 @@ import ./permutation { Permutation }
 import ./pins { Pins }
 import ./rerouting { Movable }
 import ./swapping { Kind, clash, has, is_settled, stay_stuck }
-import ./touching { touch }
+import ./touching { are_opposed, touch }
 
 // The pairings that keep some pins, which are joined links.
 internal data Pairs { pins: Pins }

@@ -1,8 +1,8 @@
 // Exact tests on points and straight segments. Nothing here rounds, and any Int is a coordinate.
 
 import big { Integer, Nat }
-import ./lengths { are_opposed, distance }
-import ./touching { are_on_one_line, touch }
+import ./distances { distance }
+import ./touching { are_on_one_line, are_opposed, touch }
 
 pub data Point { x: Int, y: Int }
 
@@ -56,7 +56,7 @@ fn wide_side(a: Point, b: Point, c: Point) -> Int {
 fn difference(a: Int, b: Int) -> Integer { Integer.from_int(a).sub(Integer.from_int(b)) }
 
 pub fn Segment.squared_length(self) -> Nat {
-  claim result.value() == lengths.squared_length(@to.x - @from.x, @to.y - @from.y)
+  claim result.value() == distances.squared_length(@to.x - @from.x, @to.y - @from.y)
 
   run = difference(@to.x, @from.x).magnitude
   rise = difference(@to.y, @from.y).magnitude
@@ -72,11 +72,11 @@ pub spec fn is_inside(segment: Segment, point: Point) -> Bool {
 pub fn Segment.has_inside(self, point: Point) -> Bool {
   claim result == is_inside(self, point)
   claim if result { distance(@from, point) + 1 <= distance(@from, @to) } by {
-    lengths.stopping_early_is_shorter(@from, @to, point)
+    distances.stopping_early_is_shorter(@from, @to, point)
   }
 
   claim if result { distance(@to, point) + 1 <= distance(@to, @from) } by {
-    lengths.stopping_early_is_shorter(@to, @from, point)
+    distances.stopping_early_is_shorter(@to, @from, point)
   }
 
   @least() < point and point < @greatest() and side(@from, @to, point) == 0
@@ -153,7 +153,7 @@ pub fn rejoining_shortens(a: Segment, b: Segment) -> Bool {
   }
 
   proof if are_segments and touch(a, b) and not are_opposed(a, b) {
-    lengths.rejoining_is_shorter(a, b)
+    distances.rejoining_is_shorter(a, b)
   }
 
   match contact(a, b) {

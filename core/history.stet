@@ -2,8 +2,8 @@
 
 part proofs/history
 
+import ./distances { distance }
 import ./geometry { Point }
-import ./lengths { distance }
 import ./links { Link, Swap, are_same, is_among, is_valid }
 
 // True if each swap in turn shortens what's there, and what's left at the end is `finish`.

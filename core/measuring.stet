@@ -3,10 +3,10 @@
 part proofs/measuring
 
 import big { Nat }
+import ./distances
 import ./geometry { Point }
 import ./history
 import ./joining { join_all, joined_links }
-import ./lengths
 import ./links { Link, Swap, segment_of }
 import ./pairing_claims { are_within, as_joined, is_group_size, start_as_joined, swaps_as_joined }
 import ./pairings { Pairing }
@@ -116,7 +116,7 @@ fn total_in_units(points: [Point], some_links: [Link], units: Nat) -> Nat {
 
     segment = segment_of(link, points)
     length = square_root(units_squared.mul(segment.squared_length()))
-    proof lengths.distance_is_the_root(units.value(), segment.from, segment.to, length.value())
+    proof distances.distance_is_the_root(units.value(), segment.from, segment.to, length.value())
     total = total.add(length)
   }
 

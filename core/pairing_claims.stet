@@ -2,10 +2,10 @@
 
 import ./geometry { Point, Segment }
 import ./history { swaps_lead }
-import ./lengths { are_opposed }
 import ./links { Link, Swap, links_touch }
 import ./pairings { Overlap, Pairing, PairingOutcome }
 import ./permutation { uses_each_once }
+import ./touching { are_opposed }
 
 // True if link i begins at point i of the first group, and each point of the second ends one link.
 pub spec fn pairs_each_once(outcome: PairingOutcome, group_size: Int) -> Bool {

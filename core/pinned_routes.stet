@@ -4,7 +4,6 @@ part proofs/pinned_routes
 
 import ./contacts { all_that_touch, links_in_contact }
 import ./geometry { Point, are_all_in_line, has_repeat }
-import ./lengths { are_opposed }
 import ./links { Link, are_untangled, drawn, in_contact, is_among, is_valid, links_touch }
 import ./permutation { Permutation, uses_each_once }
 import ./pins { Pins }
@@ -12,6 +11,7 @@ import ./refusal { PinnedRefusal, find_repeat }
 import ./route_starts
 import ./routes { Route, Routes, Shape, are_collinear, is_explained, visits_each_once }
 import ./swapping { has, is_settled }
+import ./touching { are_opposed }
 
 // The links that a path has to have, in either direction, and the indexes of its ends.
 pub data PathPins { links: List<Link> = [], first: Int? = none, last: Int? = none }

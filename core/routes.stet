@@ -2,10 +2,10 @@
 
 part proofs/routes
 
+import ./distances { distance }
 import ./geometry { Point, are_all_in_line, has_repeat, is_inside, rejoining_shortens, side }
 import ./hilbert
 import ./history { is_shorter, swaps_lead }
-import ./lengths { are_opposed, distance }
 import ./links {
   Link, Swap, are_same, are_untangled, drawn, in_contact, is_among, is_valid, segment_of,
 }
@@ -15,7 +15,7 @@ import ./proofs/strands { Walk }
 import ./refusal { Refusal, names_a_repeat, refuse_repeats }
 import ./rerouting { Movable }
 import ./swapping { Kind, clash, has, is_allowed, is_settled, is_stuck, stay_stuck }
-import ./touching { touch }
+import ./touching { are_opposed, touch }
 
 pub type Shape = closed | open
 

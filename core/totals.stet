@@ -2,9 +2,9 @@
 
 part proofs/totals
 
+import ./distances { distance_in, scale }
 import ./geometry { Point }
 import ./history { applies_to, each_shortens, is_shorter, replay, swapped, swaps_lead }
-import ./lengths { distance_in, scale }
 import ./links { Link, Swap, are_same, is_among, is_valid }
 
 // How many units there are in a length of 1.

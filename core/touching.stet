@@ -34,3 +34,8 @@ pub spec fn touch(a: Segment, b: Segment) -> Bool {
 pub spec fn are_on_one_line(a: Segment, b: Segment) -> Bool {
   signed_area(a.from, a.to, b.from) == 0 and signed_area(a.from, a.to, b.to) == 0
 }
+
+// True if the segments lie along one line, and go opposite ways.
+pub spec fn are_opposed(a: Segment, b: Segment) -> Bool {
+  are_on_one_line(a, b) and (a.from < a.to) != (b.from < b.to)
+}

@@ -84,7 +84,7 @@ proof fn exchange_is_shorter(
     <= distance(x.from, x.to) + distance(y.from, y.to)
 
   stuck_if_opposed(kind, points, partners, a, b)
-  lengths.rejoining_is_shorter(x, drawn(points, upward(b).reversed()))
+  distances.rejoining_is_shorter(x, drawn(points, upward(b).reversed()))
 }
 
 internal spec fn link_of(partners: Permutation, from: Int) -> Link {

@@ -57,7 +57,7 @@ proof fn removing_saves(points: [Point], present: [Link], removed: [Link]) {
     spec link = present[present.size - 1]
     removing_saves(points, earlier, removed)
     if is_valid(points, link) {
-      lengths.distance_is_mutual(points[link.from], points[link.to])
+      distances.distance_is_mutual(points[link.from], points[link.to])
     }
   }
 }

@@ -5,8 +5,7 @@
 // end of a path, and all the way around a tour it means that the points are collinear.
 
 import ../geometry { Point, Segment, are_all_in_line, has_repeat, is_inside, signed_area }
-import ../lengths { are_opposed }
-import ../touching { touch }
+import ../touching { are_opposed, touch }
 
 // A route's points, in the order that they're visited.
 pub spec data Walk { stops: List<Point>, is_closed: Bool }

@@ -11,7 +11,7 @@ pub proof fn fits_in_an_i128(units: Int, points: [Point], all: [Link], thousandt
 
   prove every link in all { length_in(units, points, link) <= units << 65 } by {
     if link.from < points.size and link.to < points.size {
-      lengths.distance_is_limited(units, points[link.from], points[link.to])
+      distances.distance_is_limited(units, points[link.from], points[link.to])
     }
   }
 
@@ -70,7 +70,7 @@ proof fn finer_totals_agree(units: Int, parts: Int, points: [Point], all: [Link]
   if all.last() is some(link) {
     finer_totals_agree(units, parts, points, all[..all.size - 1])
     if link.from < points.size and link.to < points.size {
-      lengths.finer_units_agree(units, parts, points[link.from], points[link.to])
+      distances.finer_units_agree(units, parts, points[link.from], points[link.to])
     }
   }
 }
@@ -124,7 +124,7 @@ proof fn a_part_is_no_longer(units: Int, points: [Point], few: [Link], all: [Lin
   if few.last() is some(last) and all.find_where(link => are_same(link, last)) is some(at) {
     a_part_is_no_longer(units, points, few[..few.size - 1], all.without(at))
     if last.from < points.size and last.to < points.size {
-      lengths.distance_in_is_mutual(units, points[last.from], points[last.to])
+      distances.distance_in_is_mutual(units, points[last.from], points[last.to])
     }
   }
 }

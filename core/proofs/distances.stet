@@ -1,7 +1,7 @@
 // The triangle inequality, in rounded lengths. Two Ints are less than 2^64 apart, and a common
 // place has a denominator of at most 2^130, which is where the powers of two below come from.
 
-part of lengths
+part of distances
 
 pub proof fn distance_is_mutual(from: Point, to: Point) {
   claim distance(from, to) == distance(to, from)

@@ -2,10 +2,10 @@
 // measured in tiny units and rounded down. If a total of k lengths is at least k units below
 // another total, then it's strictly shorter without the rounding too.
 
-part proofs/lengths
+part proofs/distances
 
 import ./geometry { Point, Segment, signed_area }
-import ./touching { Place, are_on_one_line, meet_at, part_way, touch }
+import ./touching { Place, are_on_one_line, are_opposed, meet_at, part_way, touch }
 
 // The units in a length of 1. They're small enough to show the least that any swap can save.
 pub spec fn scale() -> Int { 1 << 1024 }
@@ -38,9 +38,4 @@ spec fn root_rounded_down(n: Int) -> Int {
   if n <= 0 { return 0 }
   below = root_rounded_down(n - 1)
   if (below + 1) * (below + 1) <= n { below + 1 } else { below }
-}
-
-// True if the segments lie along one line, and go opposite ways.
-pub spec fn are_opposed(a: Segment, b: Segment) -> Bool {
-  are_on_one_line(a, b) and (a.from < a.to) != (b.from < b.to)
 }
