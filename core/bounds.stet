@@ -115,7 +115,10 @@ fn Bounds.band_along(self, slope: Slope) -> Band {
   }
 }
 
-// Any slope gives true bounds, so floats will do here.
+// Any slope gives true bounds, and a poor one only makes them wider, so floats will do here. So
+// will dividing by zero, which doesn't panic. An upright link gives an infinity, which is clamped
+// to the steepest slope. A member who stands still gives NaN, which `to_int_clamped` takes as its
+// low end.
 fn slope_of(segment: Segment) -> Slope {
   run = F64(i128(segment.to.x) - segment.from.x)
   rise = F64(i128(segment.to.y) - segment.from.y)

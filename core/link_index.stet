@@ -235,8 +235,10 @@ fn LinkIndex.search(
     return found
   }
 
-  first = 2 * node + Int(flips & level_bit != 0)
-  second = 4 * node + 1 - first
+  // The children are 2n and 2n + 1, and a flip of 1 exchanges them.
+  flip = Int(flips & level_bit != 0)
+  first = 2 * node + flip
+  second = 2 * node + 1 - flip
 
   // allow(deep-input): each call is one level down a balanced tree.
   found = @search(first, link, segment, flips, level_bit / 2, filter)
