@@ -37,7 +37,7 @@ internal fn index_in_second(joined_index: Size, group_size: Size) -> Int {
   joined_index - group_size
 }
 
-internal fn links_by_group(joined: [Link], group_size: Size) -> List<Link> {
+fn links_by_group(joined: [Link], group_size: Size) -> List<Link> {
   claim if go_across(joined, group_size) {
     are_within(result, group_size) and as_joined(result, group_size) == joined
   }
@@ -46,6 +46,7 @@ internal fn links_by_group(joined: [Link], group_size: Size) -> List<Link> {
 }
 
 internal fn swaps_by_group(joined: [Swap], group_size: Size) -> List<Swap> {
+  proved require is_group_size(group_size)
   proved require every swap in joined {
     go_across(swap.removed, group_size) and go_across(swap.added, group_size)
   }

@@ -11,7 +11,7 @@ import ./detours
 import ./exchanges { Pairs, Settled, swap_from }
 import ./geometry { Point }
 import ./halving
-import ./joining { joined_links, links_by_group }
+import ./joining { index_in_second, joined_links }
 import ./links { Link, is_valid }
 import ./permutation { Permutation }
 import ./pins { Pins }
@@ -30,7 +30,10 @@ internal table Call | most_growth: F64? | rerouting_tries: Int | gives_up_early:
 }
 
 // Returns the last start that it tried, with the swaps that followed.
-internal fn build(kind: Pairs, points: [Point], call: Call) -> Settled {
+//
+// This and two of its helpers are `inline` so that the prover follows each call separately. That's
+// how pair_up is proved never to reach the panics that only pins could lead to.
+internal inline fn build(kind: Pairs, points: [Point], call: Call) -> Settled {
   proved require kind.suits(points)
   claim result.is_of(kind, points)
 
@@ -57,11 +60,10 @@ internal fn build(kind: Pairs, points: [Point], call: Call) -> Settled {
 
 // Pairs the points that have no pin as if they were the only ones.
 fn halve_around(pins: Pins, first: [Point], second: [Point]) -> List<Int> {
-  by_group = links_by_group(pins.links.keys(), first.size)
-  firsts = all_but(first.size, Set.of(by_group.map(pin => pin.from)))
-  seconds = all_but(second.size, Set.of(by_group.map(pin => pin.to)))
   var chosen = List.filled(first.size, 0)
-  for pin in by_group { chosen[pin.from] = pin.to }
+  for pin in pins.links { chosen[pin.from] = index_in_second(pin.to, first.size) }
+  firsts = all_but(first.size, Set.of(pins.links.map(pin => pin.from)))
+  seconds = all_but(second.size, Set.of(pins.links.map(pin => Size(chosen[pin.from]))))
   for at, partner in halving.partners(firsts.map(i => first[i]), seconds.map(i => second[i])) {
     chosen[firsts[at]] = seconds[partner]
   }
@@ -74,7 +76,7 @@ fn all_but(count: Size, taken: Set<Size>) -> List<Size> {
 }
 
 // Returns partners that leave only pins in contact and aren't too long, or none if it finds none.
-fn reroute_within_limits(
+inline fn reroute_within_limits(
   kind: Pairs,
   points: [Point],
   stuck: Permutation,
@@ -110,8 +112,8 @@ fn rough_length(points: [Point], joined: [Link]) -> F64 {
   total
 }
 
-// The steps aren't proved, so what each finds is checked.
-fn checked(kind: Pairs, found: [Int], group_size: Size) -> Permutation {
+// It isn't proved that a step finds a pairing that keeps the pins, so that's checked.
+inline fn checked(kind: Pairs, found: [Int], group_size: Size) -> Permutation {
   partners = Permutation.built(found, group_size)
   if not kind.finds_pins_in(partners) { panic("a start that's built keeps the pins") }
   partners

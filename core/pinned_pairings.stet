@@ -154,7 +154,6 @@ pub fn connect(first: [Point], second: [Point], pins: [Link], start: [Int]?) -> 
   report(kind, points, pins, swap_from(kind, points, partners))
 }
 
-// The pins as links in the two groups' joined list.
 fn joined_pins(pins: [Link], group_size: Size) -> Pins {
   proved require are_valid(pins, group_size), is_group_size(group_size)
   claim are_joined(result, pins, group_size)
@@ -176,8 +175,8 @@ fn untangle_built(
     result is :untangled(_)
   }
 
-  // No pins have to give pair_up's answer, which a pinned start wouldn't, as it reroutes
-  // differently.
+  // An empty list of pins has to give pair_up's answer. Building around it might give another,
+  // since a call with pins reroutes differently.
   if pins.is_empty() and plain_outcome(first, second) is some(plain) {
     return match plain {
       :untangled(pairing) => :untangled(pairing)

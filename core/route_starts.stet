@@ -38,7 +38,7 @@ internal fn find_better(kind: Routes, points: [Point], blocked: Route) -> Permut
   checked(kind, try found, points.size)
 }
 
-// The searches aren't proved, so what each finds is checked.
+// It isn't proved that a search finds an order that keeps the pins, so that's checked.
 fn checked(kind: Routes, found: [Int], count: Size) -> Permutation {
   order = Permutation.built(found, count)
   if not kind.finds_pins_in(order) { panic("a start that's built keeps the pins") }
