@@ -1,7 +1,6 @@
-import ../tests/rules { all_link_sets, all_orders, indexes, keeps_pins }
+import ../tests/inputs { all_link_sets, all_orders, indexes, link }
+import ../tests/rules { keeps_pins }
 import ./links { Link }
-
-fn link(from: Size, to: Size) -> Link { Link { from, to } }
 
 test "a chain goes where its first end was, and the other points keep their order" {
   expect order_around(Pins.new(), [3, 1, 0, 2]) == [3, 1, 0, 2]

@@ -1,4 +1,5 @@
-import ../tests/model { at }
+import ../tests/inputs { at, grid }
+import ../tests/model
 
 fn segment(x0: Int, y0: Int, x1: Int, y1: Int) -> Segment {
   Segment { from: at(x0, y0), to: at(x1, y1) }
@@ -19,7 +20,7 @@ test contact {
 }
 
 test "every two segments on a small grid meet as the model says" {
-  segments = segments_between(model.grid(4, 4))
+  segments = segments_between(grid(4, 4))
   for a in segments {
     for b in segments { expect contact(a, b) == model.meeting(a, b) }
   }
@@ -29,7 +30,7 @@ test "a single point is in contact with just the segments that it's on" {
   expect contact(segment(1, 1, 1, 1), segment(0, 0, 2, 2)) == :overlapping
   expect contact(segment(1, 0, 1, 0), segment(0, 0, 2, 2)) == :apart
 
-  cells = model.grid(4, 4)
+  cells = grid(4, 4)
   spots = cells.map(point => Segment { from: point, to: point })
   for spot in spots {
     for other in spots + segments_between(cells) {
@@ -40,7 +41,7 @@ test "a single point is in contact with just the segments that it's on" {
 }
 
 test "segments in contact are rejoined exactly when that's shorter" {
-  segments = segments_between(model.grid(4, 3))
+  segments = segments_between(grid(4, 3))
   for a in segments {
     for b in segments.filter(other => model.meeting(a, other) != :apart) {
       rejoined = [Segment { from: a.from, to: b.from }, Segment { from: a.to, to: b.to }]

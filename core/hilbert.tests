@@ -1,7 +1,7 @@
-import ../tests/model { at }
+import ../tests/inputs { at, grid }
 
 test "the curve steps from each cell to one beside it, at any scale" {
-  cells = model.grid(8, 8)
+  cells = grid(8, 8)
   spacing = each(1, 1 << 31, 1 << 61)
   corner = i128(Int.min_value())
   order = curve_order(cells.map(cell => {

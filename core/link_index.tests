@@ -1,8 +1,7 @@
 import random
+import ../tests/inputs { at, scatter }
 import ../tests/model
-import ../tests/rules { scatter }
-
-fn ends(link: Link) -> (Size, Size) { (min(link.from, link.to), max(link.from, link.to)) }
+import ../tests/rules { ends }
 
 port Offers {
   note(link: Link)
@@ -51,7 +50,7 @@ test "the index finds the same contacts as a search of every link" (seed: Int) {
 }
 
 test "the index holds a link between two points at one position" {
-  points = [model.at(0, 0), model.at(2, 1), model.at(4, 2), model.at(2, 1), model.at(4, 3)]
+  points = [at(0, 0), at(2, 1), at(4, 2), at(2, 1), at(4, 3)]
   (standing, through) = (Link { from: 1, to: 3 }, Link { from: 0, to: 2 })
   index = LinkIndex.new(points, [standing, through])
   expect index.find_contact(standing, 0, AnyLink {}) is :accepted(a) and same_ends(a, through)

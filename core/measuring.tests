@@ -1,4 +1,5 @@
-import ../tests/model { at }
+import ../tests/inputs { at }
+import ../tests/model
 
 // The total of a link from the origin to each of the points.
 fn total_from_origin(ends: [Point]) -> i128 {

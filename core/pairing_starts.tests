@@ -1,5 +1,6 @@
+import ../tests/inputs { scatter }
 import ../tests/model
-import ../tests/rules { is_clear, scatter }
+import ../tests/rules { is_clear }
 import ./links { segment_of }
 import ./pairings
 

@@ -1,4 +1,4 @@
-import ../tests/model { at }
+import ../tests/inputs { grid, square }
 
 fn untangled_order(shape: Shape, points: [Point], take pins: Pins, start: [Int]) -> List<Size> {
   kind = Routes { shape, pins }
@@ -9,7 +9,6 @@ fn untangled_order(shape: Shape, points: [Point], take pins: Pins, start: [Int])
 }
 
 test "a pinned link isn't swapped, whichever way round it's given" {
-  square = [at(0, 0), at(4, 0), at(4, 4), at(0, 4)]
   crossing = each(Link { from: 0, to: 2 }, Link { from: 2, to: 0 }, Link { from: 1, to: 3 })
   expect untangled_order(:closed, square, Pins.new([crossing]), [0, 2, 1, 3]) == [0, 2, 1, 3]
 
@@ -18,7 +17,7 @@ test "a pinned link isn't swapped, whichever way round it's given" {
 }
 
 test "a path gets a new end unless that end, or the link that it's on, is pinned" {
-  line = model.grid(3, 1)
+  line = grid(3, 1)
   start = each([1, 0, 2], [2, 0, 1])
   (inner, outer) = if start[0] == 1 {
     (Pins.new(first: 1), Pins.new(last: 2))

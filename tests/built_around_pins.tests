@@ -5,8 +5,8 @@ import random
 import ../untangle {
   Link, PathPins, Point, closed_tour, open_path, pair_up, pinned_pairing, pinned_path, pinned_tour,
 }
-import ./model { at }
-import ./rules { expect_good_pinned_pairing, expect_good_route, indexes, scatter }
+import ./inputs { at, grid, indexes, scatter }
+import ./rules { expect_good_pinned_pairing, expect_good_route }
 
 const case_count = 100
 const fewest_successes = 90
@@ -70,7 +70,7 @@ test "two mingled groups of 100 with five pins succeed at least 9 times in 10" {
 }
 
 test "a path is built along a line, and back beside it, between ends that are close" {
-  points = model.grid(20, 2)
+  points = grid(20, 2)
   pins = PathPins { first: 9, last: 10 }
   outcome = pinned_path(points, pins)
   expect_good_route(points, false, pins, outcome)

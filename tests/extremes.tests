@@ -4,10 +4,10 @@
 import ../untangle {
   Link, PathPins, Point, closed_tour, open_path, pair_up, pinned_pairing, pinned_path, pinned_tour,
 }
-import ./model { at }
+import ./inputs { at, indexes, scatter }
 import ./rules {
   expect_good_pairing, expect_good_path, expect_good_pinned_pairing, expect_good_route,
-  expect_good_tour, indexes, scatter,
+  expect_good_tour,
 }
 
 // Each spreads a 6 by 6 grid from a corner: over all of Int, and tightly at each of its ends.

@@ -4,12 +4,8 @@ import ../untangle {
   Lengths, Link, Pairing, PairingOutcome, PathPins, Point, closed_tour, open_path, pair_up,
   pairing_lengths, pinned_pairing, pinned_path, pinned_tour, route_lengths,
 }
-import ./model { at }
-import ./rules {
-  expect_pairing_lengths, expect_route_lengths, indexes, pairing_in, route_in, scatter,
-}
-
-const square = [at(0, 0), at(4, 0), at(4, 4), at(0, 4)]
+import ./inputs { at, indexes, scatter, square }
+import ./rules { expect_pairing_lengths, expect_route_lengths, pairing_in, route_in }
 
 fn both(length: i128) -> Lengths { Lengths { answer: length, start: length } }
 

@@ -4,17 +4,7 @@
 import big { Integer, Nat }
 import ../core/geometry { Contact, Point, Segment }
 
-pub fn at(x: Int, y: Int) -> Point { Point { x, y } }
-
-pub fn points_at(xs: [Int], ys: [Int]) -> List<Point> {
-  List.filled_by(xs.size, i => at(xs[i], ys[i]))
-}
-
-pub fn grid(width: Size, height: Size) -> List<Point> {
-  List.filled_by(width * height, i => at(i % width, i / width))
-}
-
-fn minus(a: Point, b: Point) -> Point { at(a.x - b.x, a.y - b.y) }
+fn minus(a: Point, b: Point) -> Point { Point { x: a.x - b.x, y: a.y - b.y } }
 fn cross(a: Point, b: Point) -> Int { a.x * b.y - a.y * b.x }
 fn dot(a: Point, b: Point) -> Int { a.x * b.x + a.y * b.y }
 

@@ -5,12 +5,10 @@ import ../untangle {
   Link, Pairing, PathPins, Point, closed_tour, open_path, pair_up, pinned_pairing, pinned_path,
   pinned_tour,
 }
-import ./model { at, points_at }
-import ./rules { expect_good_pinned_pairing, expect_good_route, scatter }
+import ./inputs { at, cloud, points_at, scatter }
+import ./rules { expect_good_pinned_pairing, expect_good_route }
 
-fn cloud(edit rng: random.Rng, count: Size) -> List<Point> {
-  List.filled_by(count, _ => at(rng.below(10_000_000), rng.below(10_000_000)))
-}
+const cloud_side = 10_000_000
 
 // Any number of the links, from none to all.
 fn some_of(edit rng: random.Rng, links: [Link]) -> List<Link> {
@@ -55,7 +53,8 @@ test "a pairing that falls back on the answer without pins has that as its start
 
 test "1,000 scattered points or pairs still succeed when 300 of their links are pinned" {
   var rng = random.new(each(0..3))
-  (first, second) = (cloud(edit rng, 1_000), cloud(edit rng, 1_000))
+  (first, second) =
+    (cloud(edit rng, 1_000, cloud_side, cloud_side), cloud(edit rng, 1_000, cloud_side, cloud_side))
   :untangled(pairing) = pair_up(first, second) else panic("an overlap was left")
   expect pinned_pairing(first, second, rng.sample(pairing.links, 300)) is :untangled(_)
   expect pinned_tour(first, rng.sample(closed_tour(first).links, 300)) is :untangled(_)
@@ -112,7 +111,7 @@ test "a pairing succeeds with any pins from its own success, mingled or apart" {
 test "a tour of 1,000 points succeeds when nearly all its links are pinned" {
   for seed in 0..40 {
     var rng = random.new(seed)
-    points = cloud(edit rng, 1_000)
+    points = cloud(edit rng, 1_000, cloud_side, cloud_side)
     expect pinned_tour(points, rng.sample(closed_tour(points).links, 950)) is :untangled(_)
   }
 }
@@ -120,7 +119,7 @@ test "a tour of 1,000 points succeeds when nearly all its links are pinned" {
 test "so does a path, with its ends pinned too" {
   for seed in 0..40 {
     var rng = random.new(seed)
-    points = cloud(edit rng, 1_000)
+    points = cloud(edit rng, 1_000, cloud_side, cloud_side)
     own = open_path(points)
     pins = PathPins { links: rng.sample(own.links, 950), first: own.order[0], last: own.order[999] }
     expect pinned_path(points, pins) is :untangled(_)

@@ -2,10 +2,8 @@ import random
 import ../untangle {
   Lengths, Link, Overlap, Pairing, Point, Swap, pair_up, pairing_lengths, pinned_pairing,
 }
-import ./model { at, points_at }
-import ./rules { all_orders, can_be_paired_clearly, expect_good_pairing, indexes, scatter }
-
-fn link(from: Size, to: Size) -> Link { Link { from, to } }
+import ./inputs { all_orders, at, distinct_cloud, grid, indexes, link, points_at, scatter }
+import ./rules { can_be_paired_clearly, expect_good_pairing }
 
 test "crossed pairs exchange partners" {
   outcome = pair_up([at(0, 0), at(0, 2)], [at(5, 2), at(5, 0)], [0, 1])
@@ -48,7 +46,7 @@ test "links that a chain of overlaps joins are listed together, even if they don
 }
 
 test "a row that slides along itself is one overlap, even with a built start" {
-  row = model.grid(24, 1)
+  row = grid(24, 1)
   (first, second) = (row[..12], row[12..])
   :overlapping(pairing, overlaps) = pair_up(first, second) else panic("no overlap")
   expect pairing.links.map(each => Int(each.from)) == indexes(12)
@@ -113,7 +111,7 @@ test "a formation that shifts aside keeps its shape" {
 
 test "groups that are spread very differently are paired, even with many points in line" {
   (width, height) = each((300, 1), (150, 2), (50, 6))
-  first = model.grid(width, height).map(point => at(2 * point.x, 2 * point.y))
+  first = grid(width, height).map(point => at(2 * point.x, 2 * point.y))
   second = each(
     first.map(point => at(point.y + 1, point.x)),
     first.map(point => at(point.x + 2 * width + 1, 2 * point.y)),
@@ -129,9 +127,9 @@ test "a built pairing of mingled groups is within 5% of its usual length" {
     (10_000_000, 100_000, 457_023_665_016),
     (300, 300, 33_143_188),
   )
-  var rng = random.new(1), points = Set<Point>()
-  while points.size < 10_000 { points.add(at(rng.below(width), rng.below(height))) }
-  (first, second) = (points.keys()[..5_000], points.keys()[5_000..])
+  var rng = random.new(1)
+  points = distinct_cloud(edit rng, 10_000, width, height)
+  (first, second) = (points[..5_000], points[5_000..])
   length = match pair_up(first, second) {
     :untangled(found) | :overlapping(found, _) => pairing_lengths(first, second, found).answer
   }

@@ -1,9 +1,9 @@
 import ../untangle { Link, Point, Swap, open_path }
-import ./model { at }
-import ./rules { all_orders, expect_good_path, indexes, scatter }
+import ./inputs { all_orders, at, grid, indexes, scatter, square }
+import ./rules { expect_good_path }
 
 test "a path that crosses itself keeps its ends" {
-  path = open_path([at(0, 0), at(4, 0), at(4, 4), at(0, 4)], [0, 2, 1, 3])
+  path = open_path(square, [0, 2, 1, 3])
   expect path.order == [0, 1, 2, 3]
   expect path.links.size == 3 and path.swaps.size == 1
 }
@@ -14,7 +14,7 @@ test "the way back from the last point to the first isn't a link" {
 }
 
 test "a path that doubles back at its end gets a new end" {
-  line = model.grid(3, 1)
+  line = grid(3, 1)
   expect open_path(line, [1, 0, 2]).order == [0, 1, 2]
   path = open_path(line, [0, 2, 1])
   expect path.order == [0, 1, 2]
@@ -23,7 +23,7 @@ test "a path that doubles back at its end gets a new end" {
 }
 
 test "every path along a line is straightened, even an empty one" {
-  points = model.grid(1, each(0..7))
+  points = grid(1, each(0..7))
   for start in all_orders(points.size) { expect_good_path(points, open_path(points, start)) }
 }
 

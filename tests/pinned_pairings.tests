@@ -1,10 +1,9 @@
 import random
 import ../core/geometry { Segment }
 import ../untangle { Link, Overlap, PinnedPairingOutcome, Point, pair_up, pinned_pairing }
-import ./model { at }
-import ./rules { can_be_paired_clearly, expect_good_pinned_pairing, indexes, pairing_in, scatter }
-
-fn link(from: Size, to: Size) -> Link { Link { from, to } }
+import ./inputs { at, grid, indexes, link, scatter }
+import ./model
+import ./rules { can_be_paired_clearly, expect_good_pinned_pairing, pairing_in }
 
 fn connect(
   first: [Point],
@@ -49,7 +48,7 @@ test "a built start goes around a member who stands still" {
 }
 
 test "everybody may stand still" {
-  points = model.grid(3, 3)
+  points = grid(3, 3)
   expect connect(points, points, indexes(9).map(i => link(i, i))) is :untangled(_)
 }
 

@@ -2,14 +2,8 @@ import random
 import ../untangle {
   Link, PathPins, Point, RouteOutcome, closed_tour, open_path, pinned_path, pinned_tour,
 }
-import ./model { at }
-import ./rules {
-  all_orders, expect_good_route, indexes, is_clear, keeps_pins, links_of, route_in, scatter,
-}
-
-fn link(from: Size, to: Size) -> Link { Link { from, to } }
-
-fn square() -> List<Point> { [at(0, 0), at(4, 0), at(4, 4), at(0, 4)] }
+import ./inputs { all_orders, at, grid, indexes, link, scatter, square }
+import ./rules { expect_good_route, is_clear, keeps_pins, links_of, route_in }
 
 fn connect(points: [Point], is_tour: Bool, pins: PathPins, start: [Int]? = none) -> RouteOutcome {
   outcome = if is_tour {
@@ -37,12 +31,12 @@ fn draw_pins(edit rng: random.Rng, order: [Int], is_tour: Bool, most: Size) -> P
 }
 
 test "a path is untangled between its pinned ends" {
-  outcome = connect(square(), false, PathPins { first: 0, last: 1 }, [0, 2, 3, 1])
+  outcome = connect(square, false, PathPins { first: 0, last: 1 }, [0, 2, 3, 1])
   expect outcome is :untangled(path) and path.order == [0, 3, 2, 1] and path.swaps.size == 1
 }
 
 test "a path that has to double back from its pinned end is blocked" {
-  outcome = connect(model.grid(3, 1), false, PathPins { first: 1 }, [1, 0, 2])
+  outcome = connect(grid(3, 1), false, PathPins { first: 1 }, [1, 0, 2])
   :blocked(path, contacts) = outcome else panic("it wasn't blocked")
   expect path.order == [1, 0, 2] and path.swaps.is_empty()
   expect contacts == [link(1, 0), link(0, 2)]
@@ -50,10 +44,10 @@ test "a path that has to double back from its pinned end is blocked" {
 
 test "a tour with a pinned diagonal is blocked" {
   pins = PathPins { links: [link(0, 2)] }
-  :blocked(tour, contacts) = connect(square(), true, pins, [0, 2, 1, 3]) else panic("not blocked")
+  :blocked(tour, contacts) = connect(square, true, pins, [0, 2, 1, 3]) else panic("not blocked")
   expect tour.order == [0, 2, 1, 3] and tour.swaps.is_empty()
   expect contacts == [link(0, 2), link(1, 3)]
-  expect connect(square(), true, pins) is :blocked(_, _)
+  expect connect(square, true, pins) is :blocked(_, _)
 }
 
 test "a pin that passes through a point is blocked, and not refused" {
@@ -67,20 +61,19 @@ test "a pin that passes through a point is blocked, and not refused" {
 
 test "a built tour goes around its pins" {
   pins = PathPins { links: [link(4, 2), link(3, 4), link(2, 4)] }
-  :untangled(tour) = connect(square() + [at(2, 1)], true, pins) else panic("it was blocked")
+  :untangled(tour) = connect(square + [at(2, 1)], true, pins) else panic("it was blocked")
   expect keeps_pins([0, 1, 2, 4, 3], true, tour.links, none, none)
 }
 
 test "pins that cross are blocked, and not refused" {
-  outcome = connect(square(), each(true, false), PathPins { links: [link(0, 2), link(3, 1)] })
+  outcome = connect(square, each(true, false), PathPins { links: [link(0, 2), link(3, 1)] })
   expect outcome is :blocked(_, contacts) and contacts.size == 2
 }
 
 test "a whole route may be pinned, even a path of one point" {
   sides: List<Link> = [link(0, 1), link(2, 1), link(2, 3), link(0, 3)]
-  expect connect(square(), true, PathPins { links: sides + sides }) is :untangled(_)
-  expect connect(square(), false, PathPins { links: sides[..3], first: 3, last: 0 })
-    is :untangled(_)
+  expect connect(square, true, PathPins { links: sides + sides }) is :untangled(_)
+  expect connect(square, false, PathPins { links: sides[..3], first: 3, last: 0 }) is :untangled(_)
   expect connect([at(5, 5)], false, PathPins { first: 0, last: 0 }) is :untangled(_)
 }
 
@@ -92,9 +85,9 @@ test "pins that no tour could keep are refused, even with a bad start" {
     [link(2, 2)],
   ]
   for pins in invalid {
-    expect pinned_tour(square(), pins) fails :invalid_pins
-    expect pinned_tour(square(), pins, [0, 0, 0, 0]) fails :invalid_pins
-    expect pinned_tour(square(), pins, [0, 1, 2, 3]) fails :invalid_pins
+    expect pinned_tour(square, pins) fails :invalid_pins
+    expect pinned_tour(square, pins, [0, 0, 0, 0]) fails :invalid_pins
+    expect pinned_tour(square, pins, [0, 1, 2, 3]) fails :invalid_pins
   }
 }
 
@@ -109,8 +102,8 @@ test "pins that no path could keep are refused" {
     PathPins { last: 4 },
   ]
   for pins in invalid {
-    expect pinned_path(square(), pins) fails :invalid_pins
-    expect pinned_path(square(), pins, [0, 1, 2, 3]) fails :invalid_pins
+    expect pinned_path(square, pins) fails :invalid_pins
+    expect pinned_path(square, pins, [0, 1, 2, 3]) fails :invalid_pins
   }
 
   expect pinned_path([], PathPins { first: 0 }) fails :invalid_pins
@@ -118,17 +111,17 @@ test "pins that no path could keep are refused" {
 }
 
 test "a start that doesn't keep the pins is refused" {
-  expect pinned_tour(square(), [link(0, 1)], [0, 2, 1, 3]) fails :invalid_start
-  expect pinned_tour(square(), [link(0, 1)], [0, 1, 1, 3]) fails :invalid_start
-  expect pinned_path(square(), PathPins { first: 0, last: 1 }, [1, 3, 2, 0]) fails :invalid_start
-  expect pinned_path(square(), PathPins { links: [link(3, 0)] }, [0, 1, 2, 3]) fails :invalid_start
+  expect pinned_tour(square, [link(0, 1)], [0, 2, 1, 3]) fails :invalid_start
+  expect pinned_tour(square, [link(0, 1)], [0, 1, 1, 3]) fails :invalid_start
+  expect pinned_path(square, PathPins { first: 0, last: 1 }, [1, 3, 2, 0]) fails :invalid_start
+  expect pinned_path(square, PathPins { links: [link(3, 0)] }, [0, 1, 2, 3]) fails :invalid_start
 }
 
 test "a repeated point and a collinear tour come before invalid pins" {
   pins: List<Link> = [link(0, 9)]
   twice = [at(0, 0), at(1, 2), at(1, 2)]
   expect pinned_tour(twice, pins) fails :repeated_point(Point { x: 1, y: 2 })
-  expect pinned_tour(model.grid(3, 1), pins) fails :collinear_tour
+  expect pinned_tour(grid(3, 1), pins) fails :collinear_tour
   expect pinned_path(twice, PathPins { links: [link(1, 2)] }) fails :repeated_point(Point {
     x: 1,
     y: 2,
@@ -188,7 +181,7 @@ test "a route that's built on a crowded grid is untangled or blocked" {
 test "every path along a line is untangled or blocked" (seed: Int) {
   var rng = random.new(seed)
   for start in all_orders(5) {
-    _ = connect(model.grid(5, 1), false, draw_pins(edit rng, start, false, 2), start)
+    _ = connect(grid(5, 1), false, draw_pins(edit rng, start, false, 2), start)
   }
 }
 

@@ -3,7 +3,7 @@
 import ../untangle {
   Link, PathPins, Point, closed_tour, open_path, pair_up, pinned_pairing, pinned_path, pinned_tour,
 }
-import ./model { at }
+import ./inputs { at, grid }
 
 const bad_start = [0, 0, 9]
 const two_points = [at(0, 0), at(1, 0)]
@@ -52,5 +52,5 @@ test "a repeated point comes before a collinear tour and a bad start" {
 }
 
 test "a collinear tour comes before a bad start" {
-  expect closed_tour(model.grid(3, 1), bad_start) fails :collinear_tour
+  expect closed_tour(grid(3, 1), bad_start) fails :collinear_tour
 }

@@ -1,37 +1,19 @@
 // Checks a whole answer against the rules in NOTES.md, by the model alone.
 
-import random
 import ../core/geometry { Segment }
 import ../untangle {
   Lengths, Link, Overlap, PairingOutcome, PathPins, PinnedPairingOutcome, Pairing, Point, Route,
   RouteOutcome, Swap,
 }
+import ./inputs { indexes }
 import ./model
-
-pub fn indexes(count: Size) -> List<Int> { List.filled_by(count, i => i) }
-
-// Every order of 0..count.
-pub fn all_orders(count: Size) -> List<List<Int>> {
-  if count == 0 { return [[]] }
-  all_orders(count - 1).flat_map(order => List.filled_by(count, at => {
-    var longer = copy order
-    longer.insert(at, count - 1)
-    longer
-  }))
-}
-
-// Distinct points from a grid, in a random order. A small grid puts many of them in line.
-pub fn scatter(seed: Int, count: Size, width: Size, height: Size) -> List<Point> {
-  var rng = random.new(seed), points = model.grid(width, height)
-  rng.shuffle(edit points)
-  copy points.first_items(count)
-}
 
 fn segments(links: [Link], points: [Point]) -> List<Segment> {
   links.map(link => Segment { from: points[link.from], to: points[link.to] })
 }
 
-fn ends(link: Link) -> (Int, Int) { (min(link.from, link.to), max(link.from, link.to)) }
+// The same for a link in either direction.
+pub fn ends(link: Link) -> (Int, Int) { (min(link.from, link.to), max(link.from, link.to)) }
 
 fn expect_swaps_lead(points: [Point], start: [Link], swaps: [Swap], finish: [Link]) {
   var present = start.map(ends)
@@ -68,16 +50,6 @@ pub fn keeps_pins(order: [Int], is_tour: Bool, pins: [Link], first: Int?, last: 
   pins.all(pin => links.any(link => ends(link) == ends(pin)))
     and (first is none or first == order.first())
     and (last is none or last == order.last())
-}
-
-// Every set of links among the points in 0..count.
-pub fn all_link_sets(count: Size) -> List<List<Link>> {
-  var sets: List<List<Link>> = [[]]
-  for to in 0..count {
-    for from in 0..to { sets.append(sets.map(set => set + [Link { from, to }])) }
-  }
-
-  sets
 }
 
 fn expect_each_once(order: [Size], count: Size) {

@@ -1,11 +1,9 @@
 import ../untangle { Link, Point, Swap, closed_tour }
-import ./model { at }
-import ./rules { all_orders, expect_good_tour, indexes, scatter }
-
-fn square() -> List<Point> { [at(0, 0), at(4, 0), at(4, 4), at(0, 4)] }
+import ./inputs { all_orders, at, grid, indexes, scatter, square }
+import ./rules { expect_good_tour }
 
 test "one swap turns a bow tie into a square" {
-  tour = closed_tour(square(), [0, 2, 1, 3])
+  tour = closed_tour(square, [0, 2, 1, 3])
   expect tour.start == [0, 2, 1, 3]
   expect tour.order == [0, 1, 2, 3]
   expect tour.swaps == [
@@ -17,7 +15,7 @@ test "one swap turns a bow tie into a square" {
 }
 
 test "a simple polygon is left as it is" {
-  tour = closed_tour(square(), [2, 1, 0, 3])
+  tour = closed_tour(square, [2, 1, 0, 3])
   expect tour.order == [2, 1, 0, 3]
   expect tour.swaps.is_empty()
 }
@@ -29,7 +27,7 @@ test "a tour of collinear points is refused" {
 }
 
 test "a repeated point is refused" {
-  expect closed_tour(square() + [at(4, 0)], indexes(5)) fails :repeated_point(Point { x: 4, y: 0 })
+  expect closed_tour(square + [at(4, 0)], indexes(5)) fails :repeated_point(Point { x: 4, y: 0 })
 }
 
 test "a start that doesn't visit each point once is refused" {
@@ -41,11 +39,11 @@ test "a start that doesn't visit each point once is refused" {
     [0, 1, 2, 4],
     [0, 1, 2, -1],
   ]
-  for start in starts { expect closed_tour(square(), start) fails :invalid_start }
+  for start in starts { expect closed_tour(square, start) fails :invalid_start }
 }
 
 test "every tour of a line and one other point is untangled" {
-  points = model.grid(5, 1) + [at(2, 1)]
+  points = grid(5, 1) + [at(2, 1)]
   for start in all_orders(6) { expect_good_tour(points, closed_tour(points, start)) }
 }
 
@@ -65,7 +63,7 @@ test "a tour is built when there's no start" (seed: Int, extra: u8) {
 }
 
 test "collinear points are refused when there's no start" {
-  expect closed_tour(model.grid(each(0..5), 1)) fails :collinear_tour
+  expect closed_tour(grid(each(0..5), 1)) fails :collinear_tour
 }
 
 test "a tour that's already untangled comes back unchanged" (seed: Int) {
