@@ -1,5 +1,5 @@
 import ../tests/inputs { all_link_sets, all_orders, indexes, link }
-import ../tests/rules { keeps_pins }
+import ../tests/rules { Shape, has_pins }
 import ./links { Link }
 
 test "a chain goes where its first end was, and the other points keep their order" {
@@ -11,21 +11,21 @@ test "a chain goes where its first end was, and the other points keep their orde
 
 fn expect_kept_if_possible(
   orders: [List<Int>],
-  is_tour: Bool,
+  shape: Shape,
   pins: [Link],
   first: Int?,
   last: Int?,
 ) {
   order = order_around(Pins.new(pins, first, last), orders[0])
   expect order.sorted() == indexes(order.size) and order.size == orders[0].size
-  expect keeps_pins(order, is_tour, pins, first, last)
-    or not orders.any(other => keeps_pins(other, is_tour, pins, first, last))
+  expect has_pins(order, shape, pins, first, last)
+    or not orders.any(other => has_pins(other, shape, pins, first, last))
 }
 
 test "a tour's order keeps the pins whenever any order does" {
   count = each(3..6)
   orders = all_orders(count)
-  for pins in all_link_sets(count) { expect_kept_if_possible(orders, true, pins, none, none) }
+  for pins in all_link_sets(count) { expect_kept_if_possible(orders, :tour, pins, none, none) }
 }
 
 test "a path's order keeps the pins whenever any order does" {
@@ -34,7 +34,7 @@ test "a path's order keeps the pins whenever any order does" {
   end_choices: List<Int?> = [none] + indexes(count).map(point => some(point))
   for pins in all_link_sets(count) {
     for first in end_choices {
-      for last in end_choices { expect_kept_if_possible(orders, false, pins, first, last) }
+      for last in end_choices { expect_kept_if_possible(orders, :path, pins, first, last) }
     }
   }
 }

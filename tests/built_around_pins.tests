@@ -6,7 +6,7 @@ import ../untangle {
   Link, PathPins, Point, closed_tour, open_path, pair_up, pinned_pairing, pinned_path, pinned_tour,
 }
 import ./inputs { at, grid, indexes, scatter }
-import ./rules { expect_good_pinned_pairing, expect_good_route }
+import ./rules { expect_good_pinned_pairing, expect_good_pinned_route }
 
 const case_count = 100
 const fewest_successes = 90
@@ -25,7 +25,7 @@ test "a tour of 100 points with five pins succeeds at least 9 times in 10" {
     points = scattered(seed, 100)
     pins = PathPins { links: five_of(closed_tour(points, indexes(100)).links, seed) }
     outcome = pinned_tour(points, pins.links)
-    expect_good_route(points, true, pins, outcome)
+    expect_good_pinned_route(points, :tour, pins, outcome)
     successes += Int(outcome is :untangled(_))
   }
 
@@ -45,7 +45,7 @@ test "a path of 100 points with five pins succeeds at least 9 times in 10, whate
     }
 
     outcome = pinned_path(points, pins)
-    expect_good_route(points, false, pins, outcome)
+    expect_good_pinned_route(points, :path, pins, outcome)
     successes += Int(outcome is :untangled(_))
   }
 
@@ -73,7 +73,7 @@ test "a path is built along a line, and back beside it, between ends that are cl
   points = grid(20, 2)
   pins = PathPins { first: 9, last: 10 }
   outcome = pinned_path(points, pins)
-  expect_good_route(points, false, pins, outcome)
+  expect_good_pinned_route(points, :path, pins, outcome)
   expect outcome is :untangled(_)
 }
 
@@ -81,6 +81,6 @@ test "when pins cross, the rest is still built around them" {
   points = [at(100, 100), at(130, 131), at(100, 130), at(131, 100)] + scattered(1, 100)
   pins = PathPins { links: [Link { from: 0, to: 1 }, Link { from: 2, to: 3 }] }
   outcome = pinned_tour(points, pins.links)
-  expect_good_route(points, true, pins, outcome)
+  expect_good_pinned_route(points, :tour, pins, outcome)
   expect outcome is :blocked(_, contacts) and contacts.size == 2
 }

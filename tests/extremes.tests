@@ -6,8 +6,7 @@ import ../untangle {
 }
 import ./inputs { at, indexes, scatter }
 import ./rules {
-  expect_good_pairing, expect_good_path, expect_good_pinned_pairing, expect_good_route,
-  expect_good_tour,
+  expect_good_pairing, expect_good_pinned_pairing, expect_good_pinned_route, expect_good_route,
 }
 
 // Each spreads a 6 by 6 grid from a corner: over all of Int, and tightly at each of its ends.
@@ -28,8 +27,8 @@ test "every kind of arrangement works at the limits of Int" (seed: Int, has_star
   pairing_start: [Int]? = if has_start { order[..10] } else { none }
   for (corner, spacing) in placements() {
     huge = placed(small, corner, spacing)
-    expect_good_tour(small, closed_tour(huge, route_start))
-    expect_good_path(small, open_path(huge, route_start))
+    expect_good_route(small, :tour, closed_tour(huge, route_start))
+    expect_good_route(small, :path, open_path(huge, route_start))
     expect_good_pairing(small[..10], small[10..], pair_up(huge[..10], huge[10..], pairing_start))
   }
 }
@@ -43,8 +42,8 @@ test "pins work at the limits of Int, in small arrangements and larger ones" {
     (first, second) = (small[..count], [small[0]] + small[count + 1..])
     for (corner, spacing) in placements() {
       (huge_first, huge_second) = (placed(first, corner, spacing), placed(second, corner, spacing))
-      expect_good_route(first, true, route_pins, pinned_tour(huge_first, route_pins.links))
-      expect_good_route(first, false, route_pins, pinned_path(huge_first, route_pins))
+      expect_good_pinned_route(first, :tour, route_pins, pinned_tour(huge_first, route_pins.links))
+      expect_good_pinned_route(first, :path, route_pins, pinned_path(huge_first, route_pins))
       outcome = pinned_pairing(huge_first, huge_second, pairing_pins)
       expect_good_pinned_pairing(first, second, pairing_pins, outcome)
     }
@@ -61,8 +60,8 @@ test "a tour is refused on the longest diagonal, but not one unit off it" {
 test "hundreds of points on a crowded grid follow the rules" {
   points = scatter(7, 300, 20, 20)
   (first, second) = (points[..150], points[150..])
-  expect_good_tour(points, closed_tour(points, indexes(300)))
-  expect_good_path(points, open_path(points))
+  expect_good_route(points, :tour, closed_tour(points, indexes(300)))
+  expect_good_route(points, :path, open_path(points))
   expect_good_pairing(first, second, pair_up(first, second, indexes(150)))
   expect_good_pairing(first, second, pair_up(first, second))
 }

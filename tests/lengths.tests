@@ -113,11 +113,11 @@ test "a route's lengths follow the rules" (seed: Int, is_huge: Bool, has_start: 
   start: [Int]? = if has_start { order[..] } else { none }
   pins = PathPins { links: [Link { from: 2, to: 1 }, Link { from: 5, to: 6 }], first: 0 }
   for tour in [closed_tour(points, start), route_in(pinned_tour(points, pins.links, start))] {
-    expect_route_lengths(points, true, tour, route_lengths(points, tour))
+    expect_route_lengths(points, :tour, tour, route_lengths(points, tour))
   }
 
   for path in [open_path(points, start), route_in(pinned_path(points, pins, start))] {
-    expect_route_lengths(points, false, path, route_lengths(points, path))
+    expect_route_lengths(points, :path, path, route_lengths(points, path))
   }
 }
 

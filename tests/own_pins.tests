@@ -6,7 +6,7 @@ import ../untangle {
   pinned_tour,
 }
 import ./inputs { at, cloud, points_at, scatter }
-import ./rules { expect_good_pinned_pairing, expect_good_route }
+import ./rules { expect_good_pinned_pairing, expect_good_pinned_route }
 
 const cloud_side = 10_000_000
 
@@ -76,7 +76,7 @@ test "a route succeeds with any pins from its own answer" {
     }
 
     tour = pinned_tour(points, tour_pins.links)
-    expect_good_route(points, true, tour_pins, tour)
+    expect_good_pinned_route(points, :tour, tour_pins, tour)
     expect tour is :untangled(_)
 
     own = open_path(points)
@@ -87,7 +87,7 @@ test "a route succeeds with any pins from its own answer" {
     }
 
     path = pinned_path(points, path_pins)
-    expect_good_route(points, false, path_pins, path)
+    expect_good_pinned_route(points, :path, path_pins, path)
     expect path is :untangled(_)
   }
 }

@@ -1,6 +1,6 @@
 import ../untangle { Link, Point, Swap, open_path }
 import ./inputs { all_orders, at, grid, indexes, scatter, square }
-import ./rules { expect_good_path }
+import ./rules { expect_good_route }
 
 test "a path that crosses itself keeps its ends" {
   path = open_path(square, [0, 2, 1, 3])
@@ -24,7 +24,9 @@ test "a path that doubles back at its end gets a new end" {
 
 test "every path along a line is straightened, even an empty one" {
   points = grid(1, each(0..7))
-  for start in all_orders(points.size) { expect_good_path(points, open_path(points, start)) }
+  for start in all_orders(points.size) {
+    expect_good_route(points, :path, open_path(points, start))
+  }
 }
 
 test "a path is refused for a repeated point or a bad start" {
@@ -35,14 +37,14 @@ test "a path is refused for a repeated point or a bad start" {
 test "a random path on a crowded grid is untangled" (seed: Int, count: u8) {
   for (width, height) in [(5, 5), (12, 2), (25, 1), (30, 30)] {
     points = scatter(seed, count % 36, width, height)
-    expect_good_path(points, open_path(points, indexes(points.size)))
+    expect_good_route(points, :path, open_path(points, indexes(points.size)))
   }
 }
 
 test "a path is built when there's no start" (seed: Int, count: u8) {
   for (width, height) in [(5, 5), (12, 2), (25, 1), (30, 30)] {
     points = scatter(seed, count % 36, width, height)
-    expect_good_path(points, open_path(points))
+    expect_good_route(points, :path, open_path(points))
   }
 }
 

@@ -3,16 +3,16 @@ import ../untangle {
   Link, PathPins, Point, RouteOutcome, closed_tour, open_path, pinned_path, pinned_tour,
 }
 import ./inputs { all_orders, at, grid, indexes, link, scatter, square }
-import ./rules { expect_good_route, is_clear, keeps_pins, links_of, route_in }
+import ./rules { Shape, expect_good_pinned_route, has_pins, is_clear, links_of, route_in }
 
-fn connect(points: [Point], is_tour: Bool, pins: PathPins, start: [Int]? = none) -> RouteOutcome {
-  outcome = if is_tour {
+fn connect(points: [Point], shape: Shape, pins: PathPins, start: [Int]? = none) -> RouteOutcome {
+  outcome = if shape == :tour {
     pinned_tour(points, pins.links, start)
   } else {
     pinned_path(points, pins, start)
   }
 
-  expect_good_route(points, is_tour, pins, outcome)
+  expect_good_pinned_route(points, shape, pins, outcome)
   if start is some(given) {
     expect route_in(outcome).start.map(point => Int(point)) == given
   }
@@ -21,22 +21,22 @@ fn connect(points: [Point], is_tour: Bool, pins: PathPins, start: [Int]? = none)
 }
 
 // Pins a few of the order's links, in either direction, and perhaps a path's ends.
-fn draw_pins(edit rng: random.Rng, order: [Int], is_tour: Bool, most: Size) -> PathPins {
-  links = rng.sample(links_of(order.map(point => Size(point)), is_tour), rng.below(most + 1))
+fn draw_pins(edit rng: random.Rng, order: [Int], shape: Shape, most: Size) -> PathPins {
+  links = rng.sample(links_of(order.map(point => Size(point)), shape), rng.below(most + 1))
   PathPins {
     links: links.map(each => if rng.chance(0.5) { each } else { link(each.to, each.from) }),
-    first: if not is_tour and rng.chance(0.5) { order.first() } else { none },
-    last: if not is_tour and rng.chance(0.5) { order.last() } else { none },
+    first: if shape == :path and rng.chance(0.5) { order.first() } else { none },
+    last: if shape == :path and rng.chance(0.5) { order.last() } else { none },
   }
 }
 
 test "a path is untangled between its pinned ends" {
-  outcome = connect(square, false, PathPins { first: 0, last: 1 }, [0, 2, 3, 1])
+  outcome = connect(square, :path, PathPins { first: 0, last: 1 }, [0, 2, 3, 1])
   expect outcome is :untangled(path) and path.order == [0, 3, 2, 1] and path.swaps.size == 1
 }
 
 test "a path that has to double back from its pinned end is blocked" {
-  outcome = connect(grid(3, 1), false, PathPins { first: 1 }, [1, 0, 2])
+  outcome = connect(grid(3, 1), :path, PathPins { first: 1 }, [1, 0, 2])
   :blocked(path, contacts) = outcome else panic("it wasn't blocked")
   expect path.order == [1, 0, 2] and path.swaps.is_empty()
   expect contacts == [link(1, 0), link(0, 2)]
@@ -44,37 +44,37 @@ test "a path that has to double back from its pinned end is blocked" {
 
 test "a tour with a pinned diagonal is blocked" {
   pins = PathPins { links: [link(0, 2)] }
-  :blocked(tour, contacts) = connect(square, true, pins, [0, 2, 1, 3]) else panic("not blocked")
+  :blocked(tour, contacts) = connect(square, :tour, pins, [0, 2, 1, 3]) else panic("not blocked")
   expect tour.order == [0, 2, 1, 3] and tour.swaps.is_empty()
   expect contacts == [link(0, 2), link(1, 3)]
-  expect connect(square, true, pins) is :blocked(_, _)
+  expect connect(square, :tour, pins) is :blocked(_, _)
 }
 
 test "a pin that passes through a point is blocked, and not refused" {
   points = [at(0, 0), at(2, 0), at(4, 0), at(2, 3)]
   pins = PathPins { links: [link(0, 2)] }
-  :blocked(tour, contacts) = connect(points, true, pins, [0, 2, 3, 1]) else panic("not blocked")
+  :blocked(tour, contacts) = connect(points, :tour, pins, [0, 2, 3, 1]) else panic("not blocked")
   expect tour.swaps.is_empty()
   expect contacts == [link(0, 2), link(3, 1), link(1, 0)]
-  expect connect(points, true, pins) is :blocked(_, _)
+  expect connect(points, :tour, pins) is :blocked(_, _)
 }
 
 test "a built tour goes around its pins" {
   pins = PathPins { links: [link(4, 2), link(3, 4), link(2, 4)] }
-  :untangled(tour) = connect(square + [at(2, 1)], true, pins) else panic("it was blocked")
-  expect keeps_pins([0, 1, 2, 4, 3], true, tour.links, none, none)
+  :untangled(tour) = connect(square + [at(2, 1)], :tour, pins) else panic("it was blocked")
+  expect has_pins([0, 1, 2, 4, 3], :tour, tour.links, none, none)
 }
 
 test "pins that cross are blocked, and not refused" {
-  outcome = connect(square, each(true, false), PathPins { links: [link(0, 2), link(3, 1)] })
+  outcome = connect(square, each(Shape.all), PathPins { links: [link(0, 2), link(3, 1)] })
   expect outcome is :blocked(_, contacts) and contacts.size == 2
 }
 
 test "a whole route may be pinned, even a path of one point" {
   sides: List<Link> = [link(0, 1), link(2, 1), link(2, 3), link(0, 3)]
-  expect connect(square, true, PathPins { links: sides + sides }) is :untangled(_)
-  expect connect(square, false, PathPins { links: sides[..3], first: 3, last: 0 }) is :untangled(_)
-  expect connect([at(5, 5)], false, PathPins { first: 0, last: 0 }) is :untangled(_)
+  expect connect(square, :tour, PathPins { links: sides + sides }) is :untangled(_)
+  expect connect(square, :path, PathPins { links: sides[..3], first: 3, last: 0 }) is :untangled(_)
+  expect connect([at(5, 5)], :path, PathPins { first: 0, last: 0 }) is :untangled(_)
 }
 
 test "pins that no tour could keep are refused, even with a bad start" {
@@ -128,29 +128,29 @@ test "a repeated point and a collinear tour come before invalid pins" {
   })
 }
 
-test "any pins give an answer or the right refusal" (seed: Int, is_tour: Bool) {
+test "any pins give an answer or the right refusal" (seed: Int, shape: Shape) {
   var rng = random.new(seed)
   points = scatter(seed, 5, 3, 3)
   orders = all_orders(5)
   for _ in 0..20 {
     pins = PathPins {
       links: List.filled_by(rng.below(5), _ => link(rng.below(5), rng.below(6))),
-      first: if not is_tour and rng.chance(0.3) { rng.below(6) } else { none },
-      last: if not is_tour and rng.chance(0.3) { rng.below(6) } else { none },
+      first: if shape == :path and rng.chance(0.3) { rng.below(6) } else { none },
+      last: if shape == :path and rng.chance(0.3) { rng.below(6) } else { none },
     }
 
-    valid = orders.filter(order => keeps_pins(order, is_tour, pins.links, pins.first, pins.last))
+    valid = orders.filter(order => has_pins(order, shape, pins.links, pins.first, pins.last))
     start = orders[rng.below(orders.size)]
     if valid.is_empty() {
-      expect connect(points, is_tour, pins) fails :invalid_pins
-      expect connect(points, is_tour, pins, start) fails :invalid_pins
+      expect connect(points, shape, pins) fails :invalid_pins
+      expect connect(points, shape, pins, start) fails :invalid_pins
       continue
     }
 
-    _ = connect(points, is_tour, pins)
-    _ = connect(points, is_tour, pins, valid[rng.below(valid.size)])
+    _ = connect(points, shape, pins)
+    _ = connect(points, shape, pins, valid[rng.below(valid.size)])
     if not valid.has(start) {
-      expect connect(points, is_tour, pins, start) fails :invalid_start
+      expect connect(points, shape, pins, start) fails :invalid_start
     }
   }
 }
@@ -158,58 +158,57 @@ test "any pins give an answer or the right refusal" (seed: Int, is_tour: Bool) {
 test "a random route on a crowded grid is untangled or blocked" (
   seed: Int,
   extra: u8,
-  is_tour: Bool,
+  shape: Shape,
 ) {
   var rng = random.new(seed)
   for (width, height) in [(5, 5), (12, 2), (3, 9), (30, 30)] {
     points = scatter(seed, 13 + extra % 24, width, height)
     start = indexes(points.size)
-    _ = connect(points, is_tour, draw_pins(edit rng, start, is_tour, 6), start)
+    _ = connect(points, shape, draw_pins(edit rng, start, shape, 6), start)
   }
 }
 
 // Few of these can succeed, so each takes as long as the search goes on.
 test "a route that's built on a crowded grid is untangled or blocked" {
-  (seed, is_tour) = (each(0..10), each(true, false))
+  (seed, shape) = (each(0..10), each(Shape.all))
   var rng = random.new(seed)
   for (width, height) in [(5, 5), (12, 2), (3, 9), (30, 30)] {
     points = scatter(seed, 13 + 2 * seed, width, height)
-    _ = connect(points, is_tour, draw_pins(edit rng, indexes(points.size), is_tour, 6))
+    _ = connect(points, shape, draw_pins(edit rng, indexes(points.size), shape, 6))
   }
 }
 
 test "every path along a line is untangled or blocked" (seed: Int) {
   var rng = random.new(seed)
   for start in all_orders(5) {
-    _ = connect(grid(5, 1), false, draw_pins(edit rng, start, false, 2), start)
+    _ = connect(grid(5, 1), :path, draw_pins(edit rng, start, :path, 2), start)
   }
 }
 
 // Compares built starts with a list of every clear route, for pins from those and from any route.
-fn expect_success_if_possible(seed: Int, points: [Point], is_tour: Bool) {
+fn expect_success_if_possible(seed: Int, points: [Point], shape: Shape) {
   var rng = random.new(seed)
   orders = all_orders(points.size)
-  clear =
-    orders.filter(order => is_clear(points, links_of(order.map(point => Size(point)), is_tour)))
+  clear = orders.filter(order => is_clear(points, links_of(order.map(point => Size(point)), shape)))
   for attempt in 0..40 {
     source = if attempt % 2 == 0 { clear[..] } else { orders[..] }
-    pins = draw_pins(edit rng, source[rng.below(source.size)], is_tour, 4)
-    expect (connect(points, is_tour, pins) is :untangled(_))
-      == clear.any(order => keeps_pins(order, is_tour, pins.links, pins.first, pins.last))
+    pins = draw_pins(edit rng, source[rng.below(source.size)], shape, 4)
+    expect (connect(points, shape, pins) is :untangled(_))
+      == clear.any(order => has_pins(order, shape, pins.links, pins.first, pins.last))
   }
 }
 
 test "a small built route succeeds whenever any that keeps the pins does" (
   seed: Int,
-  is_tour: Bool,
+  shape: Shape,
 ) {
   for count in 4..=6 {
-    expect_success_if_possible(seed, scatter(seed, count, 3, 3), is_tour)
+    expect_success_if_possible(seed, scatter(seed, count, 3, 3), shape)
   }
 }
 
 test "the search for a route around the pins is complete for as many as 9 points" {
-  expect_success_if_possible(1, scatter(1, 9, each(4, 30), 4), each(true, false))
+  expect_success_if_possible(1, scatter(1, 9, each(4, 30), 4), each(Shape.all))
 }
 
 test "an empty set of pins gives the answer without pins" (seed: Int, extra: u8, has_start: Bool) {

@@ -8,6 +8,8 @@ import ../untangle {
 import ./inputs { indexes }
 import ./model
 
+pub type Shape = tour | path
+
 fn segments(links: [Link], points: [Point]) -> List<Segment> {
   links.map(link => Segment { from: points[link.from], to: points[link.to] })
 }
@@ -31,22 +33,15 @@ fn expect_swaps_lead(points: [Point], start: [Link], swaps: [Swap], finish: [Lin
   expect present.sorted() == finish.map(ends).sorted()
 }
 
-fn expect_no_contact(points: [Point], links: [Link]) {
-  drawn = segments(links, points)
-  for i, a in drawn {
-    for b in drawn[..i] { expect model.meeting(a, b) == :apart }
-  }
+pub fn links_of(order: [Size], shape: Shape) -> List<Link> {
+  var stops = copy order
+  if shape == :tour { stops.push(order[0]) }
+  List.filled_by(max(stops.size - 1, 0), i => Link { from: stops[i], to: stops[i + 1] })
 }
-
-fn path_links(order: [Size]) -> List<Link> {
-  List.filled_by(max(order.size - 1, 0), i => Link { from: order[i], to: order[i + 1] })
-}
-
-fn tour_links(order: [Size]) -> List<Link> { path_links(order + [order[0]]) }
 
 // True if the tour or the path in this order has every pinned link, and any pinned ends.
-pub fn keeps_pins(order: [Int], is_tour: Bool, pins: [Link], first: Int?, last: Int?) -> Bool {
-  links = links_of(order.map(point => Size(point)), is_tour)
+pub fn has_pins(order: [Int], shape: Shape, pins: [Link], first: Int?, last: Int?) -> Bool {
+  links = links_of(order.map(point => Size(point)), shape)
   pins.all(pin => links.any(link => ends(link) == ends(pin)))
     and (first is none or first == order.first())
     and (last is none or last == order.last())
@@ -54,23 +49,6 @@ pub fn keeps_pins(order: [Int], is_tour: Bool, pins: [Link], first: Int?, last: 
 
 fn expect_each_once(order: [Size], count: Size) {
   expect order.map(index => Int(index)).sorted() == indexes(count)
-}
-
-pub fn expect_good_tour(points: [Point], tour: Route) {
-  expect_each_once(tour.order, points.size)
-  expect_each_once(tour.start, points.size)
-  expect tour.links == tour_links(tour.order)
-  expect tour.order[0] == tour.start[0]
-  expect_swaps_lead(points, tour_links(tour.start), tour.swaps, tour.links)
-  expect_no_contact(points, tour.links)
-}
-
-pub fn expect_good_path(points: [Point], path: Route) {
-  expect_each_once(path.order, points.size)
-  expect_each_once(path.start, points.size)
-  expect path.links == path_links(path.order)
-  expect_swaps_lead(points, path_links(path.start), path.swaps, path.links)
-  expect_no_contact(points, path.links)
 }
 
 // Returns the links that are in contact with another, and expects that two unpinned ones only ever
@@ -114,23 +92,29 @@ pub fn route_in(outcome: RouteOutcome) -> Route {
   }
 }
 
-pub fn links_of(order: [Size], is_tour: Bool) -> List<Link> {
-  if is_tour { tour_links(order) } else { path_links(order) }
-}
-
-pub fn expect_good_route(points: [Point], is_tour: Bool, pins: PathPins, outcome: RouteOutcome) {
+pub fn expect_good_pinned_route(
+  points: [Point],
+  shape: Shape,
+  pins: PathPins,
+  outcome: RouteOutcome,
+) {
   route = route_in(outcome)
   for order in [route.order, route.start] {
     expect_each_once(order, points.size)
-    expect keeps_pins(order.map(point => Int(point)), is_tour, pins.links, pins.first, pins.last)
+    expect has_pins(order.map(point => Int(point)), shape, pins.links, pins.first, pins.last)
   }
 
-  expect route.links == links_of(route.order, is_tour)
-  expect not is_tour or route.order[0] == route.start[0]
-  expect_swaps_lead(points, links_of(route.start, is_tour), route.swaps, route.links)
+  expect route.links == links_of(route.order, shape)
+  expect shape == :path or route.order[0] == route.start[0]
+  expect_swaps_lead(points, links_of(route.start, shape), route.swaps, route.links)
   expect_no_pin_undone(route.swaps, pins)
   contacts = contacts_among(points, route.links, pins.links)
   expect outcome == if contacts.is_empty() { :untangled(route) } else { :blocked(route, contacts) }
+}
+
+// A route without pins has to be a success.
+pub fn expect_good_route(points: [Point], shape: Shape, route: Route) {
+  expect_good_pinned_route(points, shape, PathPins {}, :untangled(route))
 }
 
 // The same links, as indexes in the two groups' joined list.
@@ -222,9 +206,9 @@ fn expect_lengths(points: [Point], start: [Link], swaps: [Swap], finish: [Link],
   expect not swaps.is_empty() or lengths.answer == lengths.start
 }
 
-pub fn expect_route_lengths(points: [Point], is_tour: Bool, route: Route, lengths: Lengths) {
-  finish = links_of(route.order, is_tour)
-  expect_lengths(points, links_of(route.start, is_tour), route.swaps, finish, lengths)
+pub fn expect_route_lengths(points: [Point], shape: Shape, route: Route, lengths: Lengths) {
+  finish = links_of(route.order, shape)
+  expect_lengths(points, links_of(route.start, shape), route.swaps, finish, lengths)
 }
 
 pub fn expect_pairing_lengths(first: [Point], second: [Point], pairing: Pairing, lengths: Lengths) {

@@ -1,6 +1,6 @@
 import ../untangle { Link, Point, Swap, closed_tour }
 import ./inputs { all_orders, at, grid, indexes, scatter, square }
-import ./rules { expect_good_tour }
+import ./rules { expect_good_route }
 
 test "one swap turns a bow tie into a square" {
   tour = closed_tour(square, [0, 2, 1, 3])
@@ -44,21 +44,21 @@ test "a start that doesn't visit each point once is refused" {
 
 test "every tour of a line and one other point is untangled" {
   points = grid(5, 1) + [at(2, 1)]
-  for start in all_orders(6) { expect_good_tour(points, closed_tour(points, start)) }
+  for start in all_orders(6) { expect_good_route(points, :tour, closed_tour(points, start)) }
 }
 
 test "a random tour on a crowded grid is untangled" (seed: Int, extra: u8) {
   for (width, height) in [(5, 5), (12, 2), (3, 9), (30, 30)] {
     // No line of the narrow grids has 13 points.
     points = scatter(seed, 13 + extra % 24, width, height)
-    expect_good_tour(points, closed_tour(points, indexes(points.size)))
+    expect_good_route(points, :tour, closed_tour(points, indexes(points.size)))
   }
 }
 
 test "a tour is built when there's no start" (seed: Int, extra: u8) {
   for (width, height) in [(5, 5), (12, 2), (30, 30)] {
     points = scatter(seed, 13 + extra % 24, width, height)
-    expect_good_tour(points, closed_tour(points))
+    expect_good_route(points, :tour, closed_tour(points))
   }
 }
 
