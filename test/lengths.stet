@@ -1,21 +1,19 @@
 // Times asking for the lengths of answers with 100,000 links, and checks them against sums of
 // floats.
 
-import random
+import ../tests/inputs { at, seeded_cloud }
 import ../untangle {
   Lengths, Link, Point, closed_tour, open_path, pair_up, pairing_lengths, route_lengths,
 }
+import ./support/timing { timed }
 
 const count = 100_000
 
 // Each takes about 0.1 s.
 const limit = 1s
 
-fn cloud(seed: Int, coordinate_bits: Size) -> List<Point> {
-  var rng = random.new(seed)
-  List.filled_by(count, _ => {
-    Point { x: rng.below(1 << coordinate_bits), y: -rng.below(1 << coordinate_bits) }
-  })
+fn below_the_axis(seed: Int, coordinate_bits: Size) -> List<Point> {
+  seeded_cloud(seed, count, 1 << coordinate_bits).map(point => at(point.x, -point.y))
 }
 
 fn check(starts: [Point], ends: [Point], links: [Link], thousandths: i128) {
@@ -29,12 +27,9 @@ fn check(starts: [Point], ends: [Point], links: [Link], thousandths: i128) {
 }
 
 // Takes the best of three times, in case the machine is busy.
-fn timed(title: Str, ask: fn() -> Lengths) -> Lengths {
+fn best_of_three(title: Str, ask: fn() -> Lengths) -> Lengths {
   for _ in 0..3 {
-    began = Clock.monotonic()
-    lengths = ask()
-    taken = Clock.monotonic() - began
-    Console.print("{title}: {lengths.answer} from {lengths.start}, in {taken}")
+    (lengths, taken) = timed(title, ask)
     if lengths.answer >= lengths.start { panic("the swaps saved nothing") }
     if taken < limit { return lengths }
   }
@@ -44,14 +39,15 @@ fn timed(title: Str, ask: fn() -> Lengths) -> Lengths {
 
 fn main() {
   for coordinate_bits in [30, 62] {
-    (points, others) = (cloud(1, coordinate_bits), cloud(2, coordinate_bits))
+    (points, others) = (below_the_axis(1, coordinate_bits), below_the_axis(2, coordinate_bits))
     for route in [closed_tour(points), open_path(points)] {
-      lengths = timed("route of {route.links.size} links", () => route_lengths(points, route))
+      lengths =
+        best_of_three("route of {route.links.size} links", () => route_lengths(points, route))
       check(points, points, route.links, lengths.answer)
     }
 
     :untangled(pairing) = pair_up(points, others) else panic("scattered points had an overlap")
-    lengths = timed("pairing", () => pairing_lengths(points, others, pairing))
+    lengths = best_of_three("pairing", () => pairing_lengths(points, others, pairing))
     check(points, others, pairing.links, lengths.answer)
   }
 }

@@ -3,7 +3,9 @@
 // mustn't take far longer than one through as many scattered points.
 
 import random
+import ../tests/inputs { cloud, indexes }
 import ../untangle { Point, closed_tour, open_path }
+import ./support/timing { timed }
 
 const point_count = 30_000
 const case_count = 32
@@ -31,22 +33,20 @@ fn on_lines(edit rng: random.Rng, line_count: Size) -> List<Point> {
   points.keys()
 }
 
-fn scattered(edit rng: random.Rng, count: Size, width: Int) -> List<Point> {
-  List.filled_by(count, _ => Point { x: rng.below(width), y: rng.below(width) })
-}
-
-fn time_route(points: [Point], is_tour: Bool, has_start: Bool) -> Duration {
-  listed = List.filled_by(points.size, i => Int(i))
+fn time_route(title: Str, points: [Point], is_tour: Bool, has_start: Bool) -> Duration {
+  listed = indexes(points.size)
   start: [Int]? = if has_start { listed[..] } else { none }
-  began = Clock.monotonic()
-  _ = if is_tour { closed_tour(points, start) } else { open_path(points, start) }
-  Clock.monotonic() - began
+  (_, taken) = timed(title, () => {
+    if is_tour { closed_tour(points, start) } else { open_path(points, start) }
+  })
+
+  taken
 }
 
 fn main() {
   var rng = random.new(1)
-  usual = time_route(scattered(edit rng, point_count, 1 << 40), is_tour: true, has_start: false)
-  Console.print("scattered points: {usual}")
+  scattered = cloud(edit rng, point_count, 1 << 40, 1 << 40)
+  usual = time_route("scattered points", scattered, is_tour: true, has_start: false)
 
   var time_left = usual * allowed_factor * case_count
   for number in 0..case_count {
@@ -56,9 +56,8 @@ fn main() {
     var points = on_lines(edit rng, line_count)
 
     // A tour needs a point that's off the line.
-    if is_tour and line_count == 1 { points.extend(scattered(edit rng, 1, point_count)) }
-    taken = time_route(points, is_tour, has_start)
-    Console.print("case {number}: {taken}")
+    if is_tour and line_count == 1 { points.extend(cloud(edit rng, 1, point_count, point_count)) }
+    taken = time_route("case {number}", points, is_tour, has_start)
     if taken > time_left { panic("points on lines took far longer than scattered ones") }
     time_left -= taken
   }

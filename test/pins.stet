@@ -3,12 +3,14 @@
 
 import random
 import ../core/geometry { Segment, contact }
+import ../tests/inputs { seeded_cloud }
 import ../untangle {
-  Link, PathPins, PinnedPairingOutcome, Point, RouteOutcome, pinned_pairing, pinned_path,
-  pinned_tour,
+  Link, PathPins, PinnedPairingOutcome, RouteOutcome, pinned_pairing, pinned_path, pinned_tour,
 }
+import ./support/timing { timed_within }
 
 const sample_size = 50
+const side = 1 << 40
 
 // A search that gives up takes about 5 s for 100,000 points, and 0.1 s for 100. These limits leave
 // room for a busy machine.
@@ -18,11 +20,6 @@ const small_limit = 2s
 type Call = tour | path | pairing
 
 data Answer { links: List<Link>, contacts: List<Link> }
-
-fn cloud(seed: Int, count: Size) -> List<Point> {
-  var rng = random.new(seed)
-  List.filled_by(count, _ => Point { x: rng.below(1 << 40), y: rng.below(1 << 40) })
-}
 
 fn route_answer(outcome: RouteOutcome) -> Answer {
   match outcome {
@@ -40,20 +37,13 @@ fn pairing_answer(outcome: PinnedPairingOutcome) -> Answer {
 }
 
 fn run(call: Call, count: Size, pins: [Link], limit: Duration) -> Answer {
-  starts = cloud(1, count)
-  ends = cloud(if call == :pairing { 2 } else { 1 }, count)
-  began = Clock.monotonic()
-  answer = match call {
+  starts = seeded_cloud(1, count, side)
+  ends = seeded_cloud(if call == :pairing { 2 } else { 1 }, count, side)
+  answer = timed_within(limit, "{call} of {count} with {pins.size} pins", () => match call {
     :tour => route_answer(pinned_tour(starts, pins))
     :path => route_answer(pinned_path(starts, PathPins { links: pins }))
     :pairing => pairing_answer(pinned_pairing(starts, ends, pins))
-  }
-
-  taken = Clock.monotonic() - began
-  Console.print(
-    "{call} of {count} with {pins.size} pins: {answer.contacts.size} in contact, {taken}"
-  )
-  if taken > limit { panic("it took too long") }
+  })
 
   segments = answer.links.map(link => Segment { from: starts[link.from], to: ends[link.to] })
   pinned = pins.map(pin => {

@@ -2,18 +2,14 @@
 // A built start has to find one at least 9 times in 10, at any size.
 
 import random
-import ../untangle { Point, pair_up }
-
-fn pixels(edit rng: random.Rng, count: Size, side: Int) -> List<Point> {
-  var points = Set<Point>()
-  while points.size < count { points.add(Point { x: rng.below(side), y: rng.below(side) }) }
-  points.keys()
-}
+import ../tests/inputs { at, distinct_cloud, grid }
+import ../untangle { pair_up }
+import ./support/timing { timed_within }
 
 fn run_trial(edit rng: random.Rng, pairs: Size, side: Int, calls: Int) {
   var successes = 0
   for _ in 0..calls {
-    points = pixels(edit rng, 2 * pairs, side)
+    points = distinct_cloud(edit rng, 2 * pairs, side, side)
     successes += Int(pair_up(points[..pairs], points[pairs..]) is :untangled(_))
   }
 
@@ -24,16 +20,13 @@ fn run_trial(edit rng: random.Rng, pairs: Size, side: Int, calls: Int) {
 // A block that marches along its rows has no clear pairing, and mustn't be searched for long. These
 // calls take under a second, and would take half a minute if each search ran to its end.
 fn time_marching() {
-  block = List.filled_by(100, i => Point { x: i % 10, y: i / 10 })
-  began = Clock.monotonic()
-  for distance in 10..110 {
-    moved = block.map(point => Point { x: point.x + distance, y: point.y })
-    if pair_up(block, moved) is :untangled(_) { panic("a marching block was cleared") }
-  }
-
-  taken = Clock.monotonic() - began
-  Console.print("100 marching blocks: {taken}")
-  if taken > 10s { panic("it took too long") }
+  block = grid(10, 10)
+  timed_within(10s, "100 marching blocks", () => {
+    for distance in 10..110 {
+      moved = block.map(point => at(point.x + distance, point.y))
+      if pair_up(block, moved) is :untangled(_) { panic("a marching block was cleared") }
+    }
+  })
 }
 
 fn main() {

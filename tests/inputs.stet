@@ -30,6 +30,12 @@ pub fn cloud(edit rng: random.Rng, count: Size, width: Int, height: Int) -> List
   List.filled_by(count, _ => at(rng.below(width), rng.below(height)))
 }
 
+// A cloud in a square, with a seed of its own.
+pub fn seeded_cloud(seed: Int, count: Size, side: Int) -> List<Point> {
+  var rng = random.new(seed)
+  cloud(edit rng, count, side, side)
+}
+
 // Like `cloud`, for an area of any size. A point that's repeated is drawn again.
 pub fn distinct_cloud(edit rng: random.Rng, count: Size, width: Int, height: Int) -> List<Point> {
   var points = Set<Point>()
