@@ -55,8 +55,10 @@ proof fn squared_length_is_limited(run: Int, rise: Int) {
   require run.abs() <= 1 << 64, rise.abs() <= 1 << 64
   claim 0 <= squared_length(run, rise) <= 1 << 129
 
-  // Neither square is above 2^128.
+  // The run's square isn't above 2^128.
   product_grows(run.abs(), run.abs(), 1 << 64, 1 << 64)
+
+  // Nor is the rise's.
   product_grows(rise.abs(), rise.abs(), 1 << 64, 1 << 64)
 }
 
@@ -70,6 +72,8 @@ pub proof fn stopping_early_is_shorter(from: Point, to: Point, point: Point) {
   spec part = squared_length(point.x - from.x, point.y - from.y)
   prove part < squared_length(to.x - from.x, to.y - from.y)
   distance_is_close(from, point)
+
+  // The whole is bounded as closely as the part.
   distance_is_close(from, to)
   squares_keep_order(distance(from, to) + 1, distance(from, point) + 1)
 }
@@ -134,6 +138,8 @@ proof fn shortcut(a: Segment, b: Segment, place: Place) {
   spec v = t * (distance(b.from, b.to) + 1)
   spec w = n * distance(a.from, b.from)
   distance_is_close(a.from, a.to)
+
+  // The second segment is bounded as closely as the first.
   distance_is_close(b.from, b.to)
   bounds_scale(distance(a.from, a.to) + 1, a.to.x - a.from.x, a.to.y - a.from.y, s)
   bounds_scale(distance(b.from, b.to) + 1, b.from.x - b.to.x, b.from.y - b.to.y, t)
@@ -166,6 +172,7 @@ proof fn distance_is_close(from: Point, to: Point) {
   claim is_at_least(distance(from, to) + 1, to.x - from.x, to.y - from.y)
   claim distance(from, to) <= scale() << 65
 
+  // This is why no distance is above 2^65.
   prove 0 <= squared_length(to.x - from.x, to.y - from.y) <= 1 << 129
 
   squares_keep_order(scale() << 65, distance(from, to))
