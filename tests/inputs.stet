@@ -48,6 +48,8 @@ pub fn indexes(count: Size) -> List<Int> { List.filled_by(count, i => i) }
 // Every order of 0..count.
 pub fn all_orders(count: Size) -> List<List<Int>> {
   if count == 0 { return [[]] }
+
+  // allow(may-not-terminate): each call has one item fewer, and the tests ask for at most 9.
   all_orders(count - 1).flat_map(order => List.filled_by(count, at => {
     var longer = copy order
     longer.insert(at, count - 1)
