@@ -6,7 +6,7 @@ pub proof fn one_precision_is_enough(units: Int, points: [Point], all: [Link], t
 }
 
 pub proof fn fits_in_an_i128(units: Int, points: [Point], all: [Link], thousandths: Int) {
-  require shows(units, points, all, thousandths), all.size <= 1 << 48
+  require shows(units, points, all, thousandths), all.size <= Size.max_items()
   claim thousandths < 1 << 124
 
   prove every link in all { length_in(units, points, link) <= units << 65 } by {
